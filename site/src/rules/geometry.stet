@@ -1,0 +1,59 @@
+// The rules measure the yard in whole units, so that a day plays out the same way every time.
+
+pub data Point { x: Int, y: Int }
+
+pub fn point(x: Int, y: Int) -> Point { Point { x, y } }
+
+pub fn Point.squared_distance(self, other: Point) -> Int {
+  (@x - other.x) * (@x - other.x) + (@y - other.y) * (@y - other.y)
+}
+
+pub fn Point.is_within(self, distance: Int, other: Point) -> Bool {
+  @squared_distance(other) <= distance * distance
+}
+
+// Takes one stride toward the goal, and stops on it.
+pub fn Point.toward(self, goal: Point, stride: Int) -> Point {
+  if @is_within(stride, goal) { return goal }
+  share = F64(stride) / F64(@squared_distance(goal)).sqrt()
+  point(@x + rounded(F64(goal.x - @x) * share), @y + rounded(F64(goal.y - @y) * share))
+}
+
+pub fn rounded(number: F64) -> Int { number.round().to_int_clamped() }
+
+// A rectangle includes its edges.
+pub data Rect { left: Int, top: Int, right: Int, bottom: Int }
+
+pub fn Rect.has(self, at: Point) -> Bool { @left <= at.x <= @right and @top <= at.y <= @bottom }
+
+pub fn Rect.nearest(self, to: Point) -> Point {
+  point(max(@left, min(to.x, @right)), max(@top, min(to.y, @bottom)))
+}
+
+pub fn Rect.shrunk(self, margin: Int) -> Rect {
+  Rect {
+    left: @left + margin,
+    top: @top + margin,
+    right: @right - margin,
+    bottom: @bottom - margin,
+  }
+}
+
+pub type Shape = disc(center: Point, radius: Int) | inside(Rect) | outside(Rect)
+
+pub fn Shape.has(self, at: Point) -> Bool {
+  match self {
+    :disc(center, radius) => at.is_within(radius, center)
+    :inside(rect) => rect.has(at)
+    :outside(rect) => not rect.has(at)
+  }
+}
+
+// Whether a disc of this radius would touch the shape.
+pub fn Shape.touches(self, at: Point, radius: Int) -> Bool {
+  match self {
+    :disc(center, own_radius) => at.is_within(own_radius + radius, center)
+    :inside(rect) => at.is_within(radius, rect.nearest(at))
+    :outside(rect) => not rect.shrunk(radius).has(at)
+  }
+}
