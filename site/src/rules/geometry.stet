@@ -19,6 +19,10 @@ pub fn Point.toward(self, goal: Point, stride: Int) -> Point {
   point(@x + rounded(F64(goal.x - @x) * share), @y + rounded(F64(goal.y - @y) * share))
 }
 
+pub fn Point.along(self, angle: F64, distance: Int) -> Point {
+  point(@x + rounded(angle.cos() * F64(distance)), @y + rounded(angle.sin() * F64(distance)))
+}
+
 pub fn rounded(number: F64) -> Int { number.round().to_int_clamped() }
 
 // A rectangle includes its edges.

@@ -1,5 +1,5 @@
 // The second rule: each thrown drop lands on the first thing in its path.
-import ./geometry { Point, Shape, point, rounded }
+import ./geometry { Point, Shape, point }
 
 pub const flight_ticks = 40
 
@@ -52,14 +52,7 @@ proof fn quotients_are_close(low: Int, high: Int, divisor: Int) {
 pub fn course_of(nth: Int, center: Point, radius: Int, reach: Int) -> Course {
   angle = F64(nth) * 2.399963
   length = reach * (100 - nth * 37 % 46) / 100
-  Course { from: along(center, angle, radius + 2), to: along(center, angle, radius + 2 + length) }
-}
-
-fn along(center: Point, angle: F64, distance: Int) -> Point {
-  point(
-    center.x + rounded(angle.cos() * F64(distance)),
-    center.y + rounded(angle.sin() * F64(distance)),
-  )
+  Course { from: center.along(angle, radius + 2), to: center.along(angle, radius + 2 + length) }
 }
 
 // `shake` is the number of the shake that threw the drop.

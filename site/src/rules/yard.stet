@@ -1,0 +1,177 @@
+// The yard as time passes: dogs come in, soak and shake, and their drops fly.
+import ./coat { WindUp }
+import ./dog { Dog }
+import ./geometry { Point, Shape, point }
+import ./ledger { Landing, Ledger, Shake }
+import ./plan {
+  Booking, Plan, door, gate, gate_radius, lawn, puddle_radius, towel_radius, tub_radius,
+  umbrella_radius, yard_width,
+}
+import ./spray { Drop, Target, Thing, course_of }
+
+// A dog's number is its position in `dogs`, where it stays even once it has gone home.
+pub data Yard {
+  plan: Plan,
+  tick: Int = 0,
+  dogs: List<Dog> = [],
+  umbrella: Point? = none,
+  drops: List<Drop> = [],
+  ledger: Ledger = Ledger(),
+}
+
+pub fn Yard.new(take plan: Plan) -> Yard { Yard { umbrella: plan.umbrella, plan } }
+
+// A dog in a tub is as wide as the tub, so a drop that reaches its bath has reached the dog.
+pub fn girth(dog: Dog) -> Int {
+  if dog.place == :tub { tub_radius } else { dog.breed.radius }
+}
+
+// All that can stop a drop. Towels and puddles lie flat, and are part of the ground. Where two
+// things overlap, the one that's drawn on top is listed first, and takes the drop.
+pub fn Yard.things(self) -> List<Thing> {
+  var things = List<Thing>()
+  for number, dog in reverse @dogs {
+    if dog.is_home() { continue }
+    thing = Thing { target: :dog(number), shape: :disc(dog.at, girth(dog)) }
+    if dog.place == :held { things.insert(0, thing) } else { things.push(thing) }
+  }
+
+  if @umbrella is some(at) {
+    things.push(Thing { target: :umbrella, shape: :disc(at, umbrella_radius) })
+  }
+
+  for at in @plan.tubs {
+    things.push(Thing { target: :tub, shape: :disc(at, tub_radius) })
+  }
+
+  for number, sheet in @plan.sheets {
+    things.push(Thing { target: :sheet(number), shape: :inside(sheet) })
+  }
+
+  things.push(Thing { target: :fence, shape: :outside(lawn) })
+  things
+}
+
+// The ground that's spoken for. A trotting dog has booked the spot that it's heading to.
+fn Yard.taken_ground(self) -> List<Shape> {
+  var taken = @things().filter(thing => thing.target is not :dog(_)).map(thing => thing.shape)
+  taken.push(:disc(gate, gate_radius))
+  for at in @plan.towels { taken.push(:disc(at, towel_radius)) }
+  for dog in @dogs {
+    match dog.place {
+      :trotting(goal) => taken.push(:disc(goal, dog.breed.radius))
+      :grass | :puddle => taken.push(:disc(dog.at, dog.breed.radius))
+      :tub | :towel | :held | :home(_) => {}
+    }
+  }
+
+  taken
+}
+
+// The closest point with room for a disc, found by trying wider and wider rings.
+pub fn Yard.room_near(self, wanted: Point, radius: Int) -> Point {
+  taken = @taken_ground()
+  center = lawn.shrunk(radius).nearest(wanted)
+  for distance in 0..yard_width by 4 {
+    for degrees in 0..360 by 10 {
+      at = center.along(F64(degrees).to_radians(), distance)
+      if not taken.any(shape => shape.touches(at, radius)) { return at }
+    }
+  }
+
+  // If the whole yard is full, dogs have to pile up.
+  center
+}
+
+pub fn Yard.is_puddle(self, at: Point) -> Bool {
+  @plan.puddles.any(center => at.is_within(puddle_radius, center))
+}
+
+pub fn Yard.is_open(self) -> Bool {
+  @tick < @plan.closing_tick and @dogs.count(dog => dog.is_home()) < @plan.bookings.size
+}
+
+// Closing stops the water, but a chain that has begun plays out.
+pub fn Yard.is_over(self) -> Bool {
+  not @is_open() and @drops.is_empty() and @dogs.all(dog => dog.coat.wind_up is none)
+}
+
+pub fn Yard.advance(edit self) {
+  if @is_open() {
+    for booking in @plan.bookings.filter(booking => booking.due == @tick) { @admit(booking) }
+    for number in 0..@dogs.size { @tend(number) }
+  }
+
+  for number in 0..@dogs.size { @shake_if_due(number) }
+  @fly_drops()
+  @tick += 1
+}
+
+fn Yard.admit(edit self, booking: Booking) {
+  goal = @room_near(booking.puddle, booking.breed.radius)
+  newcomer = Dog(booking.name, booking.breed, door, :trotting(goal), booking.is_brimming)
+  @dogs.push(Dog { ..newcomer, arrived: @tick })
+}
+
+fn Yard.tend(edit self, number: Size) {
+  at = @dogs[number].at
+  if @dogs[number].place == :trotting(at) {
+    @dogs[number].place = if @is_puddle(at) { :puddle } else { :grass }
+  }
+
+  @dogs[number].pass_tick(@tick)
+}
+
+// The drops that a dog throws from where it is.
+pub fn spray_from(dog: Dog, count: Size, shake: Size) -> List<Drop> {
+  claim result.size == count and every drop in result { drop.shake == shake }
+
+  List.filled_by(count, nth => Drop {
+    shake,
+    course: course_of(nth, dog.at, girth(dog), dog.breed.reach),
+  })
+}
+
+fn Yard.shake_if_due(edit self, number: Size) {
+  spec count = old @ledger.shakes.size
+
+  // A shake is recorded just when it's due, with the dog's own wind-up, and its drops bear its
+  // number.
+  claim @ledger.shakes.size == count + if old @dogs[number].coat.is_due(@tick) { 1 } else { 0 }
+  claim if @ledger.shakes.get(count) is some(shake) {
+    shake.dog == number and shake.burst.wind_up == old @dogs[number].coat.wind_up
+  }
+
+  claim every i in old @drops.size..@drops.size { @drops[i].shake == count }
+
+  burst = @dogs[number].coat.shake(@tick) else return
+  shaker = @dogs[number]
+  shake = @ledger.add_shake(Shake { dog: number, at: shaker.at, burst, is_muddy: shaker.mud > 0 })
+  @drops.append(spray_from(shaker, burst.drops, shake))
+}
+
+fn Yard.fly_drops(edit self) {
+  if @drops.is_empty() { return }
+  things = @things()
+  for thrown in replace(edit @drops, []) {
+    var drop = copy thrown
+    if drop.fly(things) is some(target) { @land(drop, target) } else { @drops.push(drop) }
+  }
+}
+
+fn Yard.land(edit self, drop: Drop, target: Target) {
+  // A drop wets only the dog that it struck. If that one was at its limit, this splash is credited.
+  claim every number, before in old @dogs {
+    if target != :dog(number) {
+      identical(@dogs[number], before)
+    } else if before.coat.wetness == before.coat.limit {
+      @dogs[number].coat.wind_up == WindUp { cause: :splash(drop.shake, drop.at()), since: @tick }
+    } else {
+      @dogs[number].coat.wind_up == before.coat.wind_up
+    }
+  }
+
+  at = drop.at()
+  @ledger.add_landing(Landing { shake: drop.shake, target, at, tick: @tick })
+  if target is :dog(number) { @dogs[number].coat.add_drop(:splash(drop.shake, at), @tick) }
+}

@@ -1,0 +1,53 @@
+import ./scenes { add_dog, puddle, run, small_plan }
+
+test "a shake runs down a row of full dogs, and each is credited to the one before it" {
+  var yard = Yard(small_plan)
+  add_dog(edit yard, :sheepdog, 100, 100, wetness: 65)
+  add_dog(edit yard, :sheepdog, 190, 100, wetness: 64)
+  add_dog(edit yard, :pug, 270, 100, wetness: 12)
+  run(edit yard, 400)
+
+  expect yard.ledger.shakes.map(shake => shake.dog) == [0, 1, 2]
+  expect yard.ledger.shakes.map(shake => shake.trigger()) == [none, some(0), some(1)]
+  expect yard.ledger.chain_of == [0, 0, 0]
+}
+
+test "a dry dog soaks up a splash without shaking" {
+  var yard = Yard(small_plan)
+  add_dog(edit yard, :sheepdog, 100, 100, wetness: 65)
+  add_dog(edit yard, :poodle, 190, 100)
+  run(edit yard, 400)
+
+  hits = yard.ledger.landings.count(landing => landing.target == :dog(1))
+  expect hits > 0 and yard.dogs[1].coat.wetness == hits and yard.ledger.shakes.size == 1
+}
+
+test "a dog or the umbrella shields the sheet behind it" {
+  shield = each("nothing", "dog", "umbrella")
+  var yard = Yard(small_plan)
+  add_dog(edit yard, :sheepdog, 400, 200, wetness: 65)
+  if shield == "dog" { add_dog(edit yard, :retriever, 485, 200) }
+  if shield == "umbrella" { yard.umbrella = point(490, 200) }
+  run(edit yard, 200)
+
+  expect yard.ledger.landings.size == 65 - 16
+  expect yard.ledger.stains().is_empty() == (shield != "nothing")
+}
+
+test "dogs that come in together trot to the puddle, and don't sit on each other" {
+  bookings = List.filled(3, Booking { name: "Rex", breed: :corgi, due: 5, puddle })
+  var yard = Yard(Plan { ..small_plan, bookings })
+  run(edit yard, 100)
+
+  expect yard.dogs.count(dog => dog.place == :puddle and dog.arrived == 5) == 3
+  for i in 0..3 {
+    expect not yard.dogs[i].at.is_within(62, yard.dogs[(i + 1) % 3].at)
+  }
+}
+
+test "a wind-up at closing time plays out before the day is over" {
+  var yard = Yard(Plan { ..small_plan, closing_tick: 10 })
+  add_dog(edit yard, :pug, 400, 200, wetness: 13)
+  while not yard.is_over() { yard.advance() }
+  expect yard.ledger.landings.size == 10
+}
