@@ -1,0 +1,121 @@
+// A shift is a day in the yard with the player's hand in it.
+import ./dog { Dog, Place }
+import ./geometry { Point }
+import ./plan { Plan, gate, gate_radius, lawn, tub_radius, umbrella_radius }
+import ./yard { Yard, girth }
+
+// How far the hand may miss by, in picking a thing up or putting a dog somewhere.
+const slack = 16
+
+pub type Item = dog(Size) | umbrella
+pub type Move = grab(Item) | carry(Point) | release
+
+pub type Shift { pub readonly yard: Yard, pub readonly held: Item? }
+
+pub fn Shift.new(take plan: Plan) -> Shift { Shift { yard: Yard(plan), held: none } }
+
+// What a press at this point would pick up.
+pub fn Shift.item_at(self, at: Point) -> Item? {
+  @items()
+    .filter(item => at.is_within(@radius_of(item) + slack, @position_of(item)))
+    .min_by(item => at.squared_distance(@position_of(item)))
+}
+
+pub fn Shift.items(self) -> List<Item> {
+  var items = List<Item>()
+  for number, dog in @yard.dogs {
+    if not dog.is_home() { items.push(:dog(number)) }
+  }
+
+  if @yard.umbrella is not none { items.push(:umbrella) }
+  items
+}
+
+pub fn Shift.position_of(self, item: Item) -> Point {
+  match item {
+    :dog(number) => @yard.dogs[number].at
+    :umbrella => @yard.umbrella else panic("this day has no umbrella")
+  }
+}
+
+pub fn Shift.radius_of(self, item: Item) -> Int {
+  if item is :dog(number) { girth(@yard.dogs[number]) } else { umbrella_radius }
+}
+
+// A move that makes no sense, such as a grab with a full hand, does nothing.
+pub fn Shift.apply(edit self, move: Move) {
+  // Nothing that the hand does can wet or dry a dog, or start, stop or take credit for a shake.
+  claim @yard.dogs.size == old @yard.dogs.size and identical(@yard.ledger, old @yard.ledger)
+  claim every number, before in old @yard.dogs { identical(@yard.dogs[number].coat, before.coat) }
+
+  if not @yard.is_open() { return }
+  match move {
+    :grab(item) => @grab(item)
+    :carry(to) => @carry(to)
+    :release => @release()
+  }
+}
+
+fn Shift.grab(edit self, item: Item) {
+  if @held is not none or not @items().has(item) { return }
+  @held = item
+  if item is :dog(number) { @yard.dogs[number].place = :held }
+}
+
+fn Shift.carry(edit self, to: Point) {
+  match @held {
+    some(:dog(number)) => {
+      edit carried = @yard.dogs[number]
+      carried.at = lawn.shrunk(carried.breed.radius).nearest(to)
+    }
+    // The umbrella slides round things, so that it can't be put over a dog like a lid.
+    some(:umbrella) => {
+      @yard.umbrella = none
+      @yard.umbrella = @yard.room_near(to, umbrella_radius)
+    }
+    none => {}
+  }
+}
+
+fn Shift.release(edit self) {
+  if @held.take() is some(:dog(number)) { @yard.dogs[number] = set_down(@yard, @yard.dogs[number]) }
+}
+
+// The dog as it would be if it were let go now.
+pub fn set_down(yard: Yard, dog: Dog) -> Dog {
+  claim identical(result.coat, dog.coat)
+  claim result.is_home() == (is_at_gate(dog) and dog.mud == 0 and dog.coat.wetness == 0)
+
+  if is_at_gate(dog) and dog.need() == :gate {
+    return Dog { ..dog, at: gate, place: :home(yard.tick) }
+  }
+
+  if vacancy(yard, yard.plan.tubs, :tub, dog.at) is some(at) {
+    return Dog { ..dog, at, place: :tub }
+  }
+
+  if vacancy(yard, yard.plan.towels, :towel, dog.at) is some(at) {
+    return Dog { ..dog, at, place: :towel }
+  }
+
+  at = yard.room_near(dog.at, dog.breed.radius)
+  Dog { ..dog, at, place: if yard.is_puddle(at) { :puddle } else { :grass } }
+}
+
+pub fn is_at_gate(dog: Dog) -> Bool { dog.at.is_within(gate_radius + slack, gate) }
+
+// The closest tub or towel that's in reach and has no dog.
+fn vacancy(yard: Yard, stations: [Point], place: Place, near: Point) -> Point? {
+  stations
+    .filter(at => near.is_within(tub_radius + slack, at))
+    .filter(at => not yard.dogs.any(dog => dog.place == place and dog.at == at))
+    .min_by(at => near.squared_distance(at))
+}
+
+pub fn Shift.advance(edit self) {
+  // A dog wriggles out of the hand to shake.
+  wriggles = @held is some(:dog(number)) and @yard.dogs[number].coat.is_due(@yard.tick)
+  if wriggles { @release() }
+  @yard.advance()
+  if not @yard.is_open() { @release() }
+}

@@ -1,0 +1,71 @@
+import ./geometry { point }
+import ./plan { Booking }
+import ./scenes { puddle, small_plan, towel, tub }
+
+// Two pugs have just come in.
+fn two_pugs() -> Shift {
+  bookings = List.filled(2, Booking { name: "Rex", breed: :pug, due: 0, puddle })
+  var shift = Shift(Plan { ..small_plan, bookings, umbrella: point(800, 500) })
+  shift.advance()
+  shift
+}
+
+fn put(edit shift: Shift, item: Item, at: Point, ticks: Int = 0) {
+  for move in [Move.grab(item), :carry(at), :release] { shift.apply(move) }
+  for _ in 0..ticks { shift.advance() }
+}
+
+test "the gate takes a dog only once it has been in the tub and on the towel" {
+  var shift = two_pugs()
+  for station in [tub, towel] {
+    put(edit shift, :dog(0), gate)
+    expect shift.yard.dogs[0].place == :grass
+    put(edit shift, :dog(0), station, ticks: 180)
+  }
+
+  put(edit shift, :dog(0), gate)
+  expect shift.yard.dogs[0].is_home()
+  shift.apply(:grab(:dog(0)))
+  expect shift.held is none and shift.item_at(gate) is none
+}
+
+test "a tub holds one dog, and the second is put down beside it" {
+  var shift = two_pugs()
+  for number in 0..2 { put(edit shift, :dog(number), tub) }
+  expect shift.yard.dogs.map(dog => dog.place) == [Place.tub, :grass]
+  expect shift.yard.dogs[1].at.is_within(80, tub) and not shift.yard.dogs[1].at.is_within(74, tub)
+}
+
+test "a dog can't be left on a sheet or over the fence" (x: i16, y: i16) {
+  var shift = two_pugs()
+  put(edit shift, :dog(0), point(600 + Int(x), 200 + Int(y)))
+  at = shift.yard.dogs[0].at
+  expect lawn.shrunk(28).has(at) and not at.is_within(28, small_plan.sheets[0].nearest(at))
+}
+
+test "a dog that's carried through its wind-up wriggles free, and shakes where it lands" {
+  var shift = two_pugs()
+  put(edit shift, :dog(0), tub)
+  while shift.yard.dogs[0].coat.wind_up is none { shift.advance() }
+  shift.apply(:grab(:dog(0)))
+  shift.apply(:carry(point(800, 100)))
+  for _ in 0..90 { shift.advance() }
+  expect shift.held is none and shift.yard.ledger.shakes.map(shake => shake.at) == [point(800, 100)]
+}
+
+test "the umbrella can't be put over a dog" {
+  var shift = two_pugs()
+  put(edit shift, :dog(0), point(400, 300))
+  put(edit shift, :umbrella, point(400, 300))
+  expect not shift.position_of(:umbrella).is_within(28 + 44, point(400, 300))
+}
+
+test "the hand holds one thing at a time, and nothing after closing" {
+  var shift = two_pugs()
+  shift.apply(:grab(:umbrella))
+  shift.apply(:grab(:dog(1)))
+  expect shift.held == Item.umbrella and shift.yard.dogs[1].place != :held
+  while shift.yard.is_open() { shift.advance() }
+  shift.apply(:grab(:dog(1)))
+  expect shift.held is none
+}
