@@ -1,0 +1,104 @@
+// Plays the real days at random, while a referee checks the three rules from the outside. It only
+// compares the yard before and after each tick, and works out its own geometry.
+import random
+import ./coat { Source }
+import ./dog { Dog }
+import ./shift { Shift }
+import ./spray { Drop, Target }
+import ./yard { Yard }
+
+fn is_near(a: Point, b: Point, radius: Int) -> Bool {
+  (a.x - b.x) * (a.x - b.x) + (a.y - b.y) * (a.y - b.y) <= radius * radius
+}
+
+fn targets_at(yard: Yard, at: Point) -> List<Target> {
+  var found = List<Target>()
+  for number, dog in yard.dogs {
+    radius = if dog.place == :tub { 46 } else { dog.breed.radius }
+    if not dog.is_home() and is_near(at, dog.at, radius) { found.push(:dog(number)) }
+  }
+
+  for number, sheet in yard.plan.sheets {
+    if sheet.left <= at.x <= sheet.right and sheet.top <= at.y <= sheet.bottom {
+      found.push(:sheet(number))
+    }
+  }
+
+  if yard.umbrella is some(center) and is_near(at, center, 44) { found.push(:umbrella) }
+  if yard.plan.tubs.any(tub => is_near(at, tub, 46)) { found.push(:tub) }
+  if not (20 <= at.x <= 940 and 20 <= at.y <= 620) { found.push(:fence) }
+  found
+}
+
+fn check_drops(yard: Yard, flying_before: [Drop], landed_before: Size) {
+  for landing in yard.ledger.landings[landed_before..] {
+    there = targets_at(yard, landing.at)
+    expect if landing.target == :ground { there.is_empty() } else { there.has(landing.target) }
+  }
+
+  for drop in yard.drops {
+    earlier =
+      flying_before.first_where(other => other.shake == drop.shake and other.course == drop.course)
+    for step in (earlier?.step else 0)..=drop.step {
+      expect targets_at(yard, drop.course.at(step)).is_empty()
+    }
+  }
+
+  thrown = yard.ledger.shakes.sum(shake => Int(shake.burst.drops))
+  expect thrown == yard.drops.size + yard.ledger.landings.size
+}
+
+// Counts back through this tick's splashes to the drop that passed the dog's limit.
+fn tipping_drop(yard: Yard, number: Size, landed_before: Size) -> Source {
+  soaked = yard.dogs[number]
+  splashes = yard.ledger.landings[landed_before..].filter(landing => landing.target == :dog(number))
+  excess = soaked.coat.wetness - soaked.breed.limit
+  if splashes.get(splashes.size - excess) is some(splash) {
+    return :splash(splash.shake, splash.at)
+  }
+
+  expect soaked.place is :tub | :puddle
+  if soaked.place == :tub { :tub } else { :puddle }
+}
+
+// For each dog that's over its limit, `overflows` has when it passed it and why.
+fn refereed_tick(edit shift: Shift, edit overflows: Map<Int, (Int, Source)>) {
+  (now, flying) = (shift.yard.tick, copy shift.yard.drops)
+  (shaken, landed) = (shift.yard.ledger.shakes.size, shift.yard.ledger.landings.size)
+  shift.advance()
+  check_drops(shift.yard, flying, landed)
+  for shake in shift.yard.ledger.shakes[shaken..] {
+    expect overflows.swap_remove(shake.dog) == (now - 90, shake.burst.wind_up.cause)
+  }
+
+  for number, dog in shift.yard.dogs {
+    if dog.coat.wetness > dog.breed.limit and not overflows.has(number) {
+      overflows[number] = (now, tipping_drop(shift.yard, number, landed))
+    }
+  }
+}
+
+fn fidget(edit shift: Shift, edit rng: random.Rng) {
+  match rng.below(60) {
+    0 => if rng.choice(shift.items()) is some(item) { shift.apply(:grab(item)) }
+    1 => shift.apply(:carry(point(rng.below(1100) - 70, rng.below(800) - 80)))
+    2 => if rng.choice(shift.yard.plan.tubs + shift.yard.plan.puddles) is some(at) {
+      shift.apply(:carry(at))
+    }
+    3 => shift.apply(:release)
+    else => {}
+  }
+}
+
+test "the three rules hold all day, whatever the hand does" {
+  set_time_limit(120s)
+  var shift = Shift(each(Day.all).plan()), rng = random.new(each(1..=3))
+  var overflows = Map<Int, (Int, Source)>()
+  while not shift.yard.is_over() {
+    fidget(edit shift, edit rng)
+    refereed_tick(edit shift, edit overflows)
+  }
+
+  expect overflows.size == 0
+  expect shift.yard.ledger.chains().any(chain => chain.shakes.size > 1)
+}
