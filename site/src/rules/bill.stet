@@ -1,0 +1,47 @@
+// The day's money, all in cents.
+import ./ledger { mud_cents, water_cents }
+import ./yard { Yard }
+
+pub const tip_cents = 200
+pub const spotless_cents = 200
+
+pub data Line { count: Size, cents: Int }
+
+pub data Bill { washes: Line, tips: Line, spotless: Line, water: Line, mud: Line }
+
+pub fn Bill.new(yard: Yard) -> Bill {
+  // Only a dog that has gone home pays, and the laundry charges only for drops on its sheets.
+  claim result.washes.count == yard.dogs.count(dog => dog.place is :home(_))
+  claim result.water.count + result.mud.count
+    == yard.ledger.landings.count(landing => landing.target is :sheet(_))
+
+  washed = yard.dogs.filter(dog => dog.is_home())
+  stains = yard.ledger.stains()
+  muddy_count = stains.count(stain => yard.ledger.is_muddy(stain))
+  stained_sheets = Set.of(stains.map(stain => stain.target))
+  Bill {
+    washes: Line { count: washed.size, cents: washed.sum(dog => dog.breed.fee_cents) },
+    tips: priced(washed.count(dog => dog.has_earned_tip()), tip_cents),
+    spotless: priced(yard.plan.sheets.size - stained_sheets.size, spotless_cents),
+    water: priced(stains.size - muddy_count, -water_cents),
+    mud: priced(muddy_count, -mud_cents),
+  }
+}
+
+fn priced(count: Size, cents_each: Int) -> Line { Line { count, cents: count * cents_each } }
+
+pub fn Bill.takings(self) -> Int { @washes.cents + @tips.cents }
+
+pub fn Bill.charges(self) -> Int { @water.cents + @mud.cents }
+
+pub fn Bill.total(self) -> Int { @takings() + @spotless.cents + @charges() }
+
+// The totals that earn one, two and three stars.
+pub fn star_totals(goal: Int) -> List<Int> { [goal / 2, goal * 4 / 5, goal] }
+
+pub fn stars(total: Int, goal: Int) -> Size { star_totals(goal).count(needed => total >= needed) }
+
+pub fn dollars(cents: Int) -> Text {
+  sign = if cents < 0 { "−" } else { "" }
+  "{sign}${cents.abs() / 100}.{(cents.abs() % 100).zero_pad(2)}"
+}
