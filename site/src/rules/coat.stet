@@ -63,7 +63,10 @@ pub fn Coat.is_due(self, now: Int) -> Bool {
   @wind_up is some(wind_up) and now - wind_up.since >= wind_up_ticks
 }
 
-// Shakes if the wind-up is over, which leaves the coat a quarter full.
+// The drops in the coat's next shake, which will leave it a quarter full.
+pub fn Coat.next_throw(self) -> Size { max(@wetness, @limit + 1) - @limit / 4 }
+
+// Shakes if the wind-up is over.
 pub fn Coat.shake(edit self, now: Int) -> Burst? {
   claim (result is not none) == (old @wind_up is some(began) and now >= began.since + wind_up_ticks)
   claim @limit == old @limit
@@ -80,16 +83,15 @@ pub fn Coat.shake(edit self, now: Int) -> Burst? {
   claim if result is some(burst) { burst.drops + @wetness == old @wetness and @wind_up is none }
 
   if not @is_due(now) { return none }
-  kept = @limit / 4
   burst = Burst {
     wind_up: try @wind_up,
     tick: now,
     wetness: @wetness,
     limit: @limit,
-    drops: @wetness - kept,
+    drops: @next_throw(),
   }
 
-  @wetness = kept
+  @wetness -= burst.drops
   @wind_up = none
   burst
 }

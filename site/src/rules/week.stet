@@ -7,10 +7,10 @@ import ./plan { Booking, Plan, sheet_at }
 // `goal_cents` is the total that earns all three stars.
 pub table Day | title: Str  | motto: Str            | goal_cents: Int {
   monday      | "Monday"    | "The lease is signed" | 7500
-  tuesday     | "Tuesday"   | "Bring an umbrella"   | 12000
-  wednesday   | "Wednesday" | "Fresh from the pond" | 15000
-  thursday    | "Thursday"  | "The pug club"        | 15000
-  friday      | "Friday"    | "Wedding linen"       | 21000
+  tuesday     | "Tuesday"   | "Bring an umbrella"   | 10000
+  wednesday   | "Wednesday" | "Fresh from the pond" | 11500
+  thursday    | "Thursday"  | "The pug club"        | 13000
+  friday      | "Friday"    | "Wedding linen"       | 18000
 }
 
 pub fn Day.next(self) -> Day? { Day.all.get(Int(self) + 1) }
@@ -92,7 +92,7 @@ const tuesday = Plan {
     ],
     one_puddle,
   ),
-  closing_tick: 95 * ticks_per_second,
+  closing_tick: 100 * ticks_per_second,
 }
 
 const wednesday = Plan {
@@ -113,7 +113,7 @@ const wednesday = Plan {
     ],
     one_puddle,
   ),
-  closing_tick: 100 * ticks_per_second,
+  closing_tick: 110 * ticks_per_second,
 }
 
 const thursday = Plan {
@@ -134,7 +134,7 @@ const thursday = Plan {
     ],
     two_puddles,
   ),
-  closing_tick: 105 * ticks_per_second,
+  closing_tick: 120 * ticks_per_second,
 }
 
 const friday = Plan {
@@ -156,5 +156,5 @@ const friday = Plan {
     ],
     two_puddles,
   ),
-  closing_tick: 120 * ticks_per_second,
+  closing_tick: 135 * ticks_per_second,
 }
