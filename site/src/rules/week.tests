@@ -2,7 +2,6 @@
 // compares the yard before and after each tick, and works out its own geometry.
 import random
 import ./coat { Source }
-import ./dog { Dog }
 import ./shift { Shift }
 import ./spray { Drop, Target }
 import ./yard { Yard }

@@ -1,0 +1,41 @@
+// Puts the picture together. Its time is in ticks, with a fraction for smooth slow motion.
+import browser
+import ../rules/geometry { Point, point, rounded }
+import ../rules/plan { yard_width }
+import ../rules/yard { Yard }
+import ./brush { Brush }
+import ./ground { draw_ground }
+import ./props { draw_sheet, draw_tub, draw_umbrella }
+
+// Gives the canvas a pixel for each of the screen's, and returns a brush that works in yard units.
+pub fn brush_for(canvas: HTMLCanvasElement) -> Brush? {
+  density = min(window.device_pixel_ratio, 2.0)
+  width = rounded(F64(canvas.client_width) * density)
+  height = rounded(F64(canvas.client_height) * density)
+  if width == 0 or height == 0 { return none }
+  if canvas.width != width or canvas.height != height {
+    canvas.width = width
+    canvas.height = height
+  }
+
+  pen = try canvas.get_context("2d")
+  scale = F64(max(width, height)) / F64(yard_width)
+  pen.set_transform(scale, 0, 0, scale, 0, 0)
+  pen.line_cap = :round
+  pen.line_join = :round
+  Brush { pen, is_upright: height > width }
+}
+
+// The point of the yard that's under a pointer on the canvas.
+pub fn yard_point(event: PointerEvent) -> Point {
+  scale = F64(yard_width) / max(event.width, event.height)
+  (x, y) = (rounded(event.x * scale), rounded(event.y * scale))
+  if event.height > event.width { point(y, x) } else { point(x, y) }
+}
+
+pub fn draw_yard(brush: Brush, yard: Yard, time: F64) {
+  draw_ground(brush, yard.plan, time)
+  for number, sheet in yard.plan.sheets { draw_sheet(brush, sheet, number, time) }
+  for at in yard.plan.tubs { brush.at(at, () => draw_tub(brush, time)) }
+  if yard.umbrella is some(at) { brush.at(at, () => draw_umbrella(brush)) }
+}

@@ -1,0 +1,26 @@
+// The canvas, and the loop that runs the game and draws it.
+import browser
+import ./game
+import ./picture/brush { Brush }
+import ./picture/scene { brush_for, draw_yard }
+
+// After a stall the game loses time, so that a wind-up can't pass between two frames.
+const longest_frame_ms = 100.0
+
+fn animate(canvas: HTMLCanvasElement) {
+  var last_frame = await Window.next_frame()
+  loop {
+    now = await Window.next_frame()
+    game.pass(min(now - last_frame, longest_frame_ms) / 1000.0)
+    last_frame = now
+    if brush_for(canvas) is some(brush) { draw(brush) }
+  }
+}
+
+fn draw(brush: Brush) { draw_yard(brush, game.shift.yard, game.time()) }
+
+pub view Stage() {
+  <div class="stage">
+    <canvas role="img" aria-label="The yard" on.mount={await animate(element)}></canvas>
+  </div>
+}
