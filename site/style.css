@@ -10,7 +10,7 @@
   --font-heading: var(--font-sans);
 }
 
-body { background: #f8efdc; color: var(--ink) }
+body, main { background: #f8efdc; color: var(--ink) }
 
 main {
   display: grid;

@@ -1,7 +1,9 @@
 // The canvas, and the loop that runs the game and draws it.
 import browser
+import ./picture/water { draw_callouts }
 import ./game
 import ./picture/brush { Brush }
+import ./picture/dogs { draw_gauges, draw_wishes }
 import ./picture/scene { brush_for, draw_yard }
 
 // After a stall the game loses time, so that a wind-up can't pass between two frames.
@@ -17,7 +19,12 @@ fn animate(canvas: HTMLCanvasElement) {
   }
 }
 
-fn draw(brush: Brush) { draw_yard(brush, game.shift.yard, game.time()) }
+fn draw(brush: Brush) {
+  draw_yard(brush, game.shift.yard, game.time())
+  draw_wishes(brush, game.shift.yard, game.time())
+  draw_callouts(brush, game.shift.yard.ledger, game.time())
+  draw_gauges(brush, game.shift.yard, game.time())
+}
 
 pub view Stage() {
   <div class="stage">

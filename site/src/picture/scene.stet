@@ -1,9 +1,11 @@
 // Puts the picture together. Its time is in ticks, with a fraction for smooth slow motion.
 import browser
+import ./water { draw_spray, draw_stains, draw_wet_grass }
 import ../rules/geometry { Point, point, rounded }
 import ../rules/plan { yard_width }
 import ../rules/yard { Yard }
 import ./brush { Brush }
+import ./dogs { draw_dogs }
 import ./ground { draw_ground }
 import ./props { draw_sheet, draw_tub, draw_umbrella }
 
@@ -35,7 +37,11 @@ pub fn yard_point(event: PointerEvent) -> Point {
 
 pub fn draw_yard(brush: Brush, yard: Yard, time: F64) {
   draw_ground(brush, yard.plan, time)
+  draw_wet_grass(brush, yard.ledger, time)
   for number, sheet in yard.plan.sheets { draw_sheet(brush, sheet, number, time) }
+  draw_stains(brush, yard, time)
   for at in yard.plan.tubs { brush.at(at, () => draw_tub(brush, time)) }
   if yard.umbrella is some(at) { brush.at(at, () => draw_umbrella(brush)) }
+  draw_dogs(brush, yard, time)
+  draw_spray(brush, yard, time)
 }

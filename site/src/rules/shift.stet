@@ -113,9 +113,8 @@ fn vacancy(yard: Yard, stations: [Point], place: Place, near: Point) -> Point? {
 }
 
 pub fn Shift.advance(edit self) {
-  // A dog wriggles out of the hand to shake.
+  // A dog wriggles out of the hand to shake, and the hand lets go at closing time.
   wriggles = @held is some(:dog(number)) and @yard.dogs[number].coat.is_due(@yard.tick)
-  if wriggles { @release() }
+  if wriggles or @yard.tick + 1 >= @yard.plan.closing_tick { @release() }
   @yard.advance()
-  if not @yard.is_open() { @release() }
 }

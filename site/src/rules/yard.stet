@@ -9,6 +9,8 @@ import ./plan {
 }
 import ./spray { Drop, Target, Thing, course_of }
 
+const elbow_room = 12
+
 // A dog's number is its position in `dogs`, where it stays even once it has gone home.
 pub data Yard {
   plan: Plan,
@@ -59,8 +61,8 @@ fn Yard.taken_ground(self) -> List<Shape> {
   for at in @plan.towels { taken.push(:disc(at, towel_radius)) }
   for dog in @dogs {
     match dog.place {
-      :trotting(goal) => taken.push(:disc(goal, dog.breed.radius))
-      :grass | :puddle => taken.push(:disc(dog.at, dog.breed.radius))
+      :trotting(goal) => taken.push(:disc(goal, dog.breed.radius + elbow_room))
+      :grass | :puddle => taken.push(:disc(dog.at, dog.breed.radius + elbow_room))
       :tub | :towel | :held | :home(_) => {}
     }
   }
