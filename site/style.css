@@ -30,3 +30,14 @@ canvas {
   box-shadow: 0 0 0 2px var(--ink), 0 6px 0 2px rgb(61 47 42 / 0.18);
   user-select: none;
 }
+
+.phase-playing canvas { touch-action: none }
+canvas.can-grab { cursor: grab }
+canvas.grabbing { cursor: grabbing }
+
+.bad { color: #b92a1c }
+
+@media (max-aspect-ratio: 4 / 5) {
+  main { padding: 8px }
+  canvas { width: min(100cqw, 66.66cqh); aspect-ratio: 2 / 3 }
+}

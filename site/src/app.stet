@@ -1,5 +1,11 @@
+import ./game
+import ./scoreboard { PauseDialog, Scoreboard }
 import ./stage { Stage }
 
 view Page() {
-  <main class="light"><Stage/></main>
+  <main class="light phase-{game.phase.name}">
+    <Scoreboard/>
+    <Stage/>
+    if game.phase == :paused { <PauseDialog/> }
+  </main>
 }

@@ -1,11 +1,84 @@
-import test_tabs { TestColor, css, open_tab, wait }
+import test_tabs { BrowserTab, css, wait }
+import ./player {
+  carry, color, drag, on_canvas, point_to, puddle, scores, start_monday, towel, tub, wash,
+}
+import ./picture/brush { alarm_red, white }
+import ./rules/geometry { Point, point }
+import ./rules/plan { gate }
 
 with test_tabs
 
+// Biscuit the corgi, Monday's first dog, has a white muzzle.
+fn is_biscuit_at(tab: BrowserTab, at: Point) -> Bool {
+  wait(200ms)
+  color(tab, point(at.x - 7, at.y - 5)) == white
+}
+
 test "the yard is drawn, with a white sheet where the plan has one" {
-  tab = open_tab("/")
-  wait(100ms)
-  scale = tab.bounding_box(css("canvas")).width / 960.0
-  expect tab.color_at(css("canvas"), 385.0 * scale, 130.0 * scale)
-    == TestColor { r: 255, g: 253, b: 247, a: 255 }
+  tab = start_monday()
+  expect color(tab, point(435, 110)) == white
+  expect scores(tab) == ["1:29", "0 of 6", "$0.00", "$0.00"]
+}
+
+test "a dog that's dragged from tub to towel to gate pays its fee and a tip" {
+  tab = start_monday()
+  wash(tab, puddle, 5s, 4s)
+  expect scores(tab) == ["1:20", "1 of 6", "$11.00", "$0.00"]
+}
+
+test "the gate turns away a muddy dog" {
+  tab = start_monday()
+  drag(tab, puddle, gate)
+  expect scores(tab)[1] == "0 of 6"
+}
+
+test "a dog that's left in the tub shows a red ring for over a second before it wets a sheet" {
+  tab = start_monday()
+  drag(tab, puddle, tub)
+  ring = point(tub.x + 3, tub.y - 41)
+  wait(6s)
+  expect color(tab, ring) != alarm_red
+  while color(tab, ring) != alarm_red { wait(100ms) }
+  wait(1.3s)
+  expect color(tab, ring) == alarm_red and scores(tab)[3] == "$0.00"
+  wait(1.5s)
+  expect color(tab, ring) != alarm_red and scores(tab)[3] != "$0.00"
+}
+
+test "leaving the tab in the middle of a drag puts the dog down and stops the clock" {
+  tab = start_monday()
+  carry(tab, puddle, point(200, 520))
+  tab.hide()
+  tab.show()
+  wait(5s)
+  tab.pointer_up()
+  tab.click("Carry on")
+  expect scores(tab)[0] == "1:29"
+  point_to(tab, point(760, 500))
+  expect is_biscuit_at(tab, point(200, 520)) and not is_biscuit_at(tab, point(760, 500))
+  drag(tab, point(200, 520), point(760, 500))
+  expect is_biscuit_at(tab, point(760, 500))
+}
+
+test "starting over clears the day" {
+  tab = start_monday()
+  wash(tab, puddle, 5s, 4s)
+  tab.click("Pause")
+  tab.click("Start over")
+  expect scores(tab) == ["1:30", "0 of 6", "$0.00", "$0.00"]
+}
+
+test "on a phone, a wash survives a second finger and an interrupted touch" {
+  tab = start_monday(width: 390, height: 800)
+  for (from, to) in [(puddle, tub), (tub, towel), (towel, gate)] {
+    (start, end) = (on_canvas(tab, from), on_canvas(tab, to))
+    tab.finger_down(css("canvas"), start.0, start.1)
+    tab.finger_down(css("canvas"), start.0, start.1, finger: 2)
+    tab.finger_up(finger: 2)
+    tab.finger_move(css("canvas"), end.0, end.1)
+    if to == towel { tab.cancel_touch() } else { tab.finger_up() }
+    wait(4.7s)
+  }
+
+  expect scores(tab)[1] == "1 of 6" and not tab.overflows_horizontally(css("html"))
 }

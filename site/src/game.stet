@@ -1,19 +1,59 @@
 // The state of the game, and the passing of its time.
+import ./rules/bill { Bill }
 import ./rules/coat { ticks_per_second }
-import ./rules/shift { Shift }
+import ./rules/shift { Move, Shift }
 import ./rules/week { Day }
 
-pub var shift = Shift(Day.tuesday.plan())
+pub type Phase = playing | paused | closed
+
+pub var phase = Phase.playing
+pub var day = Day.monday
+pub var shift = Shift(Day.monday.plan())
 
 // The part of a tick that has passed since the last whole one.
 var spare_ticks = 0.0
 
+pub live bill = Bill(@shift.yard)
+
 pub fn time() -> F64 { F64(@shift.yard.tick) + @spare_ticks }
 
+pub fn start(chosen: Day) {
+  @day = chosen
+  @shift = Shift(chosen.plan())
+  @spare_ticks = 0.0
+  @phase = :playing
+}
+
+pub fn make(move: Move) {
+  if @phase != :playing { return }
+  @shift.apply(move)
+}
+
+// The end of a drag may never be heard, so a pause puts down whatever is held.
+pub fn pause() {
+  if @phase != :playing { return }
+  make(:release)
+  @phase = :paused
+}
+
+pub fn resume() {
+  if @phase == :paused { @phase = :playing }
+}
+
+task pause_when_left {
+  loop {
+    await Window.wait_for(["blur", "visibilitychange"])
+    pause()
+  }
+}
+
 pub fn pass(seconds: F64) {
+  if @phase != :playing { return }
   @spare_ticks += seconds * F64(ticks_per_second)
   while @spare_ticks >= 1.0 {
     @spare_ticks -= 1.0
     @shift.advance()
   }
+
+  if @shift.yard.is_over() { @phase = :closed }
 }

@@ -2,6 +2,7 @@
 import browser
 import ./picture/water { draw_callouts }
 import ./game
+import ./hand
 import ./picture/brush { Brush }
 import ./picture/dogs { draw_gauges, draw_wishes }
 import ./picture/scene { brush_for, draw_yard }
@@ -28,6 +29,17 @@ fn draw(brush: Brush) {
 
 pub view Stage() {
   <div class="stage">
-    <canvas role="img" aria-label="The yard" on.mount={await animate(element)}></canvas>
+    <canvas
+      role="img"
+      aria-label="The yard"
+      class.can-grab={game.phase == :playing and hand.focus is not none}
+      class.grabbing={game.shift.held is not none}
+      on.mount={await animate(element)}
+      on.pointerdown={hand.press(event)}
+      on.pointermove={hand.slide(event)}
+      on.pointerup={hand.lift(event)}
+      on.pointercancel={hand.lift(event)}
+      on.pointerleave={hand.leave()}
+    ></canvas>
   </div>
 }

@@ -1,0 +1,57 @@
+// Steps that the page tests share. Their points are the yard's, whichever way up it's drawn.
+import test_tabs { BrowserTab, css, open_tab, wait }
+import ./rules/geometry { Point, point }
+import ./rules/plan { gate }
+
+// Where things are on Monday.
+pub const puddle = point(215, 320)
+pub const tub = point(450, 270)
+pub const towel = point(660, 320)
+
+pub fn start_monday(width: Int = 900, height: Int = 640) -> BrowserTab {
+  tab = open_tab("/")
+  tab.resize(width, height)
+  tab.set_frame_rate(10)
+  wait(1.5s)
+  tab
+}
+
+pub fn on_canvas(tab: BrowserTab, at: Point) -> (F64, F64) {
+  box = tab.bounding_box(css("canvas"))
+  scale = max(box.width, box.height) / 960.0
+  (x, y) = (F64(at.x) * scale, F64(at.y) * scale)
+  if box.height > box.width { (y, x) } else { (x, y) }
+}
+
+pub fn point_to(tab: BrowserTab, at: Point) {
+  (x, y) = on_canvas(tab, at)
+  tab.point_at(css("canvas"), x, y)
+}
+
+pub fn carry(tab: BrowserTab, from: Point, to: Point) {
+  point_to(tab, from)
+  tab.pointer_down()
+  point_to(tab, to)
+}
+
+pub fn drag(tab: BrowserTab, from: Point, to: Point) {
+  carry(tab, from, to)
+  tab.pointer_up()
+}
+
+pub fn wash(tab: BrowserTab, from: Point, soak: Duration, dry: Duration) {
+  drag(tab, from, tub)
+  wait(soak)
+  drag(tab, tub, towel)
+  wait(dry)
+  drag(tab, towel, gate)
+}
+
+pub fn color(tab: BrowserTab, at: Point) -> Text {
+  (x, y) = on_canvas(tab, at)
+  pixel = tab.color_at(css("canvas"), x, y)
+  "#{pixel.r.hex(2)}{pixel.g.hex(2)}{pixel.b.hex(2)}"
+}
+
+// The clock, the dogs that are home, the takings and the laundry's charges.
+pub fn scores(tab: BrowserTab) -> List<Text> { tab.texts(css(".scoreboard dd")) }

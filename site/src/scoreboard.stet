@@ -1,0 +1,42 @@
+// The figures above the yard, and the dialog that pauses it.
+import icons { Icon }
+import widgets/dialog
+import ./game
+import ./rules/bill { dollars }
+import ./rules/coat { ticks_per_second }
+
+pub view Scoreboard() {
+  live seconds_left =
+    max(game.shift.yard.plan.closing_tick - game.shift.yard.tick, 0).ceil_div(ticks_per_second)
+
+  <header class="scoreboard">
+    <hgroup><h1>{game.day.title}</h1><p>{game.day.motto}</p></hgroup>
+    <dl>
+      <div class.bad={@seconds_left <= 15}>
+        <dt>"Closes in"</dt><dd>"{@seconds_left / 60}:{(@seconds_left % 60).zero_pad(2)}"</dd>
+      </div>
+      <div>
+        <dt>"Home"</dt><dd>"{game.bill.washes.count} of {game.shift.yard.plan.bookings.size}"</dd>
+      </div>
+      <div><dt>"Takings"</dt><dd>{dollars(game.bill.takings())}</dd></div>
+      <div class.bad={game.bill.charges() < 0}>
+        <dt>"Laundry"</dt><dd>{dollars(game.bill.charges())}</dd>
+      </div>
+    </dl>
+    <div class="row">
+      <button class="icon" aria-label="Pause" on.click={game.pause()}>
+        <Icon name={icons.pause}/>
+      </button>
+    </div>
+  </header>
+}
+
+pub view PauseDialog() {
+  <dialog.Dialog aria-label="Paused" on.close={game.resume()}>
+    <h2>"Sit. Stay."</h2>
+    <footer class="row">
+      <button on.click={game.start(game.day)}>"Start over"</button>
+      <button class="primary" autofocus on.click={game.resume()}>"Carry on"</button>
+    </footer>
+  </dialog.Dialog>
+}
