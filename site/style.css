@@ -35,9 +35,23 @@ canvas {
 canvas.can-grab { cursor: grab }
 canvas.grabbing { cursor: grabbing }
 
+/* Its height is fixed, so that the yard doesn't move under a drag when the words change. */
+.advice {
+  grid-area: bottom;
+  display: grid;
+  place-content: center;
+  height: 2.2rem;
+  margin: 0;
+  font-size: 1.05rem;
+  font-weight: 700;
+  line-height: 1.15;
+  text-align: center;
+}
+
 .bad { color: #b92a1c }
 
 @media (max-aspect-ratio: 4 / 5) {
   main { padding: 8px }
+  .advice { font-size: 0.9rem }
   canvas { width: min(100cqw, 66.66cqh); aspect-ratio: 2 / 3 }
 }

@@ -1,4 +1,5 @@
 import ./game
+import ./rules/advice { advice }
 import ./scoreboard { PauseDialog, Scoreboard }
 import ./stage { Stage }
 
@@ -6,6 +7,7 @@ view Page() {
   <main class="light phase-{game.phase.name}">
     <Scoreboard/>
     <Stage/>
+    <p class="advice" role="status">{advice(game.shift.yard)}</p>
     if game.phase == :paused { <PauseDialog/> }
   </main>
 }

@@ -82,3 +82,40 @@ test "on a phone, a wash survives a second finger and an interrupted touch" {
 
   expect scores(tab)[1] == "1 of 6" and not tab.overflows_horizontally(css("html"))
 }
+
+test "the advice leads a new player through a whole wash" {
+  tab = start_monday()
+  for (before, from, during, to) in [
+    ("Biscuit is muddy. Drag Biscuit to a tub.", puddle, "Put Biscuit in a tub.", tub),
+    (
+      "Biscuit is clean. Out of the tub, before that coat overflows!",
+      tub,
+      "Put Biscuit on a towel.",
+      towel,
+    ),
+    ("Biscuit is clean and dry. Off to the gate!", towel, "Take Biscuit to the gate.", gate),
+  ] {
+    expect tab.texts(css(".advice")) == [before]
+    carry(tab, from, to)
+    expect tab.texts(css(".advice")) == [during]
+    tab.pointer_up()
+    wait(5s)
+  }
+}
+
+test "the forecast marks the sheets once for each drop that's then charged for" {
+  tab = start_monday()
+  drag(tab, puddle, tub)
+  wait(200ms)
+  var marks = 0, was_red = false
+  for x in 388..512 by 3 {
+    is_red = color(tab, point(x, 157)) == alarm_red
+    if is_red and not was_red { marks += 1 }
+    was_red = is_red
+  }
+
+  // Three are on the sheet above the tub, and a fourth is on the side of the next one.
+  expect marks == 3 and color(tab, point(614, 166)) == alarm_red
+  wait(10s)
+  expect scores(tab)[3] == "−$0.80"
+}

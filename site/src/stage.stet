@@ -1,5 +1,8 @@
 // The canvas, and the loop that runs the game and draws it.
 import browser
+import ./picture/guides { draw_destinations, draw_forecast, draw_payments, draw_price_tag }
+import ./rules/forecast { Forecast }
+import ./rules/yard { Yard }
 import ./picture/water { draw_callouts }
 import ./game
 import ./hand
@@ -16,15 +19,23 @@ fn animate(canvas: HTMLCanvasElement) {
     now = await Window.next_frame()
     game.pass(min(now - last_frame, longest_frame_ms) / 1000.0)
     last_frame = now
-    if brush_for(canvas) is some(brush) { draw(brush) }
+    if brush_for(canvas) is some(brush) { draw_play(brush, game.shift.yard, game.time()) }
   }
 }
 
-fn draw(brush: Brush) {
-  draw_yard(brush, game.shift.yard, game.time())
-  draw_wishes(brush, game.shift.yard, game.time())
-  draw_callouts(brush, game.shift.yard.ledger, game.time())
-  draw_gauges(brush, game.shift.yard, game.time())
+fn draw_play(brush: Brush, yard: Yard, time: F64) {
+  draw_yard(brush, yard, time)
+  draw_wishes(brush, yard, time)
+  if hand.focus is some(:dog(number)) {
+    (dog, outlook) = (yard.dogs[number], Forecast(yard, number))
+    if dog.place == :held { draw_destinations(brush, yard, dog, time) }
+    draw_forecast(brush, yard, outlook)
+    draw_price_tag(brush, dog, outlook)
+  }
+
+  draw_payments(brush, yard, time)
+  draw_callouts(brush, yard.ledger, time)
+  draw_gauges(brush, yard, time)
 }
 
 pub view Stage() {

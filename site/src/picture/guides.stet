@@ -1,0 +1,77 @@
+// What helps the player decide: where a dog should go, and where its spray would land.
+import browser
+import ../rules/bill { dollars, tip_cents }
+import ../rules/dog { Dog }
+import ../rules/forecast { Forecast }
+import ../rules/geometry { point }
+import ../rules/plan { gate, yard_height, yard_width }
+import ../rules/yard { Yard }
+import ./brush { Brush, alarm_red, gold, white }
+
+pub fn draw_destinations(brush: Brush, yard: Yard, dog: Dog, time: F64) {
+  stations = match dog.need() {
+    :tub => yard.plan.tubs
+    :towel => yard.plan.towels
+    :gate => [gate]
+  }
+
+  for at in stations {
+    if yard.dogs.any(other => other.at == at and other.place is :tub | :towel) { continue }
+    brush.at(at, () => {
+      brush.pen.set_line_dash([10.0, 12.0])
+      brush.pen.line_dash_offset = -time / 2.0
+      brush.ring(59.5, white, 5.0)
+    })
+  }
+}
+
+// A streak is red if it ends on a sheet, and gold if it helps to set off another dog.
+pub fn draw_forecast(brush: Brush, yard: Yard, forecast: Forecast) {
+  for streak in forecast.streaks {
+    (color, width) = match streak.target {
+      :sheet(_) => (alarm_red, 2.4)
+      :dog(number) if forecast.set_off.has(number) => (gold, 3.0)
+      else => ("rgb(255 255 255 / 0.6)", 1.4)
+    }
+
+    end = brush.place(streak.to)
+    brush.line(brush.place(streak.from), end, color, width)
+    brush.disc(end.0, end.1, width + 1.8, color)
+  }
+
+  for number in forecast.set_off {
+    other = yard.dogs[number]
+    brush.at(other.at, () => brush.ring(F64(other.breed.radius) + 8.0, gold, 4.0))
+  }
+}
+
+pub fn draw_price_tag(brush: Brush, dog: Dog, forecast: Forecast) {
+  damage = forecast.damage()
+  words = if damage > 0 { "{dog.name} {dollars(-damage)}" } else { dog.name }
+  (x, y) = brush.place(dog.at)
+  (width, _) = brush.place(point(yard_width, yard_height))
+  gap = F64(dog.breed.radius) + 27.0
+  brush.label(
+    words,
+    x.clamp(80.0, width - 80.0),
+    if y < 90.0 { y + gap } else { y - gap },
+    18.0,
+    if damage > 0 { "#ffb9ae" } else { white },
+    edge: 5.0,
+  )
+}
+
+// What an owner pays floats up from the gate.
+pub fn draw_payments(brush: Brush, yard: Yard, time: F64) {
+  (x, y) = brush.place(gate)
+  for dog in yard.dogs {
+    :home(since) = dog.place else continue
+    age = (time - F64(since)) / 90.0
+    if age >= 1.0 { continue }
+    paid = dog.breed.fee_cents + if dog.has_earned_tip() { tip_cents } else { 0 }
+    brush.faded(
+      3.0 - age * 3.0,
+      () => brush.label("+{dollars(paid)}", x, y - 50.0 - age * 50.0, 26.0, gold, edge: 6.0),
+    )
+  }
+}

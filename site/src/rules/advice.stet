@@ -1,0 +1,40 @@
+// One sentence about whichever dog most needs the player.
+import ./dog { Dog, Place }
+import ./shift { is_at_gate }
+import ./yard { Yard }
+
+pub fn advice(yard: Yard) -> Text {
+  if not yard.is_open() { return "Closing time. Let the last drops land." }
+  most_urgent = yard.dogs.filter_map(dog => advice_about(yard, dog)).min_by(found => found.0)
+  (_, words) = most_urgent
+    else return "A dog shakes when its wetness passes its limit. Pick one up to see where the spray would go."
+  words
+}
+
+// The lower its number, the more urgent the advice.
+fn advice_about(yard: Yard, dog: Dog) -> (Int, Text)? {
+  name = dog.name
+  if dog.coat.wind_up is not none {
+    return (0, "{name} is about to shake! Get clear of the sheets!")
+  }
+
+  has_tub = occupants(yard, :tub) < yard.plan.tubs.size
+  has_towel = occupants(yard, :towel) < yard.plan.towels.size
+  match (dog.place, dog.need()) {
+    (:home(_), _) => none
+    (:held, :gate) => (1, "Take {name} to the gate.")
+    (:held, _) if is_at_gate(dog) => (1, "{name} can only go home clean and dry.")
+    (:held, :tub) if has_tub => (1, "Put {name} in a tub.")
+    (:held, :towel) if has_towel => (1, "Put {name} on a towel.")
+    (:held, _) => (1, "{name} has to wait. Find a spot where no red line reaches a sheet.")
+    (:tub, :towel) => (2, "{name} is clean. Out of the tub, before that coat overflows!")
+    (_, :gate) => (3, "{name} is clean and dry. Off to the gate!")
+    (:grass | :puddle, :towel) if has_towel => (4, "There's a towel free for {name}.")
+    (:grass | :puddle | :trotting(_), :tub) if has_tub =>
+      (5, "{name} is muddy. Drag {name} to a tub.")
+    (:puddle, _) => (6, "{name} is soaking up the puddle. Park {name} on the grass.")
+    else => none
+  }
+}
+
+fn occupants(yard: Yard, place: Place) -> Size { yard.dogs.count(dog => dog.place == place) }
