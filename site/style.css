@@ -48,10 +48,22 @@ canvas.grabbing { cursor: grabbing }
   text-align: center;
 }
 
+.phase-closed { grid-template: "top side" auto "stage side" minmax(0, 1fr) "bottom side" auto / minmax(0, 1fr) 21.5rem }
+.side { grid-area: side; display: grid; align-content: safe center; gap: 14px; padding: 4px; overflow-y: auto }
+.actions { display: flex; flex-wrap: wrap; gap: 10px }
+.actions button { flex: 1 1 auto }
+.actions .primary { width: 100%; min-height: 3rem; font-size: 1.1rem }
+
+button:not(table *) { border: 2px solid var(--ink); box-shadow: 0 2px 0 var(--ink); font-weight: 700; min-height: 2.4rem }
+button:not(table *, .primary) { background: var(--paper); color: var(--ink) }
+button:not(table *, .primary):hover { background: #fff2c9 }
+button.icon { width: 2.4rem; flex: none }
+
 .bad { color: #b92a1c }
 
 @media (max-aspect-ratio: 4 / 5) {
   main { padding: 8px }
   .advice { font-size: 0.9rem }
   canvas { width: min(100cqw, 66.66cqh); aspect-ratio: 2 / 3 }
+  .phase-closed { grid-template: "side" auto "top" auto "stage" 66dvh "bottom" auto / minmax(0, 1fr); height: auto }
 }

@@ -4,6 +4,9 @@ import ./rules/coat { ticks_per_second }
 import ./rules/shift { Move, Shift }
 import ./rules/week { Day }
 
+// The bill waits this long, so that the last dog is seen to leave.
+const lingering_seconds = 0.8
+
 pub type Phase = playing | paused | closed
 
 pub var phase = Phase.playing
@@ -12,6 +15,7 @@ pub var shift = Shift(Day.monday.plan())
 
 // The part of a tick that has passed since the last whole one.
 var spare_ticks = 0.0
+var seconds_over = 0.0
 
 pub live bill = Bill(@shift.yard)
 
@@ -21,6 +25,7 @@ pub fn start(chosen: Day) {
   @day = chosen
   @shift = Shift(chosen.plan())
   @spare_ticks = 0.0
+  @seconds_over = 0.0
   @phase = :playing
 }
 
@@ -55,5 +60,6 @@ pub fn pass(seconds: F64) {
     @shift.advance()
   }
 
-  if @shift.yard.is_over() { @phase = :closed }
+  if @shift.yard.is_over() { @seconds_over += seconds }
+  if @seconds_over >= lingering_seconds { @phase = :closed }
 }

@@ -1,6 +1,6 @@
 // What helps the player decide: where a dog should go, and where its spray would land.
 import browser
-import ../rules/bill { dollars, tip_cents }
+import ../rules/bill { dollars, payment }
 import ../rules/dog { Dog }
 import ../rules/forecast { Forecast }
 import ../rules/geometry { point }
@@ -68,7 +68,7 @@ pub fn draw_payments(brush: Brush, yard: Yard, time: F64) {
     :home(since) = dog.place else continue
     age = (time - F64(since)) / 90.0
     if age >= 1.0 { continue }
-    paid = dog.breed.fee_cents + if dog.has_earned_tip() { tip_cents } else { 0 }
+    paid = payment(dog)
     brush.faded(
       3.0 - age * 3.0,
       () => brush.label("+{dollars(paid)}", x, y - 50.0 - age * 50.0, 26.0, gold, edge: 6.0),

@@ -1,4 +1,6 @@
 // The day's money, all in cents.
+import fields
+import ./dog { Dog }
 import ./ledger { mud_cents, water_cents }
 import ./yard { Yard }
 
@@ -44,4 +46,24 @@ pub fn stars(total: Int, goal: Int) -> Size { star_totals(goal).count(needed => 
 pub fn dollars(cents: Int) -> Text {
   sign = if cents < 0 { "−" } else { "" }
   "{sign}${cents.abs() / 100}.{(cents.abs() % 100).zero_pad(2)}"
+}
+
+// One dog's part in the day. `set_off` counts the shakes that are credited to its splashes.
+pub data Account { name: Text, shakes: Int = 0, set_off: Int = 0, paid: Int, damage: Int = 0 }
+pub Account is fields.Fields
+
+pub fn payment(dog: Dog) -> Int {
+  if not dog.is_home() { return 0 }
+  dog.breed.fee_cents + if dog.has_earned_tip() { tip_cents } else { 0 }
+}
+
+pub fn accounts(yard: Yard) -> List<Account> {
+  var all = yard.dogs.map(dog => Account { name: dog.name, paid: payment(dog) })
+  for number, shake in yard.ledger.shakes {
+    all[shake.dog].shakes += 1
+    all[shake.dog].damage += yard.ledger.damage_by(number)
+    if shake.trigger() is some(trigger) { all[yard.ledger.shakes[trigger].dog].set_off += 1 }
+  }
+
+  all
 }

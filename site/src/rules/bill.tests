@@ -28,3 +28,11 @@ test "a bill adds fees, tips and spotless sheets, and takes off each drop on a s
 
 expect [-1, 499, 500, 799, 800, 999, 1000].map(total => stars(total, 1000)) == [0, 0, 1, 1, 2, 2, 3]
 expect [0, 5, -40, 12_345].map(dollars) == ["$0.00", "$0.05", "−$0.40", "$123.45"]
+
+test "a shake that's set off counts against the dog that splashed" {
+  var day = Yard(small_plan)
+  add_dog(edit day, :sheepdog, 100, 100, wetness: 65)
+  add_dog(edit day, :pug, 180, 100, wetness: 12)
+  run(edit day, 300)
+  expect accounts(day).map(account => (account.shakes, account.set_off)) == [(1, 1), (1, 0)]
+}

@@ -1,0 +1,64 @@
+// Whole days, and what's shown at their end.
+import test_tabs { BrowserTab, css, wait }
+import ./player { drag, puddle, scores, start_monday, towel, tub, wash }
+import ./rules/geometry { point }
+import ./rules/plan { gate }
+
+with test_tabs
+
+// Every dog goes home, but Pickle is forgotten in the tub, and splashes Moose in the next one.
+fn play_monday() -> BrowserTab {
+  tab = start_monday()
+  wash(tab, puddle, 5s, 4s)
+  wait(4s)
+  lower_tub = point(450, 376)
+  drag(tab, point(295, 320), lower_tub)
+  drag(tab, puddle, tub)
+  wait(9.5s)
+  for from in [lower_tub, tub] {
+    drag(tab, from, if from == tub { point(700, 450) } else { towel })
+  }
+
+  wait(2s)
+  drag(tab, towel, gate)
+  drag(tab, point(700, 450), towel)
+  wait(6s)
+  drag(tab, towel, gate)
+  wait(500ms)
+  drag(tab, point(303, 320), point(100, 560))
+  drag(tab, point(242, 395), point(250, 560))
+  wash(tab, puddle, 4.1s, 3s)
+  wash(tab, point(250, 560), 5.1s, 5s)
+  wash(tab, point(100, 560), 6.6s, 9s)
+  wait(1s)
+  tab
+}
+
+test "the bill and the dogs' accounts add up, and the next day starts afresh" {
+  set_time_limit(120s)
+  tab = play_monday()
+
+  // One dog of each breed pays 6 + 8 + 9 + 11 + 13 + 16, and Waffles waited too long for a tip.
+  expect tab.texts(css(".receipt dl > div")) == [
+    "Dogs sent home ×6 $63.00",
+    "Tips for speed ×5 $10.00",
+    "Spotless sheets ×0 $0.00",
+    "Water spots ×15 −$3.00",
+    "Mud spots ×0 $0.00",
+    "Total $70.00",
+  ]
+  expect tab.count(css(".receipt .earned")) == 2 and tab.is_visible("The next star is at $75.00.")
+
+  tab.click("Dog by dog")
+  expect tab.texts(css("tbody tr")) == [
+    "Moose 1 1 $15.00 $2.40",
+    "Pickle 2 1 $8.00 $0.60",
+    "Biscuit 0 0 $11.00 $0.00",
+    "Duchess 0 0 $10.00 $0.00",
+    "Waffles 0 0 $16.00 $0.00",
+    "Gus 0 0 $13.00 $0.00",
+  ]
+  tab.click("Close")
+  tab.click("On to Tuesday")
+  expect scores(tab) == ["1:40", "0 of 9", "$0.00", "$0.00"]
+}

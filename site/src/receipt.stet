@@ -1,0 +1,83 @@
+// The bill that ends a day.
+import extra/data_table { column }
+import widgets/dialog
+import ./game
+import ./rules/bill { Line, accounts, dollars, star_totals, stars }
+
+pub view Receipt() {
+  var shows_accounts = false
+  live total = game.bill.total()
+
+  <aside class="side">
+    <section class="receipt" aria-label="The bill">
+      <h2>"{game.day.title}'s bill"</h2>
+      <p class="muted">"Suds & Paws, and the Snow White Laundry"</p>
+      <dl>
+        <Charge label="Dogs sent home" line={game.bill.washes}/>
+        <Charge label="Tips for speed" line={game.bill.tips}/>
+        <Charge label="Spotless sheets" line={game.bill.spotless}/>
+        <Charge label="Water spots" line={game.bill.water}/>
+        <Charge label="Mud spots" line={game.bill.mud}/>
+        <div class="total"><dt>"Total"</dt><dd class.bad={@total < 0}>{dollars(@total)}</dd></div>
+      </dl>
+      <Stars count={stars(@total, game.day.goal_cents)}/>
+      <p class="verdict">
+        if star_totals(game.day.goal_cents).first_where(needed => needed > @total) is some(needed) {
+          "The next star is at {dollars(needed)}."
+        } else {
+          "Who's a good groomer? You are."
+        }
+      </p>
+    </section>
+    <div class="actions">
+      if game.day.next() is some(next) {
+        <button class="primary" on.click={game.start(next)}>"On to {next.title}"</button>
+      }
+      <button on.click={game.start(game.day)}>"Try again"</button>
+      <button on.click={@shows_accounts = true}>"Dog by dog"</button>
+    </div>
+    if @shows_accounts { <Accounts on.close={@shows_accounts = false}/> }
+  </aside>
+}
+
+view Charge(label: Str, line: Line) {
+  <div>
+    <dt>"{label} ×{line.count}"</dt><dd class.bad={line.cents < 0}>{dollars(line.cents)}</dd>
+  </div>
+}
+
+pub view Stars(count: Size) {
+  <span class="stars" role="img" aria-label="{count} of 3 stars">
+    for star in 0..3 { <span class.earned={star < count}>"★"</span> }
+  </span>
+}
+
+view Accounts(on.close) {
+  live columns = [
+    column("name", "Dog"),
+    column("shakes", "Shakes", numeric: true),
+    column("set_off", "Set off", numeric: true),
+    column("paid", "Paid", numeric: true),
+    column("damage", "Damage", numeric: true),
+  ]
+  live table = data_table.table(
+    accounts(game.shift.yard),
+    account => account.name,
+    @columns,
+    default_sort: "-damage",
+  )
+
+  <dialog.Dialog aria-label="Dog by dog" on.close={on.close()}>
+    <h2>"Dog by dog"</h2>
+    <data_table.Table table={@table} label="Dogs" cards={false} style.max-height="60vh">
+      view cell(account, field) {
+        match field {
+          "paid" => "{dollars(account.paid)}"
+          "damage" => "{dollars(account.damage)}"
+          else => "{@table.cell_text(account, field)}"
+        }
+      }
+    </data_table.Table>
+    <footer class="row"><button on.click={on.close()}>"Close"</button></footer>
+  </dialog.Dialog>
+}
