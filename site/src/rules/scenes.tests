@@ -1,7 +1,9 @@
 // Small yards for the tests of the rules.
+import random
 import ./dog { Breed, Dog }
 import ./geometry { point }
 import ./plan { Booking, Plan, sheet_at }
+import ./shift { Move, Shift }
 import ./yard { Yard }
 
 pub const tub = point(300, 500)
@@ -26,4 +28,15 @@ pub fn add_dog(edit yard: Yard, breed: Breed, x: Int, y: Int, wetness: Int = 0) 
 
 pub fn run(edit yard: Yard, ticks: Int) {
   for _ in 0..ticks { yard.advance() }
+}
+
+// Now and then, a move at random.
+pub fn fidget(shift: Shift, edit rng: random.Rng) -> Move? {
+  match rng.below(60) {
+    0 => :grab(try rng.choice(shift.items()))
+    1 => :carry(point(rng.below(1100) - 70, rng.below(800) - 80))
+    2 => :carry(try rng.choice(shift.yard.plan.tubs + shift.yard.plan.puddles))
+    3 => :release
+    else => none
+  }
 }

@@ -2,6 +2,7 @@
 // compares the yard before and after each tick, and works out its own geometry.
 import random
 import ./coat { Source }
+import ./scenes { fidget }
 import ./shift { Shift }
 import ./spray { Drop, Target }
 import ./yard { Yard }
@@ -77,24 +78,12 @@ fn refereed_tick(edit shift: Shift, edit overflows: Map<Int, (Int, Source)>) {
   }
 }
 
-fn fidget(edit shift: Shift, edit rng: random.Rng) {
-  match rng.below(60) {
-    0 => if rng.choice(shift.items()) is some(item) { shift.apply(:grab(item)) }
-    1 => shift.apply(:carry(point(rng.below(1100) - 70, rng.below(800) - 80)))
-    2 => if rng.choice(shift.yard.plan.tubs + shift.yard.plan.puddles) is some(at) {
-      shift.apply(:carry(at))
-    }
-    3 => shift.apply(:release)
-    else => {}
-  }
-}
-
 test "the three rules hold all day, whatever the hand does" {
   set_time_limit(120s)
   var shift = Shift(each(Day.all).plan()), rng = random.new(each(1..=3))
   var overflows = Map<Int, (Int, Source)>()
   while not shift.yard.is_over() {
-    fidget(edit shift, edit rng)
+    if fidget(shift, edit rng) is some(move) { shift.apply(move) }
     refereed_tick(edit shift, edit overflows)
   }
 

@@ -1,0 +1,36 @@
+import random
+import ./scenes { fidget }
+import ./week { Day }
+
+test "wherever it's wound to, a replay has the dogs and the drops just as they were" {
+  set_time_limit(120s)
+  var played = Shift(each(Day.monday, Day.tuesday).plan()), rng = random.new(each(1..=3))
+  var moves = List<TimedMove>(), history = List<Yard>()
+  while played.yard.tick < played.yard.plan.closing_tick + 1200 {
+    history.push(Yard { ..played.yard, ledger: ledger.Ledger() })
+    for _ in 0..2 {
+      move = fidget(played, edit rng) else continue
+      moves.push(TimedMove { tick: played.yard.tick, move })
+      played.apply(move)
+    }
+
+    played.advance()
+  }
+
+  chain = played.yard.ledger.worst_chain() else panic("a day of fidgeting has a chain")
+  var replay = Replay(played.yard, moves, chain)
+  var tick = replay.first_tick
+  for turn in 0..60 {
+    tick = if turn % 3 == 0 {
+      rng.between(replay.first_tick, replay.last_tick)
+    } else {
+      min(tick + 1, replay.last_tick)
+    }
+
+    replay.seek(tick)
+    expect Yard { ..replay.shift.yard, ledger: ledger.Ledger() } == history[tick]
+  }
+
+  replay.seek(replay.last_tick)
+  expect replay.shift.yard.ledger.chain(chain.shakes[0]) == chain
+}
