@@ -1,4 +1,6 @@
 import ./game
+import ./playback
+import ./replay_panel { ReplayControls, ReplayHeading }
 import ./receipt { Receipt }
 import ./rules/advice { advice }
 import ./scoreboard { PauseDialog, Scoreboard }
@@ -12,7 +14,13 @@ view Page() {
         <Scoreboard/>
         <p class="advice" role="status">{advice(game.shift.yard)}</p>
       }
-      :closed => <Receipt/>
+      :closed => {
+        <ReplayHeading/>
+        <Receipt/>
+        if playback.reel is some(reel) {
+          <ReplayControls first_tick={reel.first_tick} last_tick={reel.last_tick}/>
+        }
+      }
     }
     if game.phase == :paused { <PauseDialog/> }
   </main>

@@ -62,3 +62,27 @@ test "the bill and the dogs' accounts add up, and the next day starts afresh" {
   tab.click("On to Tuesday")
   expect scores(tab) == ["1:40", "0 of 9", "$0.00", "$0.00"]
 }
+
+test "the worst chain is listed with its credits, and replayed at a third of the speed" {
+  set_time_limit(120s)
+  tab = play_monday()
+  expect tab.is_visible("Pickle started it: 3 shakes, and $3.00 of laundry.")
+  expect tab.texts(css("#links li")) == [
+    "1. Pickle −$0.20 Soaked in the tub",
+    "2. Moose −$2.40 Splashed by Pickle (1)",
+    "3. Pickle −$0.40 Splashed by Moose (2)",
+  ]
+
+  // The slider holds the replay where it's put.
+  tab.type("Replay position", "30")
+  wait(1s)
+  expect tab.value("Replay position") == "30" and tab.texts(css(".current strong")) == ["1. Pickle"]
+  tab.click("Play the replay")
+  wait(4.5s)
+  expect tab.value("Replay position") == "120" and tab.texts(css(".current strong")) == ["2. Moose"]
+
+  tab.click(css("#links button", showing: "3. Pickle"))
+  expect tab.texts(css(".current strong")) == ["3. Pickle"]
+  wait(9s)
+  expect tab.texts(css(".current strong")) == ["1. Pickle"]
+}

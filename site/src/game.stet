@@ -1,4 +1,6 @@
 // The state of the game, and the passing of its time.
+import ./playback
+import ./rules/replay { TimedMove }
 import ./rules/bill { Bill }
 import ./rules/coat { ticks_per_second }
 import ./rules/shift { Move, Shift }
@@ -12,6 +14,7 @@ pub type Phase = playing | paused | closed
 pub var phase = Phase.playing
 pub var day = Day.monday
 pub var shift = Shift(Day.monday.plan())
+var moves: List<TimedMove> = []
 
 // The part of a tick that has passed since the last whole one.
 var spare_ticks = 0.0
@@ -24,6 +27,7 @@ pub fn time() -> F64 { F64(@shift.yard.tick) + @spare_ticks }
 pub fn start(chosen: Day) {
   @day = chosen
   @shift = Shift(chosen.plan())
+  @moves = []
   @spare_ticks = 0.0
   @seconds_over = 0.0
   @phase = :playing
@@ -31,6 +35,7 @@ pub fn start(chosen: Day) {
 
 pub fn make(move: Move) {
   if @phase != :playing { return }
+  @moves.push(TimedMove { tick: @shift.yard.tick, move })
   @shift.apply(move)
 }
 
@@ -53,7 +58,14 @@ task pause_when_left {
 }
 
 pub fn pass(seconds: F64) {
-  if @phase != :playing { return }
+  match @phase {
+    :playing => work(seconds)
+    :paused => {}
+    :closed => playback.pass(seconds)
+  }
+}
+
+fn work(seconds: F64) {
   @spare_ticks += seconds * F64(ticks_per_second)
   while @spare_ticks >= 1.0 {
     @spare_ticks -= 1.0
@@ -61,5 +73,10 @@ pub fn pass(seconds: F64) {
   }
 
   if @shift.yard.is_over() { @seconds_over += seconds }
-  if @seconds_over >= lingering_seconds { @phase = :closed }
+  if @seconds_over >= lingering_seconds { close() }
+}
+
+fn close() {
+  playback.load(@shift.yard, @moves)
+  @phase = :closed
 }

@@ -6,6 +6,8 @@ import ./rules/yard { Yard }
 import ./picture/water { draw_callouts }
 import ./game
 import ./hand
+import ./playback
+import ./picture/spotlight { draw_replay }
 import ./picture/brush { Brush }
 import ./picture/dogs { draw_gauges, draw_wishes }
 import ./picture/scene { brush_for, draw_yard }
@@ -19,7 +21,17 @@ fn animate(canvas: HTMLCanvasElement) {
     now = await Window.next_frame()
     game.pass(min(now - last_frame, longest_frame_ms) / 1000.0)
     last_frame = now
-    if brush_for(canvas) is some(brush) { draw_play(brush, game.shift.yard, game.time()) }
+    if brush_for(canvas) is some(brush) { draw(brush) }
+  }
+}
+
+fn draw(brush: Brush) {
+  if game.phase != :closed {
+    draw_play(brush, game.shift.yard, game.time())
+  } else if playback.reel is some(reel) {
+    draw_replay(brush, reel, playback.time)
+  } else {
+    draw_yard(brush, game.shift.yard, game.time())
   }
 }
 

@@ -1,0 +1,43 @@
+// The state of the slow replay, which goes round until it's paused.
+import ./rules/coat { ticks_per_second }
+import ./rules/replay { Replay, TimedMove }
+import ./rules/yard { Yard }
+
+const slowdown = 3.0
+
+// There's none after a day without a shake.
+pub var reel: Replay? = none
+pub var time = 0.0
+pub var is_running = false
+
+pub fn load(ended: Yard, moves: [TimedMove]) {
+  @reel = ended.ledger.worst_chain().map(chain => Replay(ended, moves, chain))
+  play_from(0)
+}
+
+pub fn pass(seconds: F64) {
+  last_tick = @reel?.last_tick else return
+  if not @is_running { return }
+  wind_to(
+    if @time < F64(last_tick) { @time + seconds * F64(ticks_per_second) / slowdown } else { 0.0 }
+  )
+}
+
+pub fn toggle() { @is_running = not @is_running }
+
+pub fn play_from(tick: Int) {
+  wind_to(F64(tick))
+  @is_running = true
+}
+
+pub fn hold_at(tick: Int) {
+  wind_to(F64(tick))
+  @is_running = false
+}
+
+fn wind_to(wanted: F64) {
+  if edit @reel is some(reel) {
+    @time = wanted.clamp(F64(reel.first_tick), F64(reel.last_tick))
+    reel.seek(@time.floor().to_int_clamped())
+  }
+}
