@@ -48,7 +48,7 @@ canvas.grabbing { cursor: grabbing }
   text-align: center;
 }
 
-.phase-closed { grid-template: "top side" auto "stage side" minmax(0, 1fr) "bottom side" auto / minmax(0, 1fr) 21.5rem }
+.phase-menu, .phase-closed { grid-template: "top side" auto "stage side" minmax(0, 1fr) "bottom side" auto / minmax(0, 1fr) 21.5rem }
 .side { grid-area: side; display: grid; align-content: safe center; gap: 14px; padding: 4px; overflow-y: auto }
 .actions { display: flex; flex-wrap: wrap; gap: 10px }
 .actions button { flex: 1 1 auto }
@@ -66,4 +66,6 @@ button.icon { width: 2.4rem; flex: none }
   .advice { font-size: 0.9rem }
   canvas { width: min(100cqw, 66.66cqh); aspect-ratio: 2 / 3 }
   .phase-closed { grid-template: "side" auto "top" auto "stage" 66dvh "bottom" auto / minmax(0, 1fr); height: auto }
+  .phase-menu { grid-template: "top" auto "stage" 66vw "side" auto "bottom" auto / minmax(0, 1fr); height: auto }
+  .phase-menu canvas { width: 100cqw; aspect-ratio: 3 / 2 }
 }

@@ -1,4 +1,5 @@
 import ./game
+import ./menu { Menu }
 import ./playback
 import ./replay_panel { ReplayControls, ReplayHeading }
 import ./receipt { Receipt }
@@ -10,6 +11,7 @@ view Page() {
   <main class="light phase-{game.phase.name}">
     <Stage/>
     match game.phase {
+      :menu => <Menu/>
       :playing | :paused => {
         <Scoreboard/>
         <p class="advice" role="status">{advice(game.shift.yard)}</p>

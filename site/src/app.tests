@@ -1,4 +1,4 @@
-import test_tabs { BrowserTab, css, wait }
+import test_tabs { BrowserTab, css, open_tab, wait }
 import ./player {
   carry, color, drag, on_canvas, point_to, puddle, scores, start_monday, towel, tub, wash,
 }
@@ -118,4 +118,20 @@ test "the forecast marks the sheets once for each drop that's then charged for" 
   expect marks == 3 and color(tab, point(614, 166)) == alarm_red
   wait(10s)
   expect scores(tab)[3] == "−$0.80"
+}
+
+test "the menu shows saved bests, suggests the first day without a star, and opens any day" {
+  tab = open_tab("/")
+  expect tab.is_visible("Open up on Monday")
+  tab.store(:local, "wet-dogs.records", `{"best": {"monday": 6000, "tuesday": -120}}`)
+  expect tab.texts(css(".days small:last-child"))
+    == ["Best $60.00", "Best −$1.20", "11 dogs", "15 dogs", "17 dogs"]
+  expect tab.count(css(".earned")) == 2 and tab.is_visible("Open up on Tuesday")
+  tab.click(css(".days button", showing: "Friday"))
+  expect scores(tab) == ["2:15", "0 of 17", "$0.00", "$0.00"]
+
+  // A day that's abandoned sets no record.
+  tab.click("Pause")
+  tab.click("Menu")
+  expect tab.is_visible("17 dogs")
 }

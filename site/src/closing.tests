@@ -1,5 +1,5 @@
 // Whole days, and what's shown at their end.
-import test_tabs { BrowserTab, css, wait }
+import test_tabs { BrowserTab, css, open_blank_tab, wait }
 import ./player { drag, puddle, scores, start_monday, towel, tub, wash }
 import ./rules/geometry { point }
 import ./rules/plan { gate }
@@ -85,4 +85,15 @@ test "the worst chain is listed with its credits, and replayed at a third of the
   expect tab.texts(css(".current strong")) == ["3. Pickle"]
   wait(9s)
   expect tab.texts(css(".current strong")) == ["1. Pickle"]
+}
+
+test "a day's total is kept over a reload, unless there's a better one" {
+  set_time_limit(120s)
+  (earlier, best) = each((6999, "Best $70.00"), (7001, "Best $70.01"))
+  other_tab = open_blank_tab()
+  other_tab.store(:local, "wet-dogs.records", "\{\"best\": \{\"monday\": {earlier}}}")
+  tab = play_monday()
+  tab.click("Menu")
+  tab.reload()
+  expect tab.is_visible(best)
 }

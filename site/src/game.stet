@@ -1,19 +1,23 @@
 // The state of the game, and the passing of its time.
 import ./playback
+import ./saved
+import ./rules/demo { demo_ticks, demo_yard }
 import ./rules/replay { TimedMove }
 import ./rules/bill { Bill }
 import ./rules/coat { ticks_per_second }
 import ./rules/shift { Move, Shift }
 import ./rules/week { Day }
+import ./rules/yard { Yard }
 
 // The bill waits this long, so that the last dog is seen to leave.
 const lingering_seconds = 0.8
 
-pub type Phase = playing | paused | closed
+pub type Phase = menu | playing | paused | closed
 
-pub var phase = Phase.playing
+pub var phase = Phase.menu
 pub var day = Day.monday
 pub var shift = Shift(Day.monday.plan())
+pub var accident = demo_yard()
 var moves: List<TimedMove> = []
 
 // The part of a tick that has passed since the last whole one.
@@ -22,7 +26,7 @@ var seconds_over = 0.0
 
 pub live bill = Bill(@shift.yard)
 
-pub fn time() -> F64 { F64(@shift.yard.tick) + @spare_ticks }
+pub fn time_in(yard: Yard) -> F64 { F64(yard.tick) + @spare_ticks }
 
 pub fn start(chosen: Day) {
   @day = chosen
@@ -32,6 +36,8 @@ pub fn start(chosen: Day) {
   @seconds_over = 0.0
   @phase = :playing
 }
+
+pub fn show_menu() { @phase = :menu }
 
 pub fn make(move: Move) {
   if @phase != :playing { return }
@@ -59,24 +65,33 @@ task pause_when_left {
 
 pub fn pass(seconds: F64) {
   match @phase {
+    :menu => demonstrate(seconds)
     :playing => work(seconds)
     :paused => {}
     :closed => playback.pass(seconds)
   }
 }
 
-fn work(seconds: F64) {
-  @spare_ticks += seconds * F64(ticks_per_second)
-  while @spare_ticks >= 1.0 {
-    @spare_ticks -= 1.0
-    @shift.advance()
-  }
+fn whole_ticks(seconds: F64) -> Int {
+  due = @spare_ticks + seconds * F64(ticks_per_second)
+  @spare_ticks = due - due.floor()
+  due.floor().to_int_clamped()
+}
 
+fn demonstrate(seconds: F64) {
+  if Window.matches_media("(prefers-reduced-motion: reduce)") { return }
+  for _ in 0..whole_ticks(seconds) { @accident.advance() }
+  if @accident.tick >= demo_ticks { @accident = demo_yard() }
+}
+
+fn work(seconds: F64) {
+  for _ in 0..whole_ticks(seconds) { @shift.advance() }
   if @shift.yard.is_over() { @seconds_over += seconds }
   if @seconds_over >= lingering_seconds { close() }
 }
 
 fn close() {
+  saved.record(@day, @bill.total())
   playback.load(@shift.yard, @moves)
   @phase = :closed
 }

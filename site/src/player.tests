@@ -12,7 +12,9 @@ pub fn start_monday(width: Int = 900, height: Int = 640) -> BrowserTab {
   tab = open_tab("/")
   tab.resize(width, height)
   tab.set_frame_rate(10)
-  wait(1.5s)
+  wait(100ms)
+  tab.click(css(".days button", showing: "Monday"))
+  wait(1.4s)
   tab
 }
 

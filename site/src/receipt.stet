@@ -35,6 +35,7 @@ pub view Receipt() {
       }
       <button on.click={game.start(game.day)}>"Try again"</button>
       <button on.click={@shows_accounts = true}>"Dog by dog"</button>
+      <button on.click={game.show_menu()}>"Menu"</button>
     </div>
     if @shows_accounts { <Accounts on.close={@shows_accounts = false}/> }
   </aside>

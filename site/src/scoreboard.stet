@@ -35,6 +35,7 @@ pub view PauseDialog() {
   <dialog.Dialog aria-label="Paused" on.close={game.resume()}>
     <h2>"Sit. Stay."</h2>
     <footer class="row">
+      <button on.click={game.show_menu()}>"Menu"</button>
       <button on.click={game.start(game.day)}>"Start over"</button>
       <button class="primary" autofocus on.click={game.resume()}>"Carry on"</button>
     </footer>

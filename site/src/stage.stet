@@ -2,6 +2,7 @@
 import browser
 import ./picture/guides { draw_destinations, draw_forecast, draw_payments, draw_price_tag }
 import ./rules/forecast { Forecast }
+import ./rules/shift { Item }
 import ./rules/yard { Yard }
 import ./picture/water { draw_callouts }
 import ./game
@@ -26,19 +27,22 @@ fn animate(canvas: HTMLCanvasElement) {
 }
 
 fn draw(brush: Brush) {
-  if game.phase != :closed {
-    draw_play(brush, game.shift.yard, game.time())
+  if game.phase == :menu {
+    draw_play(brush, game.accident, none)
+  } else if game.phase != :closed {
+    draw_play(brush, game.shift.yard, hand.focus)
   } else if playback.reel is some(reel) {
     draw_replay(brush, reel, playback.time)
   } else {
-    draw_yard(brush, game.shift.yard, game.time())
+    draw_yard(brush, game.shift.yard, game.time_in(game.shift.yard))
   }
 }
 
-fn draw_play(brush: Brush, yard: Yard, time: F64) {
+fn draw_play(brush: Brush, yard: Yard, focus: Item?) {
+  time = game.time_in(yard)
   draw_yard(brush, yard, time)
   draw_wishes(brush, yard, time)
-  if hand.focus is some(:dog(number)) {
+  if focus is some(:dog(number)) {
     (dog, outlook) = (yard.dogs[number], Forecast(yard, number))
     if dog.place == :held { draw_destinations(brush, yard, dog, time) }
     draw_forecast(brush, yard, outlook)

@@ -1,0 +1,17 @@
+// What the browser keeps between visits.
+import json { Json }
+import storage
+import ./rules/week { Day }
+
+// The best total of each day, in cents, by the day's name.
+data Records { best: Map<Text, i32> = Map() }
+Records is Json
+
+live records = storage.slot("wet-dogs.records", Records {})
+
+pub fn best(day: Day) -> Int? { Int(try @records.value.best.get(day.name)) }
+
+pub fn record(day: Day, total: Int) {
+  cents = i32(total)
+  @records.change(it => it.best[day.name] = max(cents, it.best.get(day.name) else cents))
+}
