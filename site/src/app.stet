@@ -1,4 +1,5 @@
 import ./game
+import ./keys
 import ./menu { Menu }
 import ./playback
 import ./replay_panel { ReplayControls, ReplayHeading }
@@ -8,7 +9,7 @@ import ./scoreboard { PauseDialog, Scoreboard }
 import ./stage { Stage }
 
 view Page() {
-  <main class="light phase-{game.phase.name}">
+  <main class="light phase-{game.phase.name}" on.keydown={keys.press(event)}>
     <Stage/>
     match game.phase {
       :menu => <Menu/>

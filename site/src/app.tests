@@ -11,7 +11,9 @@ with test_tabs
 // Biscuit the corgi, Monday's first dog, has a white muzzle.
 fn is_biscuit_at(tab: BrowserTab, at: Point) -> Bool {
   wait(200ms)
-  color(tab, point(at.x - 7, at.y - 5)) == white
+  box = tab.bounding_box(css("canvas"))
+  (dx, dy) = if box.height > box.width { (5, 7) } else { (7, 5) }
+  color(tab, point(at.x - dx, at.y - dy)) == white
 }
 
 test "the yard is drawn, with a white sheet where the plan has one" {
@@ -134,4 +136,40 @@ test "the menu shows saved bests, suggests the first day without a star, and ope
   tab.click("Pause")
   tab.click("Menu")
   expect tab.is_visible("17 dogs")
+}
+
+test "a dog can be washed by the keys alone, and pressing one twice does no harm" {
+  tab = start_monday()
+  tab.press("n")
+  for pause in [5s, 4s, 0s] {
+    for _ in 0..2 { tab.press("s") }
+    wait(pause)
+  }
+
+  expect scores(tab) == ["1:20", "1 of 6", "$11.00", "$0.00"]
+  tab.press("p")
+  expect tab.is_visible("Sit. Stay.")
+  tab.press("escape")
+  expect not tab.is_visible("Sit. Stay.")
+}
+
+test "a held arrow carries a dog down the screen, whichever way up the yard is" {
+  (width, end) = each((900, point(215, 440)), (390, point(335, 320)))
+  tab = start_monday(width: width)
+  tab.press("n")
+  tab.key_down("down")
+  for _ in 0..2 { tab.key_repeat("down") }
+  tab.key_up("down")
+  tab.press("d")
+  expect is_biscuit_at(tab, end)
+}
+
+test "a dog that was chosen by key is forgotten when the day starts over" {
+  tab = start_monday()
+  wait(12s)
+  for key in ["n", "n", "p"] { tab.press(key) }
+  tab.click("Start over")
+  for key in ["s", "left"] { tab.press(key) }
+  wait(1.2s)
+  expect is_biscuit_at(tab, puddle)
 }

@@ -1,7 +1,11 @@
-// Turns a mouse or a finger into moves.
+// Turns a mouse, a finger or the keys into moves.
+import page
 import ./game
 import ./picture/scene { yard_point }
 import ./rules/geometry { Point, point }
+import ./rules/shift { Item, destinations }
+
+const nudge_distance = 40
 
 // The offset keeps a thing from jumping to the pointer as it's picked up.
 data Grip { pointer: Int, offset: Point }
@@ -9,9 +13,14 @@ data Grip { pointer: Int, offset: Point }
 var grip: Grip? = none
 var hovering_at: Point? = none
 
-// What's in the hand, or else under it.
+// What the keys last chose. It may since have gone home, or belong to an earlier day.
+var chosen: Item? = none
+
+// What's in the hand, or else chosen by key, or else under the pointer.
 pub live focus = if game.shift.held is some(held) {
   some(held)
+} else if @chosen is some(chosen) and game.shift.items().has(chosen) {
+  some(chosen)
 } else if @hovering_at is some(at) {
   game.shift.item_at(at)
 } else {
@@ -23,6 +32,7 @@ pub fn press(event: PointerEvent) {
   if event.button != 0 or is_dragging { return }
   at = yard_point(event)
   item = game.shift.item_at(at) else return
+  put_down()
   center = game.shift.position_of(item)
   @grip = Grip { pointer: event.id, offset: point(center.x - at.x, center.y - at.y) }
   game.make(:grab(item))
@@ -30,6 +40,7 @@ pub fn press(event: PointerEvent) {
 
 pub fn slide(event: PointerEvent) {
   at = yard_point(event)
+  @chosen = none
   @hovering_at = if event.touch { none } else { at }
   if @grip is some(grip) and grip.pointer == event.id {
     game.make(:carry(point(at.x + grip.offset.x, at.y + grip.offset.y)))
@@ -37,9 +48,44 @@ pub fn slide(event: PointerEvent) {
 }
 
 pub fn lift(event: PointerEvent) {
-  if @grip?.pointer != event.id { return }
+  if @grip?.pointer == event.id { put_down() }
+}
+
+pub fn leave() { @hovering_at = none }
+
+pub fn put_down() {
   @grip = none
   game.make(:release)
 }
 
-pub fn leave() { @hovering_at = none }
+pub fn choose_next() {
+  put_down()
+  items = game.shift.items()
+  after = items.find_where(item => item == @chosen) else -1
+  @chosen = if items.is_empty() { none } else { items[(after + 1) % items.size] }
+  @hovering_at = none
+}
+
+pub fn nudge(right: Int, down: Int) {
+  item = @focus else return
+  is_upright = page.rect("canvas") is some(box) and box.height > box.width
+  (x, y) = if is_upright { (down, right) } else { (right, down) }
+  from = game.shift.position_of(item)
+  carry(item, point(from.x + x * nudge_distance, from.y + y * nudge_distance))
+}
+
+// A dog that's already where it needs to be, or has nowhere free to go, stays put.
+pub fn send_on() {
+  some(:dog(number)) = @focus else return
+  dog = game.shift.yard.dogs[number]
+  if (dog.need(), dog.place) is (:tub, :tub) | (:towel, :towel) { return }
+  station = destinations(game.shift.yard, dog.need()).first() else return
+  carry(:dog(number), station)
+  put_down()
+}
+
+fn carry(item: Item, to: Point) {
+  @chosen = item
+  game.make(:grab(item))
+  game.make(:carry(to))
+}

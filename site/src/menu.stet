@@ -21,6 +21,7 @@ pub view Menu() {
     <ul class="days">
       for day in Day.all { <li><DayButton day={day}/></li> }
     </ul>
+    <small class="wide-only">"No mouse? Press P during a day to see the keys."</small>
   </aside>
   <ul class="lessons">
     <li>

@@ -10,7 +10,7 @@ pub const towel = point(660, 320)
 
 pub fn start_monday(width: Int = 900, height: Int = 640) -> BrowserTab {
   tab = open_tab("/")
-  tab.resize(width, height)
+  tab.resize(width, height, pixel_ratio: if height > width { 2.0 } else { 1.0 })
   tab.set_frame_rate(10)
   wait(100ms)
   tab.click(css(".days button", showing: "Monday"))

@@ -1,7 +1,9 @@
 // The figures above the yard, and the dialog that pauses it.
 import icons { Icon }
 import widgets/dialog
+import widgets/shortcuts
 import ./game
+import ./keys
 import ./rules/bill { dollars }
 import ./rules/coat { ticks_per_second }
 
@@ -34,6 +36,7 @@ pub view Scoreboard() {
 pub view PauseDialog() {
   <dialog.Dialog aria-label="Paused" on.close={game.resume()}>
     <h2>"Sit. Stay."</h2>
+    <shortcuts.Sheet commands={keys.commands} class="wide-only"/>
     <footer class="row">
       <button on.click={game.show_menu()}>"Menu"</button>
       <button on.click={game.start(game.day)}>"Start over"</button>

@@ -5,18 +5,12 @@ import ../rules/dog { Dog }
 import ../rules/forecast { Forecast }
 import ../rules/geometry { point }
 import ../rules/plan { gate, yard_height, yard_width }
+import ../rules/shift { destinations }
 import ../rules/yard { Yard }
 import ./brush { Brush, alarm_red, gold, white }
 
 pub fn draw_destinations(brush: Brush, yard: Yard, dog: Dog, time: F64) {
-  stations = match dog.need() {
-    :tub => yard.plan.tubs
-    :towel => yard.plan.towels
-    :gate => [gate]
-  }
-
-  for at in stations {
-    if yard.dogs.any(other => other.at == at and other.place is :tub | :towel) { continue }
+  for at in destinations(yard, dog.need()) {
     brush.at(at, () => {
       brush.pen.set_line_dash([10.0, 12.0])
       brush.pen.line_dash_offset = -time / 2.0

@@ -1,5 +1,5 @@
 // A shift is a day in the yard with the player's hand in it.
-import ./dog { Dog, Place }
+import ./dog { Dog, Need }
 import ./geometry { Point }
 import ./plan { Plan, gate, gate_radius, lawn, tub_radius, umbrella_radius }
 import ./yard { Yard, girth }
@@ -90,13 +90,9 @@ pub fn set_down(yard: Yard, dog: Dog) -> Dog {
     return Dog { ..dog, at: gate, place: :home(yard.tick) }
   }
 
-  if vacancy(yard, yard.plan.tubs, :tub, dog.at) is some(at) {
-    return Dog { ..dog, at, place: :tub }
-  }
+  if vacancy(yard, :tub, dog.at) is some(at) { return Dog { ..dog, at, place: :tub } }
 
-  if vacancy(yard, yard.plan.towels, :towel, dog.at) is some(at) {
-    return Dog { ..dog, at, place: :towel }
-  }
+  if vacancy(yard, :towel, dog.at) is some(at) { return Dog { ..dog, at, place: :towel } }
 
   at = yard.room_near(dog.at, dog.breed.radius)
   Dog { ..dog, at, place: if yard.is_puddle(at) { :puddle } else { :grass } }
@@ -104,11 +100,21 @@ pub fn set_down(yard: Yard, dog: Dog) -> Dog {
 
 pub fn is_at_gate(dog: Dog) -> Bool { dog.at.is_within(gate_radius + slack, gate) }
 
-// The closest tub or towel that's in reach and has no dog.
-fn vacancy(yard: Yard, stations: [Point], place: Place, near: Point) -> Point? {
-  stations
+// The places that meet a need and have no dog.
+pub fn destinations(yard: Yard, need: Need) -> List<Point> {
+  stations = match need {
+    :tub => yard.plan.tubs
+    :towel => yard.plan.towels
+    :gate => [gate]
+  }
+
+  stations.filter(at => not yard.dogs.any(dog => dog.at == at and dog.place is :tub | :towel))
+}
+
+// The closest of those that's in reach.
+fn vacancy(yard: Yard, need: Need, near: Point) -> Point? {
+  destinations(yard, need)
     .filter(at => near.is_within(tub_radius + slack, at))
-    .filter(at => not yard.dogs.any(dog => dog.place == place and dog.at == at))
     .min_by(at => near.squared_distance(at))
 }
 

@@ -1,3 +1,4 @@
+import ./dog { Place }
 import ./geometry { point }
 import ./plan { Booking }
 import ./scenes { puddle, small_plan, towel, tub }

@@ -1,0 +1,31 @@
+// The keys, by which a whole day can be played.
+import widgets/shortcuts { Command }
+import ./game
+import ./hand
+
+pub type Order = next | send | put_down | nudge(right: Int, down: Int) | pause
+
+pub const commands: List<Command<Order>> = [
+  Command { id: Order.next, label: "Choose the next dog, or the umbrella", keys: "n" },
+  Command { id: Order.send, label: "Send it to its tub, towel or gate", keys: "s" },
+  Command { id: Order.nudge(-1, 0), label: "Carry it left", keys: "left" },
+  Command { id: Order.nudge(1, 0), label: "Carry it right", keys: "right" },
+  Command { id: Order.nudge(0, -1), label: "Carry it up", keys: "up" },
+  Command { id: Order.nudge(0, 1), label: "Carry it down", keys: "down" },
+  Command { id: Order.put_down, label: "Put it down", keys: "d" },
+  Command { id: Order.pause, label: "Pause", keys: "p" },
+]
+
+var listener = shortcuts.Listener()
+
+pub fn press(event: KeyEvent) {
+  if game.phase != :playing { return }
+  order = @listener.press(event, commands) else return
+  match order {
+    :next => hand.choose_next()
+    :send => hand.send_on()
+    :put_down => hand.put_down()
+    :nudge(right, down) => hand.nudge(right, down)
+    :pause => game.pause()
+  }
+}
