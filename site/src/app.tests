@@ -173,3 +173,12 @@ test "a dog that was chosen by key is forgotten when the day starts over" {
   wait(1.2s)
   expect is_biscuit_at(tab, puddle)
 }
+
+test "the sound stays off after a reload" {
+  tab = start_monday()
+  tab.click("Mute")
+  tab.reload()
+  tab.click("Open up on Monday")
+  tab.click("Unmute")
+  expect tab.is_visible("Mute")
+}

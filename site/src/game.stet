@@ -1,6 +1,8 @@
 // The state of the game, and the passing of its time.
 import ./playback
 import ./saved
+import ./sound
+import ./rules/cues { cues }
 import ./rules/demo { demo_ticks, demo_yard }
 import ./rules/replay { TimedMove }
 import ./rules/bill { Bill }
@@ -29,6 +31,7 @@ pub live bill = Bill(@shift.yard)
 pub fn time_in(yard: Yard) -> F64 { F64(yard.tick) + @spare_ticks }
 
 pub fn start(chosen: Day) {
+  sound.wake()
   @day = chosen
   @shift = Shift(chosen.plan())
   @moves = []
@@ -85,7 +88,9 @@ fn demonstrate(seconds: F64) {
 }
 
 fn work(seconds: F64) {
+  since = @shift.yard.tick
   for _ in 0..whole_ticks(seconds) { @shift.advance() }
+  sound.play(cues(@shift.yard, since))
   if @shift.yard.is_over() { @seconds_over += seconds }
   if @seconds_over >= lingering_seconds { close() }
 }

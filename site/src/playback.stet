@@ -2,6 +2,8 @@
 import ./rules/coat { ticks_per_second }
 import ./rules/replay { Replay, TimedMove }
 import ./rules/yard { Yard }
+import ./sound
+import ./rules/cues { cues }
 
 const slowdown = 3.0
 
@@ -10,17 +12,27 @@ pub var reel: Replay? = none
 pub var time = 0.0
 pub var is_running = false
 
+// The replay is heard only the first time round.
+var is_repeat = false
+
 pub fn load(ended: Yard, moves: [TimedMove]) {
   @reel = ended.ledger.worst_chain().map(chain => Replay(ended, moves, chain))
   play_from(0)
 }
 
 pub fn pass(seconds: F64) {
-  last_tick = @reel?.last_tick else return
+  since = @reel?.shift.yard.tick else return
   if not @is_running { return }
-  wind_to(
-    if @time < F64(last_tick) { @time + seconds * F64(ticks_per_second) / slowdown } else { 0.0 }
-  )
+  if since == @reel?.last_tick {
+    @is_repeat = true
+    wind_to(0.0)
+  } else {
+    wind_to(@time + seconds * F64(ticks_per_second) / slowdown)
+  }
+
+  if @reel is some(reel) and not @is_repeat {
+    sound.play(cues(reel.shift.yard, since), slowness: slowdown)
+  }
 }
 
 pub fn toggle() { @is_running = not @is_running }
@@ -28,6 +40,7 @@ pub fn toggle() { @is_running = not @is_running }
 pub fn play_from(tick: Int) {
   wind_to(F64(tick))
   @is_running = true
+  @is_repeat = false
 }
 
 pub fn hold_at(tick: Int) {

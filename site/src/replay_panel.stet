@@ -1,6 +1,7 @@
 // The heading above the replay, and the controls and the list of shakes below it.
 import icons { Icon }
 import ./playback
+import ./scoreboard { MuteButton }
 import ./rules/bill { dollars }
 import ./rules/replay { Link }
 
@@ -57,6 +58,7 @@ pub view ReplayControls(first_tick: Int, last_tick: Int) {
         value={@tick - first_tick}
         on.input={playback.hold_at(first_tick + value)}
       />
+      <MuteButton/>
     </div>
     <ol id="links">
       for index, link in @links {

@@ -15,3 +15,8 @@ pub fn record(day: Day, total: Int) {
   cents = i32(total)
   @records.change(it => it.best[day.name] = max(cents, it.best.get(day.name) else cents))
 }
+
+live muting = storage.slot("wet-dogs.is-muted", false)
+pub live is_muted = @muting.value
+
+pub fn toggle_sound() { @muting.set(not @is_muted) }

@@ -3,6 +3,7 @@ import icons { Icon }
 import widgets/dialog
 import widgets/shortcuts
 import ./game
+import ./saved
 import ./keys
 import ./rules/bill { dollars }
 import ./rules/coat { ticks_per_second }
@@ -26,6 +27,7 @@ pub view Scoreboard() {
       </div>
     </dl>
     <div class="row">
+      <MuteButton/>
       <button class="icon" aria-label="Pause" on.click={game.pause()}>
         <Icon name={icons.pause}/>
       </button>
@@ -43,4 +45,14 @@ pub view PauseDialog() {
       <button class="primary" autofocus on.click={game.resume()}>"Carry on"</button>
     </footer>
   </dialog.Dialog>
+}
+
+pub view MuteButton() {
+  <button
+    class="icon"
+    aria-label={if saved.is_muted { "Unmute" } else { "Mute" }}
+    on.click={saved.toggle_sound()}
+  >
+    <Icon name={if saved.is_muted { icons.volume_x } else { icons.volume_2 }}/>
+  </button>
 }
