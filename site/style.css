@@ -69,3 +69,11 @@ button.icon { width: 2.4rem; flex: none }
   .phase-menu { grid-template: "top" auto "stage" 66vw "side" auto "bottom" auto / minmax(0, 1fr); height: auto }
   .phase-menu canvas { width: 100cqw; aspect-ratio: 3 / 2 }
 }
+
+/* On a phone that's held sideways, the yard needs all of the height. */
+@media (max-height: 480px) and (min-aspect-ratio: 3 / 2) {
+  main { grid-template: "stage top" auto "stage bottom" minmax(0, 1fr) / minmax(0, 1fr) 14.5rem; gap: 8px 12px; padding: 8px }
+  .advice { height: auto; font-size: 0.9rem }
+  .phase-menu, .phase-closed { grid-template: "top side" auto "stage side" 72dvh "bottom side" 1fr / minmax(0, 1fr) 19rem; height: auto }
+  .side { align-content: start }
+}

@@ -31,7 +31,7 @@ pub view Receipt() {
     </section>
     <div class="actions">
       if game.day.next() is some(next) {
-        <button class="primary" on.click={game.start(next)}>"On to {next.title}"</button>
+        <button class="primary" autofocus on.click={game.start(next)}>"On to {next.title}"</button>
       }
       <button on.click={game.start(game.day)}>"Try again"</button>
       <button on.click={@shows_accounts = true}>"Dog by dog"</button>
@@ -70,7 +70,7 @@ view Accounts(on.close) {
 
   <dialog.Dialog aria-label="Dog by dog" on.close={on.close()}>
     <h2>"Dog by dog"</h2>
-    <data_table.Table table={@table} label="Dogs" cards={false} style.max-height="60vh">
+    <data_table.Table table={@table} label="Dogs" style.max-height="60vh">
       view cell(account, field) {
         match field {
           "paid" => "{dollars(account.paid)}"

@@ -5,12 +5,12 @@ import ./geometry { Point, point }
 import ./plan { Booking, Plan, sheet_at }
 
 // `goal_cents` is the total that earns all three stars.
-pub table Day | title: Str  | motto: Str            | goal_cents: Int {
-  monday      | "Monday"    | "The lease is signed" | 7500
-  tuesday     | "Tuesday"   | "Bring an umbrella"   | 10000
-  wednesday   | "Wednesday" | "Fresh from the pond" | 11500
-  thursday    | "Thursday"  | "The pug club"        | 13000
-  friday      | "Friday"    | "Wedding linen"       | 18000
+pub table Day | title: Str  | motto: Str                         | goal_cents: Int {
+  monday      | "Monday"    | "The lease is signed"              | 7500
+  tuesday     | "Tuesday"   | "Move the umbrella to block spray" | 10000
+  wednesday   | "Wednesday" | "Fresh from the pond"              | 11500
+  thursday    | "Thursday"  | "The pug club"                     | 13000
+  friday      | "Friday"    | "Wedding linen"                    | 18000
 }
 
 pub fn Day.next(self) -> Day? { Day.all.get(Int(self) + 1) }
