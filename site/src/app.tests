@@ -2,7 +2,7 @@ import test_tabs { BrowserTab, css, open_tab, wait }
 import ./player {
   carry, color, drag, on_canvas, point_to, puddle, scores, start_monday, towel, tub, wash,
 }
-import ./picture/brush { alarm_red, white }
+import ./picture/brush { alarm_red, gold, white }
 import ./rules/geometry { Point, point }
 import ./rules/plan { gate }
 
@@ -181,4 +181,28 @@ test "the sound stays off after a reload" {
   tab.click("Open up on Monday")
   tab.click("Unmute")
   expect tab.is_visible("Mute")
+}
+
+test "a gauge fills in blue, turns gold near the limit and red past it" {
+  tab = start_monday()
+  (left, right) = (point(puddle.x - 25, puddle.y + 33), point(puddle.x + 26, puddle.y + 33))
+  expect color(tab, left) == "#8fd3fa" and color(tab, right) == white
+  wait(2.5s)
+  expect color(tab, left) == gold and color(tab, right) == white
+  wait(7.5s)
+  expect color(tab, left) == alarm_red and color(tab, right) == alarm_red
+}
+
+test "the umbrella can be dragged" {
+  tab = start_monday()
+  for button in ["Pause", "Menu"] { tab.click(button) }
+  tab.click(css(".days button", showing: "Tuesday"))
+  drag(tab, point(450, 470), point(820, 520))
+  wait(200ms)
+  expect color(tab, point(820, 520)) == gold and color(tab, point(450, 470)) != gold
+}
+
+test "random clicks and keys don't break the page" {
+  set_time_limit(120s)
+  start_monday().run_random_steps(40)
 }

@@ -1,6 +1,6 @@
 // Whole days, and what's shown at their end.
 import test_tabs { BrowserTab, css, open_blank_tab, wait }
-import ./player { drag, puddle, scores, start_monday, towel, tub, wash }
+import ./player { carry, drag, puddle, scores, start_monday, towel, tub, wash }
 import ./rules/geometry { point }
 import ./rules/plan { gate }
 
@@ -25,13 +25,18 @@ fn play_monday() -> BrowserTab {
   wait(6s)
   drag(tab, towel, gate)
   wait(500ms)
+  wash_last_three(tab)
+  tab
+}
+
+// They are all in the puddle 32.5 seconds into the day.
+fn wash_last_three(tab: BrowserTab) {
   drag(tab, point(303, 320), point(100, 560))
   drag(tab, point(242, 395), point(250, 560))
   wash(tab, puddle, 4.1s, 3s)
   wash(tab, point(250, 560), 5.1s, 5s)
   wash(tab, point(100, 560), 6.6s, 9s)
   wait(1s)
-  tab
 }
 
 test "the bill and the dogs' accounts add up, and the next day starts afresh" {
@@ -96,4 +101,37 @@ test "a day's total is kept over a reload, unless there's a better one" {
   tab.click("Menu")
   tab.reload()
   expect tab.is_visible(best)
+}
+
+test "a day without a shake has three stars, and nothing to replay" {
+  set_time_limit(120s)
+  tab = start_monday()
+  wash(tab, puddle, 5s, 4s)
+  wait(4s)
+  drag(tab, puddle, point(100, 560))
+  wash(tab, point(295, 320), 3.1s, 1.9s)
+  wash(tab, point(100, 560), 5.6s, 7.4s)
+  wash_last_three(tab)
+
+  // That's $63 of fees, five tips and four spotless sheets.
+  expect tab.texts(css(".total")) == ["Total $81.00"] and tab.count(css(".earned")) == 3
+  expect tab.is_visible("Not one shake") and tab.count(css("#links")) == 0
+}
+
+test "the clock ends a neglected day in the middle of a drag, and unwashed dogs pay nothing" {
+  set_time_limit(180s)
+  tab = start_monday()
+  carry(tab, puddle, point(850, 560))
+  wait(88s)
+  expect scores(tab)[0] == "0:01"
+  wait(10s)
+  tab.pointer_up()
+  lines = tab.texts(css(".receipt dl > div"))
+  expect lines[0] == "Dogs sent home ×0 $0.00" and lines[3] == "Water spots ×0 $0.00"
+  expect lines[5].starts_with("Total −$") and tab.count(css(".earned")) == 0
+
+  tab.click("Try again")
+  wait(1.4s)
+  wash(tab, puddle, 5s, 4s)
+  expect scores(tab) == ["1:20", "1 of 6", "$11.00", "$0.00"]
 }
