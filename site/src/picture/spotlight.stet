@@ -28,14 +28,14 @@ pub fn draw_replay(brush: Brush, replay: Replay, time: F64) {
     }
 
     dog = yard.dogs[link.shake.dog]
+    if dog.is_home() { continue }
     brush.at(dog.at, () => draw_badge(brush, index + 1, -F64(dog.breed.radius) - 8.0))
   }
 }
 
 // Zooms to fit the chain's dogs and where they shake, and returns a circle round those.
 fn close_in(brush: Brush, replay: Replay) -> (F64, F64, F64) {
-  places = replay.links.map(link => brush.place(link.shake.at))
-    + replay.links.map(link => brush.place(replay.shift.yard.dogs[link.shake.dog].at))
+  places = replay.places().map(at => brush.place(at))
   (x, half_width) = span(places.map(place => place.0))
   (y, half_height) = span(places.map(place => place.1))
   (width, height) = brush.place(point(yard_width, yard_height))

@@ -85,6 +85,12 @@ pub fn Replay.seek(edit self, tick: Int) {
   play_until(edit @shift, @moves, tick)
 }
 
+// Where the chain's shakes happen, and where its dogs are now. Some may not have come in yet.
+pub fn Replay.places(self) -> List<Point> {
+  @links.map(link => link.shake.at)
+    + @links.filter_map(link => @shift.yard.dogs.get(link.shake.dog)?.at)
+}
+
 fn play_until(edit shift: Shift, moves: [TimedMove], tick: Int) {
   for made in moves[moves.partition_point(made => made.tick < shift.yard.tick)..] {
     if made.tick >= tick { break }
