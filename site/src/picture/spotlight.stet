@@ -29,7 +29,7 @@ pub fn draw_replay(brush: Brush, replay: Replay, time: F64) {
 
     dog = yard.dogs[link.shake.dog]
     if dog.is_home() { continue }
-    brush.at(dog.at, () => draw_badge(brush, index + 1, -F64(dog.breed.radius) - 8.0))
+    brush.at(dog.at, () => draw_badge(brush, index + 1, -F64(dog.breed.radius) * 0.85))
   }
 }
 

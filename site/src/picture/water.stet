@@ -10,10 +10,16 @@ const splash_ticks = 14.0
 const drying_ticks = 180.0
 const callout_ticks = 70.0
 
+// A sheet shows only its latest stains, since any more would be buried, and slow to draw.
+const most_stains = 80
+
 // A stain starts where its drop struck, and runs on across the cloth the way that it was going.
 pub fn draw_stains(brush: Brush, yard: Yard, time: F64) {
-  for seed, landing in yard.ledger.landings {
+  var counts = List.filled(yard.plan.sheets.size, 0)
+  for seed, landing in reverse yard.ledger.landings {
     :sheet(number) = landing.target else continue
+    counts[number] += 1
+    if counts[number] > most_stains { continue }
     from = brush.place(yard.ledger.shakes[landing.shake].at)
     (x, y) = brush.place(landing.at)
     spread = ((time - F64(landing.tick)) / 10.0).clamp(0.1, 1.0)
