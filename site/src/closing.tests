@@ -1,6 +1,7 @@
 // Whole days, and what's shown at their end.
 import test_tabs { BrowserTab, css, open_blank_tab, wait }
-import ./player { carry, drag, puddle, scores, start_monday, towel, tub, wash }
+import ./picture/brush { alarm_red, gold }
+import ./player { carry, color, drag, puddle, scores, start_monday, towel, tub, wash }
 import ./rules/geometry { point }
 import ./rules/plan { gate }
 
@@ -82,8 +83,13 @@ test "the worst chain is listed with its credits, and replayed at a third of the
   tab.type("Replay position", "30")
   wait(1s)
   expect tab.value("Replay position") == "30" and tab.texts(css(".current strong")) == ["1. Pickle"]
+
+  // This is the left end of Moose's gauge, once the picture has closed in on the chain.
+  gauge = point(316, 302)
+  expect color(tab, gauge) == gold
   tab.click("Play the replay")
   wait(4.5s)
+  expect color(tab, gauge) == alarm_red
   expect tab.value("Replay position") == "120" and tab.texts(css(".current strong")) == ["2. Moose"]
 
   tab.click(css("#links button", showing: "3. Pickle"))

@@ -1,5 +1,5 @@
 import ./dog { Breed }
-import ./scenes { add_dog, run, small_plan }
+import ./scenes { add_dog, run, small_plan, tub }
 
 test "a forecast comes true, drop for drop" (breed: Breed, x: u8, y: u8, shortfall: u8) {
   var day = Yard(small_plan)
@@ -14,4 +14,13 @@ test "a forecast comes true, drop for drop" (breed: Breed, x: u8, y: u8, shortfa
   expect forecast.streaks.all(streak => landed.has((streak.to, streak.target)))
   expect forecast.damage() == day.ledger.damage_by(0)
   expect forecast.set_off.has(1) == (day.dogs[1].coat.wind_up is not none)
+}
+
+test "a dog that's held beside a tub is forecast as if it were in it" {
+  var day = Yard(small_plan)
+  add_dog(edit day, :sheepdog, tub.x + 30, tub.y)
+  day.dogs[0].place = :held
+  while_held = Forecast(day, 0)
+  day.dogs[0] = Dog { ..day.dogs[0], at: tub, place: :tub }
+  expect while_held == Forecast(day, 0)
 }

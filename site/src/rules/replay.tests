@@ -33,6 +33,16 @@ test "wherever it's wound to, a replay has the dogs and the drops just as they w
 
   replay.seek(replay.last_tick)
   expect replay.shift.yard.ledger.chain(chain.shakes[0]) == chain
+
+  // Each arrow runs from a shake to where one of that shake's drops struck the dog.
+  for link in replay.links[1..] {
+    expect played.yard.ledger.landings.any(landing => {
+      arrow = Splash { from: played.yard.ledger.shakes[landing.shake].at, to: landing.at }
+      landing.tick == link.start()
+        and landing.target == :dog(link.shake.dog)
+        and link.splash == arrow
+    })
+  }
 }
 
 test "a neglected Friday's worst chain begins before some of its dogs have come in" {

@@ -25,7 +25,9 @@ fn targets_at(yard: Yard, at: Point) -> List<Target> {
   }
 
   if yard.umbrella is some(center) and is_near(at, center, 44) { found.push(:umbrella) }
-  if yard.plan.tubs.any(tub => is_near(at, tub, 46)) { found.push(:tub) }
+  empty_tubs =
+    yard.plan.tubs.filter(tub => yard.dogs.all(dog => dog.place != :tub or dog.at != tub))
+  if empty_tubs.any(tub => is_near(at, tub, 46)) { found.push(:tub) }
   if not (20 <= at.x <= 940 and 20 <= at.y <= 620) { found.push(:fence) }
   found
 }
