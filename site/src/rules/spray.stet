@@ -34,17 +34,6 @@ pub proof fn course_has_no_gaps(course: Course, step: Int) {
 proof fn moves_by_one_at_most(span: Int, step: Int, steps: Int) {
   require 0 <= step < steps and -steps <= span <= steps
   claim -1 <= span * (step + 1) / steps - span * step / steps <= 1
-
-  if span >= 0 {
-    quotients_are_close(span * step, span * (step + 1), steps)
-  } else {
-    quotients_are_close(-span * step, -span * (step + 1), steps)
-  }
-}
-
-proof fn quotients_are_close(low: Int, high: Int, divisor: Int) {
-  require divisor > 0 and 0 <= low <= high <= low + divisor
-  claim 0 <= high / divisor - low / divisor <= 1
 }
 
 // The course of a shake's nth drop, which starts just clear of the dog. Turning by the golden
