@@ -47,6 +47,21 @@ test "a dog that's left in the tub shows a red ring for over a second before it 
   expect color(tab, ring) != alarm_red and scores(tab)[3] != "$0.00"
 }
 
+test "a wind-up lasts for 15 frames, even if the page stalls for a second before each" {
+  tab = start_monday()
+  drag(tab, puddle, tub)
+  ring = point(tub.x, tub.y - 41)
+  wait(6s)
+  while color(tab, ring) != alarm_red { wait(100ms) }
+  tab.set_frame_rate(1)
+
+  // Each wait also ends with a frame.
+  wait(13s)
+  expect color(tab, ring) == alarm_red
+  wait(1s)
+  expect color(tab, ring) != alarm_red
+}
+
 test "leaving the tab in the middle of a drag puts the dog down and stops the clock" {
   tab = start_monday()
   carry(tab, puddle, point(200, 520))

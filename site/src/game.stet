@@ -6,7 +6,7 @@ import ./rules/cues { cues }
 import ./rules/demo { demo_ticks, demo_yard }
 import ./rules/replay { TimedMove }
 import ./rules/bill { Bill }
-import ./rules/coat { ticks_per_second }
+import ./rules/pace { Frame, Metronome }
 import ./rules/shift { Move, Shift }
 import ./rules/week { Day }
 import ./rules/yard { Yard }
@@ -21,21 +21,19 @@ pub var day = Day.monday
 pub var shift = Shift(Day.monday.plan())
 pub var accident = demo_yard()
 var moves: List<TimedMove> = []
-
-// The part of a tick that has passed since the last whole one.
-var spare_ticks = 0.0
+var metronome = Metronome()
 var seconds_over = 0.0
 
 pub live bill = Bill(@shift.yard)
 
-pub fn time_in(yard: Yard) -> F64 { F64(yard.tick) + @spare_ticks }
+pub fn time_in(yard: Yard) -> F64 { F64(yard.tick) + @metronome.spare_ticks }
 
 pub fn start(chosen: Day) {
   sound.wake()
   @day = chosen
   @shift = Shift(chosen.plan())
   @moves = []
-  @spare_ticks = 0.0
+  @metronome = Metronome()
   @seconds_over = 0.0
   @phase = :playing
 }
@@ -66,32 +64,26 @@ task pause_when_left {
   }
 }
 
-pub fn pass(seconds: F64) {
+pub fn pass(frame: Frame) {
   match @phase {
-    :menu => demonstrate(seconds)
-    :playing => work(seconds)
+    :menu => demonstrate(frame)
+    :playing => work(frame)
     :paused => {}
-    :closed => playback.pass(seconds)
+    :closed => playback.pass(frame)
   }
 }
 
-fn whole_ticks(seconds: F64) -> Int {
-  due = @spare_ticks + seconds * F64(ticks_per_second)
-  @spare_ticks = due - due.floor()
-  due.floor().to_int_clamped()
-}
-
-fn demonstrate(seconds: F64) {
+fn demonstrate(frame: Frame) {
   if Window.matches_media("(prefers-reduced-motion: reduce)") { return }
-  for _ in 0..whole_ticks(seconds) { @accident.advance() }
+  for _ in 0..@metronome.count_ticks(frame) { @accident.advance() }
   if @accident.tick >= demo_ticks { @accident = demo_yard() }
 }
 
-fn work(seconds: F64) {
+fn work(frame: Frame) {
   since = @shift.yard.tick
-  for _ in 0..whole_ticks(seconds) { @shift.advance() }
+  for _ in 0..@metronome.count_ticks(frame) { @shift.advance() }
   sound.play(cues(@shift.yard, since))
-  if @shift.yard.is_over() { @seconds_over += seconds }
+  if @shift.yard.is_over() { @seconds_over += frame.seconds }
   if @seconds_over >= lingering_seconds { close() }
 }
 

@@ -1,5 +1,6 @@
 // The state of the slow replay, which goes round until it's paused.
 import ./rules/coat { ticks_per_second }
+import ./rules/pace { Frame }
 import ./rules/replay { Replay, TimedMove }
 import ./rules/yard { Yard }
 import ./sound
@@ -20,14 +21,14 @@ pub fn load(ended: Yard, moves: [TimedMove]) {
   play_from(0)
 }
 
-pub fn pass(seconds: F64) {
+pub fn pass(frame: Frame) {
   since = @reel?.shift.yard.tick else return
   if not @is_running { return }
   if since == @reel?.last_tick {
     @is_repeat = true
     wind_to(0.0)
   } else {
-    wind_to(@time + seconds * F64(ticks_per_second) / slowdown)
+    wind_to(@time + frame.seconds * F64(ticks_per_second) / slowdown)
   }
 
   if @reel is some(reel) and not @is_repeat {

@@ -2,6 +2,7 @@
 import browser
 import ./picture/guides { draw_destinations, draw_forecast, draw_payments, draw_price_tag }
 import ./rules/forecast { Forecast }
+import ./rules/pace { Frame }
 import ./rules/shift { Item }
 import ./rules/yard { Yard }
 import ./picture/water { draw_callouts }
@@ -13,14 +14,11 @@ import ./picture/brush { Brush }
 import ./picture/dogs { draw_gauges, draw_wishes }
 import ./picture/scene { brush_for, draw_yard }
 
-// After a stall the game loses time, so that a wind-up can't pass between two frames.
-const longest_frame_ms = 100.0
-
 fn animate(canvas: HTMLCanvasElement) {
   var last_frame = await Window.next_frame()
   loop {
     now = await Window.next_frame()
-    game.pass(min(now - last_frame, longest_frame_ms) / 1000.0)
+    game.pass(Frame(now - last_frame))
     last_frame = now
     if brush_for(canvas) is some(brush) { draw(brush) }
   }
