@@ -8,6 +8,9 @@ import ./rules/advice { advice }
 import ./scoreboard { PauseDialog, Scoreboard }
 import ./stage { Stage }
 
+// Only the loop that draws the yard lets time pass in it.
+claim never uses game.pass except [stage.animate]
+
 view Page() {
   <main class="light phase-{game.phase.name}" on.keydown={keys.press(event)}>
     <Stage/>

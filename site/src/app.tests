@@ -62,6 +62,16 @@ test "a wind-up lasts for 15 frames, even if the page stalls for a second before
   expect color(tab, ring) != alarm_red
 }
 
+test "no time passes while the window has no room for the yard" {
+  tab = start_monday()
+  tab.resize(240, 100)
+  expect tab.bounding_box(css("canvas")).width == 0.0
+  wait(20s)
+  tab.resize(900, 640)
+  wait(1s)
+  expect scores(tab) == ["1:28", "0 of 6", "$0.00", "$0.00"]
+}
+
 test "leaving the tab in the middle of a drag puts the dog down and stops the clock" {
   tab = start_monday()
   carry(tab, puddle, point(200, 520))

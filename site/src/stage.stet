@@ -18,9 +18,13 @@ fn animate(canvas: HTMLCanvasElement) {
   var last_frame = await Window.next_frame()
   loop {
     now = await Window.next_frame()
-    game.pass(Frame(now - last_frame))
+    frame = Frame(now - last_frame)
     last_frame = now
-    if brush_for(canvas) is some(brush) { draw(brush) }
+
+    // Time only passes in a frame that's drawn, so that no dog winds up unseen.
+    brush = brush_for(canvas) else continue
+    game.pass(frame)
+    draw(brush)
   }
 }
 
