@@ -1,8 +1,8 @@
-import test_tabs { BrowserTab, css, open_tab, wait }
+import test_tabs { BrowserTab, becomes_true, css, open_tab, wait }
 import ./player {
   carry, color, drag, on_canvas, point_to, puddle, scores, start_monday, towel, tub, wash,
 }
-import ./picture/brush { alarm_red, gold, white }
+import ./picture/brush { alarm_red, gold, ink, white }
 import ./rules/geometry { Point, point }
 import ./rules/plan { gate }
 
@@ -45,6 +45,31 @@ test "a dog that's left in the tub shows a red ring for over a second before it 
   expect color(tab, ring) == alarm_red and scores(tab)[3] == "$0.00"
   wait(1.5s)
   expect color(tab, ring) != alarm_red and scores(tab)[3] != "$0.00"
+}
+
+test "the ring closes round a dog that's winding up, wherever it is" {
+  set_time_limit(120s)
+  (at, is_held, width) = each(
+    (puddle, false, 900),
+    (towel, false, 900),
+    (point(800, 520), true, 900),
+    (point(800, 520), false, 390),
+  )
+  tab = start_monday(width: width)
+  wait(8s)
+  expect becomes_true(3s, () => tab.has_text(css(".advice"), "about to shake"))
+  carry(tab, puddle, at)
+  if not is_held { tab.pointer_up() }
+
+  // The ring runs clockwise from the top of the screen, so it gets to the right before the left.
+  (dx, dy) = if width == 390 { (0, 41) } else { (41, 0) }
+  sides = [point(at.x + dx, at.y + dy), point(at.x - dx, at.y - dy)]
+  wait(100ms)
+  expect sides.map(side => color(tab, side)) == [white, white]
+  wait(500ms)
+  expect sides.map(side => color(tab, side)) == [alarm_red, white]
+  wait(700ms)
+  expect sides.map(side => color(tab, side)) == [alarm_red, alarm_red]
 }
 
 test "a wind-up lasts for 15 frames, even if the page stalls for a second before each" {
@@ -216,6 +241,16 @@ test "a gauge fills in blue, turns gold near the limit and red past it" {
   expect color(tab, left) == gold and color(tab, right) == white
   wait(7.5s)
   expect color(tab, left) == alarm_red and color(tab, right) == alarm_red
+}
+
+// A test can't read the figures, so what they say is a claim of draw_gauge.
+test "a gauge's figures stand out from its bar, before the limit and past it" {
+  tab = start_monday(width: 390, height: 800)
+  across = List.filled_by(37, n => point(puddle.x + 34, puddle.y - 18 + n))
+  expect across.any(at => color(tab, at) == ink)
+  wait(10s)
+  colors = across.map(at => color(tab, at))
+  expect colors.has(alarm_red) and colors.has(white)
 }
 
 test "the umbrella can be dragged" {

@@ -41,6 +41,8 @@ fn draw(brush: Brush) {
 }
 
 fn draw_play(brush: Brush, yard: Yard, focus: Item?) {
+  claim draw_gauges(yard: yard) called
+
   time = game.time_in(yard)
   draw_yard(brush, yard, time)
   draw_wishes(brush, yard, time)

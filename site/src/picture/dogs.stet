@@ -110,12 +110,13 @@ fn draw_sparkles(brush: Brush, time: F64) {
 
 // These go over everything else, so that nothing can hide a wind-up.
 pub fn draw_gauges(brush: Brush, yard: Yard, time: F64) {
+  // Wherever a dog is, it has a gauge, and a ring too if it's past its limit.
+  claim every dog in yard.dogs { dog.place is :home(_) or draw_gauge(coat: dog.coat) called }
+  claim every dog in yard.dogs { dog.coat.wetness <= dog.coat.limit or draw_ring(dog: dog) called }
+  claim before draw_ring(_, dog, _) { dog.coat.wetness > dog.coat.limit }
+
   for dog in yard.dogs {
-    share = wind_up_share(dog.coat, time) else continue
-    brush.at(dog.at, () => {
-      brush.ring(F64(dog.breed.radius) + 10.0, white, 10.0)
-      brush.ring(F64(dog.breed.radius) + 10.0, alarm_red, 7.0, share: share)
-    })
+    if wind_up_share(dog.coat, time) is some(share) { draw_ring(brush, dog, share) }
   }
 
   for dog in yard.dogs {
@@ -125,7 +126,19 @@ pub fn draw_gauges(brush: Brush, yard: Yard, time: F64) {
   }
 }
 
+fn draw_ring(brush: Brush, dog: Dog, share: F64) {
+  claim Brush.at(at: dog.at) called and Brush.ring(color: alarm_red, share: share) called
+
+  brush.at(dog.at, () => {
+    brush.ring(F64(dog.breed.radius) + 10.0, white, 10.0)
+    brush.ring(F64(dog.breed.radius) + 10.0, alarm_red, 7.0, share: share)
+  })
+}
+
 fn draw_gauge(brush: Brush, coat: Coat) {
+  // The figures are the very ones that decide when the coat shakes.
+  claim Brush.label(text: "{coat.wetness}/{coat.limit}") called and Brush.label.calls.size == 1
+
   // An upright screen is usually a phone, where the figures would be too small.
   if brush.is_upright { brush.pen.scale(1.2, 1.2) }
   is_over = coat.wetness > coat.limit

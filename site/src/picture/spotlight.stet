@@ -15,6 +15,8 @@ const room_for_spray = 200.0
 const arrow_ticks = F64(wind_up_ticks)
 
 pub fn draw_replay(brush: Brush, replay: Replay, time: F64) {
+  claim draw_gauges(yard: replay.shift.yard) called
+
   yard = replay.shift.yard
   (x, y, radius) = close_in(brush, replay)
   draw_yard(brush, yard, time)
