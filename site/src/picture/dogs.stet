@@ -112,7 +112,10 @@ fn draw_sparkles(brush: Brush, time: F64) {
 pub fn draw_gauges(brush: Brush, yard: Yard, time: F64) {
   // Wherever a dog is, it has a gauge, and a ring too if it's past its limit.
   claim every dog in yard.dogs { dog.place is :home(_) or draw_gauge(coat: dog.coat) called }
-  claim every dog in yard.dogs { dog.coat.wetness <= dog.coat.limit or draw_ring(dog: dog) called }
+  claim every dog in yard.dogs {
+    dog.coat.wetness <= dog.coat.limit or draw_ring(dog: dog) called
+  }
+
   claim before draw_ring(_, dog, _) { dog.coat.wetness > dog.coat.limit }
 
   for dog in yard.dogs {

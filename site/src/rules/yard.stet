@@ -7,6 +7,7 @@ import ./plan {
   Booking, Plan, door, gate, gate_radius, lawn, puddle_radius, towel_radius, tub_radius,
   umbrella_radius, yard_width,
 }
+import ./specs/paths { covers, layout_of }
 import ./spray { Drop, Target, Thing, course_of }
 
 const elbow_room = 12
@@ -31,6 +32,21 @@ pub fn girth(dog: Dog) -> Int {
 // All that can stop a drop. Towels and puddles lie flat, and are part of the ground. Where two
 // things overlap, the one that's drawn on top is listed first, and takes the drop.
 pub fn Yard.things(self) -> List<Thing> {
+  // Nothing is left out, and nothing is listed where it isn't.
+  claim every target: Target {
+    every at: Point {
+      if covers(layout_of(self), target, at) {
+        any thing in result { thing.target == target and thing.shape.has(at) }
+      }
+    }
+  }
+
+  claim every thing in result {
+    every at: Point {
+      if thing.shape.has(at) { covers(layout_of(self), thing.target, at) }
+    }
+  }
+
   var things = List<Thing>()
   for number, dog in reverse @dogs {
     if dog.is_home() { continue }
@@ -51,6 +67,22 @@ pub fn Yard.things(self) -> List<Thing> {
   }
 
   things.push(Thing { target: :fence, shape: :outside(lawn) })
+  prove every number, dog in @dogs {
+    dog.is_home() or things.has(Thing { target: :dog(number), shape: :disc(dog.at, girth(dog)) })
+  }
+
+  prove if @umbrella is some(at) {
+    things.has(Thing { target: :umbrella, shape: :disc(at, umbrella_radius) })
+  }
+
+  prove every at in @plan.tubs {
+    things.has(Thing { target: :tub, shape: :disc(at, tub_radius) })
+  }
+
+  prove every number, sheet in @plan.sheets {
+    things.has(Thing { target: :sheet(number), shape: :inside(sheet) })
+  }
+
   things
 }
 
