@@ -7,7 +7,9 @@ import ./plan {
   Booking, Plan, door, gate, gate_radius, lawn, puddle_radius, towel_radius, tub_radius,
   umbrella_radius, yard_width,
 }
-import ./specs/paths { covers, layout_of }
+import ./specs/paths {
+  has_flown, is_fair_flight, is_landing_of, layout_of, lists_everything, lists_nothing_else,
+}
 import ./spray { Drop, Target, Thing, course_of }
 
 const elbow_room = 12
@@ -32,20 +34,8 @@ pub fn girth(dog: Dog) -> Int {
 // All that can stop a drop. Towels and puddles lie flat, and are part of the ground. Where two
 // things overlap, the one that's drawn on top is listed first, and takes the drop.
 pub fn Yard.things(self) -> List<Thing> {
-  // Nothing is left out, and nothing is listed where it isn't.
-  claim every target: Target {
-    every at: Point {
-      if covers(layout_of(self), target, at) {
-        any thing in result { thing.target == target and thing.shape.has(at) }
-      }
-    }
-  }
-
-  claim every thing in result {
-    every at: Point {
-      if thing.shape.has(at) { covers(layout_of(self), thing.target, at) }
-    }
-  }
+  claim lists_everything(layout_of(self), result)
+  claim lists_nothing_else(layout_of(self), result)
 
   var things = List<Thing>()
   for number, dog in reverse @dogs {
@@ -185,15 +175,58 @@ fn Yard.shake_if_due(edit self, number: Size) {
 }
 
 fn Yard.fly_drops(edit self) {
+  spec layout = layout_of(old self)
+  spec count = old @ledger.landings.size
+  claim layout_of(self) == layout and @ledger.landings.size >= count
+
+  // Each drop flies on or lands on the first thing in its path, and nothing else lands.
+  claim every drop in old @drops { has_flown(layout, drop, @drops, @ledger.landings[count..]) }
+  claim every landing in @ledger.landings[count..] {
+    any drop in old @drops { is_landing_of(layout, drop, landing) }
+  }
+
   if @drops.is_empty() { return }
   things = @things()
-  for thrown in replace(edit @drops, []) {
-    var drop = copy thrown
-    if drop.fly(things) is some(target) { @land(drop, target) } else { @drops.push(drop) }
+  for done, drop in replace(edit @drops, []) {
+    invariant layout_of(self) == layout and @ledger.landings.size >= count
+    invariant every earlier in (old @drops)[..done] {
+      has_flown(layout, earlier, @drops, @ledger.landings[count..])
+    }
+
+    invariant every landing in @ledger.landings[count..] {
+      any earlier in old @drops { is_landing_of(layout, earlier, landing) }
+    }
+
+    @fly_drop(drop, things)
   }
 }
 
+fn Yard.fly_drop(edit self, drop: Drop, things: [Thing]) {
+  proved require lists_everything(layout_of(self), things)
+  proved require lists_nothing_else(layout_of(self), things)
+  claim layout_of(self) == layout_of(old self)
+  claim if @drops == old @drops {
+    any landing in @ledger.landings {
+      @ledger.landings == old @ledger.landings + [landing]
+        and is_landing_of(layout_of(self), drop, landing)
+    }
+  } else {
+    @ledger.landings == old @ledger.landings and any moved in @drops {
+      @drops == old @drops + [moved] and is_fair_flight(layout_of(self), drop, moved, none)
+    }
+  }
+
+  var moved = copy drop
+  hit = moved.fly(things)
+  prove is_fair_flight(layout_of(self), drop, moved, hit)
+  if hit is some(target) { @land(moved, target) } else { @drops.push(moved) }
+}
+
 fn Yard.land(edit self, drop: Drop, target: Target) {
+  claim layout_of(self) == layout_of(old self)
+  claim @ledger.landings
+    == old @ledger.landings + [Landing { shake: drop.shake, target, at: drop.at(), tick: @tick }]
+
   // A drop wets only the dog that it struck. If that one was at its limit, this splash is credited.
   claim every number, before in old @dogs {
     if target != :dog(number) {

@@ -2,8 +2,9 @@
 // `Yard.things`, `girth` or `Shape`, so that it can't share a slip with them.
 import ../dog { Dog }
 import ../geometry { Point }
+import ../ledger { Landing }
 import ../plan { Plan, lawn, tub_radius, umbrella_radius }
-import ../spray { Target }
+import ../spray { Drop, Target, Thing }
 import ../yard { Yard }
 
 pub spec data Body { center: Point, radius: Int, is_home: Bool }
@@ -36,5 +37,57 @@ pub spec fn covers(layout: Layout, target: Target, at: Point) -> Bool {
     :tub => any center in layout.plan.tubs { is_near(at, center, tub_radius) }
     :fence => at.x < lawn.left or at.x > lawn.right or at.y < lawn.top or at.y > lawn.bottom
     :ground => false
+  }
+}
+
+pub spec fn lists_everything(layout: Layout, things: [Thing]) -> Bool {
+  every target: Target {
+    every at: Point {
+      if covers(layout, target, at) {
+        any thing in things { thing.target == target and thing.shape.has(at) }
+      }
+    }
+  }
+}
+
+pub spec fn lists_nothing_else(layout: Layout, things: [Thing]) -> Bool {
+  every thing in things {
+    every at: Point {
+      if thing.shape.has(at) { covers(layout, thing.target, at) }
+    }
+  }
+}
+
+pub spec fn is_open_air(layout: Layout, at: Point) -> Bool {
+  every target: Target { not covers(layout, target, at) }
+}
+
+// In going from `drop` to `moved`, it passed through nothing. If something is where it stopped,
+// that's what it `hit`. Otherwise it flies on, or falls at the end of its course.
+pub spec fn is_fair_flight(layout: Layout, drop: Drop, moved: Drop, hit: Target?) -> Bool {
+  opaque
+
+  moved.shake == drop.shake
+    and moved.course == drop.course
+    and moved.step >= drop.step
+    and every passed in drop.step..moved.step { is_open_air(layout, drop.course.at(passed)) }
+    and match hit {
+      none => is_open_air(layout, moved.at()) and moved.step < drop.course.steps()
+      some(:ground) => is_open_air(layout, moved.at()) and moved.step >= drop.course.steps()
+      some(target) => covers(layout, target, moved.at())
+    }
+}
+
+// After a fair flight, the drop is among those still `flying`, or among those that have `landed`.
+pub spec fn has_flown(layout: Layout, drop: Drop, flying: [Drop], landed: [Landing]) -> Bool {
+  any moved in flying { is_fair_flight(layout, drop, moved, none) }
+    or any landing in landed { is_landing_of(layout, drop, landing) }
+}
+
+pub spec fn is_landing_of(layout: Layout, drop: Drop, landing: Landing) -> Bool {
+  any moved: Drop {
+    is_fair_flight(layout, drop, moved, landing.target)
+      and landing.at == moved.at()
+      and landing.shake == drop.shake
   }
 }
