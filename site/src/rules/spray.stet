@@ -1,5 +1,6 @@
 // The second rule: each thrown drop lands on the first thing in its path.
 import ./geometry { Point, Shape, point }
+import ./heading { thrown_to }
 
 pub const flight_ticks = 40
 
@@ -36,12 +37,14 @@ proof fn moves_by_one_at_most(span: Int, step: Int, steps: Int) {
   claim -1 <= span * (step + 1) / steps - span * step / steps <= 1
 }
 
-// The course of a shake's nth drop, which starts just clear of the dog. Turning by the golden
-// angle spreads any number of drops evenly, and nothing is random, so a forecast can be exact.
-pub fn course_of(nth: Int, center: Point, radius: Int, reach: Int) -> Course {
-  angle = F64(nth) * 2.399963
+// The course of a shake's nth drop, which starts just clear of the dog. Nothing is random, so a
+// forecast can be exact.
+pub fn course_of(nth: Size, center: Point, radius: Size, reach: Size) -> Course {
   length = reach * (100 - nth * 37 % 46) / 100
-  Course { from: center.along(angle, radius + 2), to: center.along(angle, radius + 2 + length) }
+  Course {
+    from: thrown_to(nth, center, radius + 2),
+    to: thrown_to(nth, center, radius + 2 + length),
+  }
 }
 
 // `shake` is the number of the shake that threw the drop.

@@ -1,4 +1,6 @@
+import ./dog { Breed }
 import ./geometry { Rect }
+import ./plan { tub_radius }
 
 fn eastward() -> Drop {
   Drop { shake: 0, course: Course { from: point(0, 0), to: point(300, 0) } }
@@ -41,4 +43,18 @@ test "no drop strikes the dog that threw it" (nth: u8, radius: u8) {
   var drop = Drop { shake: 0, course: course_of(nth, point(0, 0), radius, 200) }
   thrower = Thing { target: :dog(0), shape: :disc(point(0, 0), radius) }
   expect drop.fly([thrower], ticks: flight_ticks) == Target.ground
+}
+
+test "a drop flies straight out, a golden angle round from the last, and as far as the dog throws" {
+  breed = each(Breed.all)
+  center = point(300, 200)
+  for radius in [breed.radius, tub_radius] {
+    for nth in 0..377 {
+      (angle, percent) = (F64(nth) * 2.399963, 100 - nth * 37 % 46)
+      expect course_of(nth, center, radius, breed.reach) == Course {
+        from: center.along(angle, radius + 2),
+        to: center.along(angle, radius + 2 + breed.reach * percent / 100),
+      }
+    }
+  }
 }

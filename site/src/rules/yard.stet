@@ -8,7 +8,8 @@ import ./plan {
   umbrella_radius, yard_width,
 }
 import ./specs/paths {
-  has_flown, is_fair_flight, is_landing_of, layout_of, lists_everything, lists_nothing_else,
+  body_of, starts_at_edge, has_flown, is_fair_flight, is_landing_of, layout_of, lists_everything,
+  lists_nothing_else,
 }
 import ./spray { Drop, Target, Thing, course_of }
 
@@ -149,6 +150,7 @@ fn Yard.tend(edit self, number: Size) {
 // The drops that a dog throws from where it is.
 pub fn spray_from(dog: Dog, count: Size, shake: Size) -> List<Drop> {
   claim result.size == count and every drop in result { drop.shake == shake }
+  claim every drop in result { starts_at_edge(drop, body_of(dog)) }
 
   List.filled_by(count, nth => Drop {
     shake,
@@ -166,7 +168,9 @@ fn Yard.shake_if_due(edit self, number: Size) {
     shake.dog == number and shake.burst.wind_up == old @dogs[number].coat.wind_up
   }
 
-  claim every i in old @drops.size..@drops.size { @drops[i].shake == count }
+  claim every i in old @drops.size..@drops.size {
+    @drops[i].shake == count and starts_at_edge(@drops[i], body_of(@dogs[number]))
+  }
 
   burst = @dogs[number].coat.shake(@tick) else return
   shaker = @dogs[number]

@@ -25,6 +25,13 @@ pub spec fn is_near(at: Point, center: Point, radius: Int) -> Bool {
   (at.x - center.x) * (at.x - center.x) + (at.y - center.y) * (at.y - center.y) <= radius * radius
 }
 
+// It has yet to fly, and it's outside the dog, by at most three units.
+pub spec fn starts_at_edge(drop: Drop, body: Body) -> Bool {
+  drop.step == 0
+    and not is_near(drop.course.from, body.center, body.radius)
+    and is_near(drop.course.from, body.center, body.radius + 3)
+}
+
 pub spec fn covers(layout: Layout, target: Target, at: Point) -> Bool {
   match target {
     :dog(number) => layout.bodies.get(number) is some(body)
