@@ -1,4 +1,5 @@
 // The rules measure the yard in whole units, so that a day plays out the same way every time.
+import ./specs/paths { is_near }
 
 pub data Point { x: Int, y: Int }
 
@@ -45,7 +46,18 @@ pub fn Rect.shrunk(self, margin: Int) -> Rect {
 
 pub type Shape = disc(center: Point, radius: Int) | inside(Rect) | outside(Rect)
 
+// For claims about every point, however far away, where `has` would overflow.
+pub spec fn Shape.includes(self, at: Point) -> Bool {
+  match self {
+    :disc(center, radius) => is_near(at, center, radius)
+    :inside(rect) => rect.has(at)
+    :outside(rect) => not rect.has(at)
+  }
+}
+
 pub fn Shape.has(self, at: Point) -> Bool {
+  claim result == @includes(at)
+
   match self {
     :disc(center, radius) => at.is_within(radius, center)
     :inside(rect) => rect.has(at)

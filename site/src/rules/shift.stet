@@ -2,6 +2,7 @@
 import ./dog { Dog, Need }
 import ./geometry { Point }
 import ./plan { Plan, gate, gate_radius, lawn, tub_radius, umbrella_radius }
+import ./specs/credit { has_true_credits }
 import ./yard { Yard, girth }
 
 // How far the hand may miss by, in picking a thing up or putting a dog somewhere.
@@ -11,6 +12,8 @@ pub type Item = dog(Size) | umbrella
 pub type Move = grab(Item) | carry(Point) | release
 
 pub type Shift { pub readonly yard: Yard, pub readonly held: Item? }
+  // These hold all day, whatever the hand does.
+  claim has_true_credits(@yard)
 
 pub fn Shift.new(take plan: Plan) -> Shift { Shift { yard: Yard(plan), held: none } }
 

@@ -7,6 +7,7 @@ import ./plan {
   Booking, Plan, door, gate, gate_radius, lawn, puddle_radius, towel_radius, tub_radius,
   umbrella_radius, yard_width,
 }
+import ./specs/credit { are_wetted_by, are_wind_ups_fresh, has_true_credits, wettings_add_up }
 import ./specs/paths {
   body_of, starts_at_edge, has_flown, is_fair_flight, is_landing_of, layout_of, lists_everything,
   lists_nothing_else,
@@ -122,14 +123,23 @@ pub fn Yard.is_over(self) -> Bool {
 }
 
 pub fn Yard.advance(edit self) {
-  if @is_open() {
-    for booking in @plan.bookings.filter(booking => booking.due == @tick) { @admit(booking) }
-    for number in 0..@dogs.size { @tend(number) }
-  }
+  claim @tick == old @tick + 1
+  claim are_wind_ups_fresh(old @dogs, @dogs, old @tick)
+  claim if has_true_credits(old self) { has_true_credits(self) }
 
-  for number in 0..@dogs.size { @shake_if_due(number) }
+  if @is_open() { @tend_dogs() }
+  @shake_dogs()
   @fly_drops()
   @tick += 1
+}
+
+fn Yard.tend_dogs(edit self) {
+  claim identical(self, Yard { ..old self, dogs: @dogs })
+  claim are_wind_ups_fresh(old @dogs, @dogs, @tick)
+  claim if has_true_credits(old self) { has_true_credits(self) }
+
+  for booking in @plan.bookings.filter(booking => booking.due == @tick) { @admit(booking) }
+  for number in 0..@dogs.size { @tend(number) }
 }
 
 fn Yard.admit(edit self, booking: Booking) {
@@ -158,6 +168,18 @@ pub fn spray_from(dog: Dog, count: Size, shake: Size) -> List<Drop> {
   })
 }
 
+fn Yard.shake_dogs(edit self) {
+  claim layout_of(self) == layout_of(old self)
+  claim every number, dog in @dogs {
+    dog.place == (old @dogs)[number].place
+      and (dog.coat.wind_up is none or dog.coat == (old @dogs)[number].coat)
+  }
+
+  claim if has_true_credits(old self) { has_true_credits(self) }
+
+  for number in 0..@dogs.size { @shake_if_due(number) }
+}
+
 fn Yard.shake_if_due(edit self, number: Size) {
   spec count = old @ledger.shakes.size
 
@@ -171,6 +193,9 @@ fn Yard.shake_if_due(edit self, number: Size) {
   claim every i in old @drops.size..@drops.size {
     @drops[i].shake == count and starts_at_edge(@drops[i], body_of(@dogs[number]))
   }
+
+  claim layout_of(self) == layout_of(old self)
+  claim if has_true_credits(old self) { has_true_credits(self) }
 
   burst = @dogs[number].coat.shake(@tick) else return
   shaker = @dogs[number]
@@ -189,10 +214,16 @@ fn Yard.fly_drops(edit self) {
     any drop in old @drops { is_landing_of(layout, drop, landing) }
   }
 
+  claim every number, dog in @dogs { dog.place == (old @dogs)[number].place }
+  claim are_wetted_by(old @dogs, @dogs, @ledger.landings[count..])
+  claim are_wind_ups_fresh(old @dogs, @dogs, @tick)
+  claim if has_true_credits(old self) { has_true_credits(self) }
+
   if @drops.is_empty() { return }
   things = @things()
   for done, drop in replace(edit @drops, []) {
     invariant layout_of(self) == layout and @ledger.landings.size >= count
+    invariant are_wetted_by(old @dogs, @dogs, @ledger.landings[count..])
     invariant every earlier in (old @drops)[..done] {
       has_flown(layout, earlier, @drops, @ledger.landings[count..])
     }
@@ -201,7 +232,17 @@ fn Yard.fly_drops(edit self) {
       any earlier in old @drops { is_landing_of(layout, earlier, landing) }
     }
 
+    spec before = self
+    spec landed = @ledger.landings.size
     @fly_drop(drop, things)
+    proof wettings_add_up(
+      old @dogs,
+      before.dogs,
+      @dogs,
+      before.ledger.landings[count..],
+      @ledger.landings[landed..],
+    )
+    prove @ledger.landings[count..] == before.ledger.landings[count..] + @ledger.landings[landed..]
   }
 }
 
@@ -209,6 +250,7 @@ fn Yard.fly_drop(edit self, drop: Drop, things: [Thing]) {
   proved require lists_everything(layout_of(self), things)
   proved require lists_nothing_else(layout_of(self), things)
   claim layout_of(self) == layout_of(old self)
+  claim are_wetted_by(old @dogs, @dogs, @ledger.landings[old @ledger.landings.size..])
   claim if @drops == old @drops {
     any landing in @ledger.landings {
       @ledger.landings == old @ledger.landings + [landing]
@@ -241,6 +283,8 @@ fn Yard.land(edit self, drop: Drop, target: Target) {
       @dogs[number].coat.wind_up == before.coat.wind_up
     }
   }
+
+  claim if has_true_credits(old self) { has_true_credits(self) }
 
   at = drop.at()
   @ledger.add_landing(Landing { shake: drop.shake, target, at, tick: @tick })

@@ -51,7 +51,7 @@ pub spec fn lists_everything(layout: Layout, things: [Thing]) -> Bool {
   every target: Target {
     every at: Point {
       if covers(layout, target, at) {
-        any thing in things { thing.target == target and thing.shape.has(at) }
+        any thing in things { thing.target == target and thing.shape.includes(at) }
       }
     }
   }
@@ -60,7 +60,7 @@ pub spec fn lists_everything(layout: Layout, things: [Thing]) -> Bool {
 pub spec fn lists_nothing_else(layout: Layout, things: [Thing]) -> Bool {
   every thing in things {
     every at: Point {
-      if thing.shape.has(at) { covers(layout, thing.target, at) }
+      if thing.shape.includes(at) { covers(layout, thing.target, at) }
     }
   }
 }
