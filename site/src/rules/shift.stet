@@ -3,6 +3,8 @@ import ./dog { Dog, Need }
 import ./geometry { Point }
 import ./plan { Plan, gate, gate_radius, lawn, tub_radius, umbrella_radius }
 import ./specs/credit { has_true_credits }
+import ./specs/paths { has_every_drop }
+import ./specs/wind_ups { are_dry_at_home }
 import ./yard { Yard, girth }
 
 // How far the hand may miss by, in picking a thing up or putting a dog somewhere.
@@ -13,6 +15,8 @@ pub type Move = grab(Item) | carry(Point) | release
 
 pub type Shift { pub readonly yard: Yard, pub readonly held: Item? }
   // These hold all day, whatever the hand does.
+  claim are_dry_at_home(@yard.dogs)
+  claim has_every_drop(@yard)
   claim has_true_credits(@yard)
 
 pub fn Shift.new(take plan: Plan) -> Shift { Shift { yard: Yard(plan), held: none } }
@@ -50,6 +54,9 @@ pub fn Shift.apply(edit self, move: Move) {
   // Nothing that the hand does can wet or dry a dog, or start, stop or take credit for a shake.
   claim @yard.dogs.size == old @yard.dogs.size and identical(@yard.ledger, old @yard.ledger)
   claim every number, before in old @yard.dogs { identical(@yard.dogs[number].coat, before.coat) }
+
+  // Nor can it touch the clock, or a drop in the air.
+  claim identical(@yard, Yard { ..old @yard, dogs: @yard.dogs, umbrella: @yard.umbrella })
 
   if not @yard.is_open() { return }
   match move {
@@ -122,6 +129,8 @@ fn vacancy(yard: Yard, need: Need, near: Point) -> Point? {
 }
 
 pub fn Shift.advance(edit self) {
+  claim @yard.tick == old @yard.tick + 1 and Yard.advance.calls.size == 1
+
   // A dog wriggles out of the hand to shake, and the hand lets go at closing time.
   wriggles = @held is some(:dog(number)) and @yard.dogs[number].coat.is_due(@yard.tick)
   if wriggles or @yard.tick + 1 >= @yard.plan.closing_tick { @release() }

@@ -9,9 +9,10 @@ import ./plan {
 }
 import ./specs/credit { are_wetted_by, are_wind_ups_fresh, has_true_credits, wettings_add_up }
 import ./specs/paths {
-  body_of, starts_at_edge, has_flown, is_fair_flight, is_landing_of, layout_of, lists_everything,
-  lists_nothing_else,
+  body_of, starts_at_edge, drops_from, has_every_drop, has_flown, is_fair_flight, is_landing_of,
+  layout_of, lists_everything, lists_nothing_else,
 }
+import ./specs/wind_ups { are_dry_at_home, are_shakes_foretold, are_wind_ups_kept }
 import ./spray { Drop, Target, Thing, course_of }
 
 const elbow_room = 12
@@ -125,6 +126,14 @@ pub fn Yard.is_over(self) -> Bool {
 pub fn Yard.advance(edit self) {
   claim @tick == old @tick + 1
   claim are_wind_ups_fresh(old @dogs, @dogs, old @tick)
+  claim are_wind_ups_kept(old @dogs, @dogs, old @tick)
+  claim are_shakes_foretold(old self, self)
+  claim every drop in old @drops {
+    has_flown(layout_of(self), drop, @drops, @ledger.landings[old @ledger.landings.size..])
+  }
+
+  claim if are_dry_at_home(old @dogs) { are_dry_at_home(@dogs) }
+  claim if has_every_drop(old self) { has_every_drop(self) }
   claim if has_true_credits(old self) { has_true_credits(self) }
 
   if @is_open() { @tend_dogs() }
@@ -135,6 +144,8 @@ pub fn Yard.advance(edit self) {
 
 fn Yard.tend_dogs(edit self) {
   claim identical(self, Yard { ..old self, dogs: @dogs })
+  claim are_wind_ups_kept(old @dogs, @dogs, @tick)
+  claim if are_dry_at_home(old @dogs) { are_dry_at_home(@dogs) }
   claim are_wind_ups_fresh(old @dogs, @dogs, @tick)
   claim if has_true_credits(old self) { has_true_credits(self) }
 
@@ -177,6 +188,12 @@ fn Yard.shake_dogs(edit self) {
 
   claim if has_true_credits(old self) { has_true_credits(self) }
 
+  claim are_shakes_foretold(old self, self)
+  claim if has_every_drop(old self) { has_every_drop(self) }
+  claim every drop in old @drops { @drops.has(drop) }
+  claim are_wind_ups_kept(old @dogs, @dogs, @tick)
+  claim if are_dry_at_home(old @dogs) { are_dry_at_home(@dogs) }
+
   for number in 0..@dogs.size { @shake_if_due(number) }
 }
 
@@ -196,6 +213,8 @@ fn Yard.shake_if_due(edit self, number: Size) {
 
   claim layout_of(self) == layout_of(old self)
   claim if has_true_credits(old self) { has_true_credits(self) }
+
+  claim if has_every_drop(old self) { has_every_drop(self) }
 
   burst = @dogs[number].coat.shake(@tick) else return
   shaker = @dogs[number]
@@ -219,6 +238,9 @@ fn Yard.fly_drops(edit self) {
   claim are_wind_ups_fresh(old @dogs, @dogs, @tick)
   claim if has_true_credits(old self) { has_true_credits(self) }
 
+  claim if are_dry_at_home(old @dogs) { are_dry_at_home(@dogs) }
+  claim if has_every_drop(old self) { has_every_drop(self) }
+
   if @drops.is_empty() { return }
   things = @things()
   for done, drop in replace(edit @drops, []) {
@@ -230,6 +252,11 @@ fn Yard.fly_drops(edit self) {
 
     invariant every landing in @ledger.landings[count..] {
       any earlier in old @drops { is_landing_of(layout, earlier, landing) }
+    }
+
+    invariant every shake: Size {
+      drops_from(shake, @drops, @ledger.landings)
+        == drops_from(shake, (old @drops)[..done], old @ledger.landings)
     }
 
     spec before = self

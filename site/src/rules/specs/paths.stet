@@ -98,3 +98,15 @@ pub spec fn is_landing_of(layout: Layout, drop: Drop, landing: Landing) -> Bool 
       and landing.shake == drop.shake
   }
 }
+
+// Each drop that a shake threw is either in the air or has landed, once.
+pub spec fn has_every_drop(yard: Yard) -> Bool {
+  every shake: Size {
+    drops_from(shake, yard.drops, yard.ledger.landings)
+      == (yard.ledger.shakes.get(shake)?.burst.drops else 0)
+  }
+}
+
+pub spec fn drops_from(shake: Size, flying: [Drop], landed: [Landing]) -> Int {
+  flying.count(drop => drop.shake == shake) + landed.count(landing => landing.shake == shake)
+}
