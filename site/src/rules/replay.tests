@@ -47,7 +47,7 @@ test "wherever it's wound to, a replay has the dogs and the drops just as they w
 
 test "a neglected Friday's worst chain begins before some of its dogs have come in" {
   var played = Shift(Day.friday.plan())
-  while not played.yard.is_over() { played.advance() }
+  played.play_out()
   chain = played.yard.ledger.worst_chain() else panic("a neglected day has a chain")
   var replay = Replay(played.yard, [], chain)
   expect chain.shakes.size < replay.places().size < chain.shakes.size * 2

@@ -3,6 +3,7 @@ import ./dog { Dog, Need }
 import ./geometry { Point }
 import ./plan { Plan, gate, gate_radius, lawn, tub_radius, umbrella_radius }
 import ./specs/credit { has_true_credits }
+import ./specs/ending { flight_left, is_nearer_the_end, water_value, wind_up_left }
 import ./specs/paths { has_every_drop }
 import ./specs/wind_ups { are_dry_at_home }
 import ./yard { Yard, girth }
@@ -18,6 +19,7 @@ pub type Shift { pub readonly yard: Yard, pub readonly held: Item? }
   claim are_dry_at_home(@yard.dogs)
   claim has_every_drop(@yard)
   claim has_true_credits(@yard)
+  claim @held is none or @yard.tick < @yard.plan.closing_tick
 
 pub fn Shift.new(take plan: Plan) -> Shift { Shift { yard: Yard(plan), held: none } }
 
@@ -55,8 +57,9 @@ pub fn Shift.apply(edit self, move: Move) {
   claim @yard.dogs.size == old @yard.dogs.size and identical(@yard.ledger, old @yard.ledger)
   claim every number, before in old @yard.dogs { identical(@yard.dogs[number].coat, before.coat) }
 
-  // Nor can it touch the clock, or a drop in the air.
+  // Nor can it touch the clock, or a drop in the air, or keep a chain going after closing time.
   claim identical(@yard, Yard { ..old @yard, dogs: @yard.dogs, umbrella: @yard.umbrella })
+  claim if old @yard.tick >= @yard.plan.closing_tick { identical(self, old self) }
 
   if not @yard.is_open() { return }
   match move {
@@ -67,6 +70,8 @@ pub fn Shift.apply(edit self, move: Move) {
 }
 
 fn Shift.grab(edit self, item: Item) {
+  proved require @yard.is_open()
+
   if @held is not none or not @items().has(item) { return }
   @held = item
   if item is :dog(number) { @yard.dogs[number].place = :held }
@@ -130,9 +135,29 @@ fn vacancy(yard: Yard, need: Need, near: Point) -> Point? {
 
 pub fn Shift.advance(edit self) {
   claim @yard.tick == old @yard.tick + 1 and Yard.advance.calls.size == 1
+  claim if old @yard.tick >= @yard.plan.closing_tick and not old @yard.is_over() {
+    is_nearer_the_end(old @yard, @yard)
+  }
 
   // A dog wriggles out of the hand to shake, and the hand lets go at closing time.
   wriggles = @held is some(:dog(number)) and @yard.dogs[number].coat.is_due(@yard.tick)
   if wriggles or @yard.tick + 1 >= @yard.plan.closing_tick { @release() }
   @yard.advance()
+}
+
+// Lets the rest of the day pass. It always ends, wherever the hand has left the dogs.
+pub fn Shift.play_out(edit self) {
+  claim terminates
+  claim @yard.is_over()
+
+  while not @yard.is_over() {
+    decreases (
+      max(@yard.plan.closing_tick - @yard.tick, 0),
+      water_value(@yard),
+      flight_left(@yard.drops),
+      wind_up_left(@yard.dogs, @yard.tick),
+    )
+
+    @advance()
+  }
 }

@@ -77,6 +77,9 @@ pub fn Drop.fly(edit self, things: [Thing], ticks: Size = 1) -> Target? {
     any thing in things { result == thing.target and thing.shape.has(@at()) }
   }
 
+  // No drop stays in the air for longer than a whole flight.
+  claim @age == old @age + ticks and (result is not none or @age < flight_ticks)
+
   @age += ticks
   last_step = @step_at(@age)
   loop {

@@ -8,9 +8,13 @@ import ./plan {
   umbrella_radius, yard_width,
 }
 import ./specs/credit { are_wetted_by, are_wind_ups_fresh, has_true_credits, wettings_add_up }
+import ./specs/ending {
+  drop_value, flight_left, is_nearer_the_end, landing_gains_no_value, leaves_eastward,
+  shaking_loses_value, value_in_air, waiting_shortens_wind_ups, water_value,
+}
 import ./specs/paths {
-  body_of, starts_at_edge, drops_from, has_every_drop, has_flown, is_fair_flight, is_landing_of,
-  layout_of, lists_everything, lists_nothing_else,
+  body_of, starts_at_edge, covers, drops_from, has_every_drop, has_flown, is_fair_flight,
+  is_landing_of, layout_of, lists_everything, lists_nothing_else,
 }
 import ./specs/wind_ups { are_dry_at_home, are_shakes_foretold, are_wind_ups_kept }
 import ./spray { Drop, Target, Thing, course_of }
@@ -136,6 +140,14 @@ pub fn Yard.advance(edit self) {
   claim if has_every_drop(old self) { has_every_drop(self) }
   claim if has_true_credits(old self) { has_true_credits(self) }
 
+  // After closing, each tick brings the end nearer, and a day that's over stays over.
+  claim if old @is_over() {
+    @is_over()
+  } else if not old @is_open() {
+    is_nearer_the_end(old self, self)
+  }
+
+  proof waiting_shortens_wind_ups(@dogs, @tick)
   if @is_open() { @tend_dogs() }
   @shake_dogs()
   @fly_drops()
@@ -172,6 +184,7 @@ fn Yard.tend(edit self, number: Size) {
 pub fn spray_from(dog: Dog, count: Size, shake: Size) -> List<Drop> {
   claim result.size == count and every drop in result { drop.shake == shake }
   claim every drop in result { starts_at_edge(drop, body_of(dog)) }
+  claim if count > 0 { leaves_eastward(result[0], body_of(dog)) }
 
   List.filled_by(count, nth => Drop {
     shake,
@@ -194,7 +207,21 @@ fn Yard.shake_dogs(edit self) {
   claim are_wind_ups_kept(old @dogs, @dogs, @tick)
   claim if are_dry_at_home(old @dogs) { are_dry_at_home(@dogs) }
 
-  for number in 0..@dogs.size { @shake_if_due(number) }
+  claim if old @dogs.any(dog => dog.coat.is_due(@tick)) {
+    water_value(self) < water_value(old self)
+  } else {
+    identical(self, old self)
+  }
+
+  for number in 0..@dogs.size {
+    invariant if (old @dogs)[..number].any(dog => dog.coat.is_due(@tick)) {
+      water_value(self) < water_value(old self)
+    } else {
+      identical(self, old self)
+    }
+
+    @shake_if_due(number)
+  }
 }
 
 fn Yard.shake_if_due(edit self, number: Size) {
@@ -216,10 +243,18 @@ fn Yard.shake_if_due(edit self, number: Size) {
 
   claim if has_every_drop(old self) { has_every_drop(self) }
 
+  claim if old @dogs[number].coat.is_due(@tick) {
+    water_value(self) < water_value(old self)
+  } else {
+    identical(self, old self)
+  }
+
   burst = @dogs[number].coat.shake(@tick) else return
   shaker = @dogs[number]
   shake = @ledger.add_shake(Shake { dog: number, at: shaker.at, burst, is_muddy: shaker.mud > 0 })
-  @drops.append(spray_from(shaker, burst.drops, shake))
+  thrown = spray_from(shaker, burst.drops, shake)
+  proof shaking_loses_value(layout_of(old self).bodies, (old @dogs)[number], shaker, thrown)
+  @drops.append(thrown)
 }
 
 fn Yard.fly_drops(edit self) {
@@ -241,6 +276,13 @@ fn Yard.fly_drops(edit self) {
   claim if are_dry_at_home(old @dogs) { are_dry_at_home(@dogs) }
   claim if has_every_drop(old self) { has_every_drop(self) }
 
+  claim water_value(self) <= water_value(old self)
+  claim if old @drops.is_empty() {
+    identical(self, old self)
+  } else {
+    flight_left(@drops) < flight_left(old @drops)
+  }
+
   if @drops.is_empty() { return }
   things = @things()
   for done, drop in replace(edit @drops, []) {
@@ -258,6 +300,10 @@ fn Yard.fly_drops(edit self) {
       drops_from(shake, @drops, @ledger.landings)
         == drops_from(shake, (old @drops)[..done], old @ledger.landings)
     }
+
+    invariant water_value(self) + value_in_air(layout.bodies, (old @drops)[done..])
+      <= water_value(old self)
+    invariant flight_left(@drops) + done <= flight_left((old @drops)[..done])
 
     spec before = self
     spec landed = @ledger.landings.size
@@ -289,6 +335,9 @@ fn Yard.fly_drop(edit self, drop: Drop, things: [Thing]) {
     }
   }
 
+  claim water_value(self) <= water_value(old self) + drop_value(layout_of(self).bodies, drop)
+  claim flight_left(@drops) < flight_left(old @drops) + flight_left([drop])
+
   var moved = copy drop
   hit = moved.fly(things)
   prove is_fair_flight(layout_of(self), drop, moved, hit)
@@ -296,6 +345,7 @@ fn Yard.fly_drop(edit self, drop: Drop, things: [Thing]) {
 }
 
 fn Yard.land(edit self, drop: Drop, target: Target) {
+  proved require target == :ground or covers(layout_of(self), target, drop.at())
   claim layout_of(self) == layout_of(old self)
   claim @ledger.landings
     == old @ledger.landings + [Landing { shake: drop.shake, target, at: drop.at(), tick: @tick }]
@@ -313,7 +363,17 @@ fn Yard.land(edit self, drop: Drop, target: Target) {
 
   claim if has_true_credits(old self) { has_true_credits(self) }
 
+  claim water_value(self) <= water_value(old self) + drop_value(layout_of(self).bodies, drop)
+
   at = drop.at()
   @ledger.add_landing(Landing { shake: drop.shake, target, at, tick: @tick })
-  if target is :dog(number) { @dogs[number].coat.add_drop(:splash(drop.shake, at), @tick) }
+  if target is :dog(number) {
+    @dogs[number].coat.add_drop(:splash(drop.shake, at), @tick)
+    proof landing_gains_no_value(
+      layout_of(old self).bodies,
+      (old @dogs)[number],
+      @dogs[number],
+      drop,
+    )
+  }
 }

@@ -1,3 +1,4 @@
+import ./dog { Breed }
 import ./scenes { add_dog, puddle, run, small_plan }
 
 test "a shake runs down a row of full dogs, and each is credited to the one before it" {
@@ -50,4 +51,25 @@ test "a wind-up at closing time plays out before the day is over" {
   add_dog(edit yard, :pug, 400, 200, wetness: 13)
   while not yard.is_over() { yard.advance() }
   expect yard.ledger.landings.size == 10
+}
+
+// The proof that a day ends doesn't say how soon. No day has as many dogs as this.
+test "twenty overflowing dogs in a heap are quiet within a minute of closing" {
+  spacing = each(0, 1, 10, 30, 60)
+  breeds =
+    each(Breed.all.map(breed => breed), [Breed.pug], [Breed.sheepdog], [Breed.pug, Breed.sheepdog])
+  var yard = Yard(Plan { closing_tick: 0 })
+  for nth in 0..20 {
+    breed = breeds[nth % breeds.size]
+    add_dog(
+      edit yard,
+      breed,
+      350 + nth % 5 * spacing,
+      230 + nth / 5 * spacing,
+      wetness: breed.limit + 1,
+    )
+  }
+
+  run(edit yard, 3600)
+  expect yard.is_over() and yard.ledger.shakes.size >= 20
 }
