@@ -17,6 +17,16 @@ pub fn Bill.new(yard: Yard) -> Bill {
   claim result.water.count + result.mud.count
     == yard.ledger.landings.count(landing => landing.target is :sheet(_))
 
+  // Each dog pays its breed's fee, and a drop costs 20¢, or 40¢ from a dog that shook while muddy.
+  claim result.washes.cents
+    == yard.dogs.sum(dog => if dog.place is :home(_) { dog.breed.fee_cents } else { 0 })
+  claim result.mud.count == yard.ledger.landings.count(
+    landing => landing.target is :sheet(_)
+      and yard.ledger.shakes.get(landing.shake)?.is_muddy == true
+  )
+  claim result.water.cents == -20 * result.water.count
+    and result.mud.cents == -40 * result.mud.count
+
   washed = yard.dogs.filter(dog => dog.is_home())
   stains = yard.ledger.stains()
   muddy_count = stains.count(stain => yard.ledger.is_muddy(stain))

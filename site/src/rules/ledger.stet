@@ -81,6 +81,12 @@ pub fn Ledger.link_number(self, shake: Size) -> Int {
 pub data Chain { shakes: List<Size>, damage: Int }
 
 pub fn Ledger.chain(self, first: Size) -> Chain {
+  claim every number: Size {
+    result.shakes.has(number) == (@chain_of.get(number) == first)
+  }
+
+  claim every i in 1..result.shakes.size { result.shakes[i - 1] < result.shakes[i] }
+
   var shakes = List<Size>()
   for number, chain in @chain_of {
     if chain == first { shakes.push(number) }

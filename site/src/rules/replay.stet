@@ -27,6 +27,13 @@ pub data Link {
 }
 
 fn Link.new(yard: Yard, number: Size) -> Link {
+  // The arrow runs from the shake that's credited, to where its drop struck.
+  claim if yard.ledger.shakes[number].burst.wind_up.cause is :splash(trigger, at) {
+    result.splash == Splash { from: yard.ledger.shakes[trigger].at, to: at }
+  } else {
+    result.splash is none
+  }
+
   shake = yard.ledger.shakes[number]
   var splash: Splash? = none
   reason: Text = match shake.burst.wind_up.cause {
