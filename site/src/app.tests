@@ -2,7 +2,7 @@ import test_tabs { BrowserTab, becomes_true, css, open_tab, wait }
 import ./player {
   carry, color, drag, on_canvas, point_to, puddle, scores, start_monday, towel, tub, wash,
 }
-import ./picture/brush { alarm_red, gold, ink, white }
+import ./picture/brush { alarm_red, gold, ink, water_blue, white }
 import ./rules/geometry { Point, point }
 import ./rules/plan { gate }
 
@@ -170,6 +170,24 @@ test "the forecast marks the sheets once for each drop that's then charged for" 
   expect marks == 3 and color(tab, point(614, 166)) == alarm_red
   wait(10s)
   expect scores(tab)[3] == "−$0.80"
+}
+
+test "a shake's drops are seen to fly outward, and to stain the sheet where they land" {
+  tab = start_monday()
+  drag(tab, puddle, tub)
+  point_to(tab, point(100, 560))
+  wait(6s)
+  expect becomes_true(3s, () => tab.has_text(css(".advice"), "about to shake"))
+  stain = point(435, 152)
+  expect color(tab, stain) == white
+
+  // The first drop flies due east, and a fifth of a second takes it over half of the way.
+  path = List.filled_by(40, n => point(500 + n * 5, tub.y))
+  wait(1.7s)
+  seen = path.filter(at => color(tab, at) == water_blue)
+  expect seen.size > 0 and seen.all(at => 600 <= at.x <= 630)
+  wait(1s)
+  expect seen.all(at => color(tab, at) != water_blue) and color(tab, stain) != white
 }
 
 test "the menu shows saved bests, suggests the first day without a star, and opens any day" {

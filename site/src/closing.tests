@@ -86,10 +86,11 @@ test "the worst chain is listed with its credits, and replayed at a third of the
 
   // This is the left end of Moose's gauge, once the picture has closed in on the chain.
   gauge = point(316, 302)
-  expect color(tab, gauge) == gold
+  arrow = point(352, 328)  // It points from Pickle to Moose, once that drop has struck.
+  expect color(tab, gauge) == gold and color(tab, arrow) != gold
   tab.click("Play the replay")
   wait(4.5s)
-  expect color(tab, gauge) == alarm_red
+  expect color(tab, gauge) == alarm_red and color(tab, arrow) == gold
   expect tab.value("Replay position") == "120" and tab.texts(css(".current strong")) == ["2. Moose"]
 
   tab.click(css("#links button", showing: "3. Pickle"))
