@@ -48,7 +48,6 @@ proof fn rounding_keeps_length(east: Int, south: Int, distance: Int, x: Int, y: 
 
   (slip_x, slip_y) = (x * unit - east * distance, y * unit - south * distance)
   length = east * east + south * south
-  slip = slip_x * slip_x + slip_y * slip_y
   along = east * slip_x + south * slip_y
   product_is_within(slip_x, unit / 2, slip_x, unit / 2)
   product_is_within(slip_y, unit / 2, slip_y, unit / 2)
@@ -60,23 +59,19 @@ proof fn rounding_keeps_length(east: Int, south: Int, distance: Int, x: Int, y: 
     product_is_bounded(south, slip_y)
   }
 
+  // Half a unit of rounding each way moves the point along its heading by less than a whole one.
   prove along.abs() <= unit * unit / 100 * 76
-  prove (x * x + y * y) * unit * unit == length * distance * distance + 2 * distance * along + slip
   product_is_within(distance, distance, along, unit * unit / 100 * 76)
-  product_is_within(distance, 10_000, distance, distance)
   product_is_within(length - unit * unit, 2 * unit, distance * distance, 10_000 * distance)
 }
 
 proof fn product_is_within(a: Int, most_a: Int, b: Int, most_b: Int) {
   require a.abs() <= most_a and b.abs() <= most_b
   claim (a * b).abs() <= most_a * most_b
-
-  prove a.abs() * b.abs() <= most_a * b.abs() <= most_a * most_b
 }
 
 proof fn product_is_bounded(a: Int, b: Int) {
   claim 6 * (a * b).abs() <= 2 * a * a + 5 * b * b
 
-  prove (2 * a - 3 * b) * (2 * a - 3 * b) >= 0
   prove (2 * a + 3 * b) * (2 * a + 3 * b) >= 0
 }

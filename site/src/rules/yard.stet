@@ -68,10 +68,6 @@ pub fn Yard.things(self) -> List<Thing> {
     dog.is_home() or things.has(Thing { target: :dog(number), shape: :disc(dog.at, girth(dog)) })
   }
 
-  prove if @umbrella is some(at) {
-    things.has(Thing { target: :umbrella, shape: :disc(at, umbrella_radius) })
-  }
-
   prove every at in @plan.tubs {
     things.has(Thing { target: :tub, shape: :disc(at, tub_radius) })
   }

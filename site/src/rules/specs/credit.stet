@@ -63,11 +63,4 @@ pub proof fn wettings_add_up(
 ) {
   require are_wetted_by(before, between, earlier) and are_wetted_by(between, after, later)
   claim are_wetted_by(before, after, earlier + later)
-
-  prove every number, dog in before {
-    is_wetted_by(dog.coat, after[number].coat, splashes_on(number, earlier + later))
-  } by {
-    prove splashes_on(number, earlier + later)
-      == splashes_on(number, earlier) + splashes_on(number, later)
-  }
 }

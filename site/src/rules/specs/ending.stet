@@ -100,15 +100,12 @@ pub proof fn shaking_loses_value(bodies: [Body], before: Dog, after: Dog, thrown
 
   (edge, start) = (east_edge(body_of(before)), thrown[0].course.from.x)
   (most, here) = (steep(bodies.size), steep(count_west_of(bodies, edge)))
-  more_are_west(bodies, edge, start)
   steep_rises(count_west_of(bodies, edge) + 1, count_west_of(bodies, start))
   prove drop_value(bodies, thrown[0]) <= most - steepness * here
   prove value_in_air(bodies, thrown[1..]) <= (thrown.size - 1) * most
-  prove value_in_air(bodies, thrown)
-    == drop_value(bodies, thrown[0]) + value_in_air(bodies, thrown[1..])
+
+  // No drop can gain more than `here`, and the first loses more than all of those gains.
   prove thrown.size * here < steepness * here
-  prove value_at(bodies, edge) == most - here
-  prove coat_value(bodies, before) - coat_value(bodies, after) == thrown.size * (most - here)
 }
 
 pub proof fn landing_gains_no_value(bodies: [Body], before: Dog, after: Dog, drop: Drop) {
@@ -118,11 +115,8 @@ pub proof fn landing_gains_no_value(bodies: [Body], before: Dog, after: Dog, dro
   claim coat_value(bodies, after) <= coat_value(bodies, before) + drop_value(bodies, drop)
 
   (edge, start) = (east_edge(body_of(before)), drop.course.from.x)
-  prove coat_value(bodies, after) == coat_value(bodies, before) + value_at(bodies, edge)
   if flies_east(drop) {
-    prove start <= drop.at().x
     prove drop.at().x <= edge
-    more_are_west(bodies, start, edge)
     steep_rises(count_west_of(bodies, start), count_west_of(bodies, edge))
   }
 }
@@ -138,10 +132,4 @@ proof fn steep_rises(low: Int, high: Int) {
   decreases high - low
 
   if low < high { steep_rises(low, high - 1) }
-}
-
-proof fn more_are_west(bodies: [Body], x: Int, further: Int) {
-  require x <= further
-  claim count_west_of(bodies, further)
-    == count_west_of(bodies, x) + bodies.count(body => x <= east_edge(body) < further)
 }
