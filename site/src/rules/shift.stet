@@ -2,10 +2,10 @@
 import ./dog { Dog, Need }
 import ./geometry { Point }
 import ./plan { Plan, gate, gate_radius, lawn, tub_radius, umbrella_radius }
-import ./specs/credit { has_true_credits }
+import ./specs/credit { are_wind_ups_fresh, has_true_credits }
 import ./specs/ending { flight_left, is_nearer_the_end, water_value, wind_up_left }
 import ./specs/paths { has_every_drop }
-import ./specs/wind_ups { are_dry_at_home }
+import ./specs/wind_ups { are_dry_at_home, are_shakes_foretold }
 import ./yard { Yard, girth }
 
 // How far the hand may miss by, in picking a thing up or putting a dog somewhere.
@@ -135,6 +135,8 @@ fn vacancy(yard: Yard, need: Need, near: Point) -> Point? {
 
 pub fn Shift.advance(edit self) {
   claim @yard.tick == old @yard.tick + 1 and Yard.advance.calls.size == 1
+  claim are_wind_ups_fresh(old @yard.dogs, @yard.dogs, old @yard.tick)
+  claim are_shakes_foretold(old @yard, @yard)
   claim if old @yard.tick >= @yard.plan.closing_tick and not old @yard.is_over() {
     is_nearer_the_end(old @yard, @yard)
   }

@@ -227,7 +227,7 @@ fn Yard.shake_if_due(edit self, number: Size) {
   // number.
   claim @ledger.shakes.size == count + if old @dogs[number].coat.is_due(@tick) { 1 } else { 0 }
   claim if @ledger.shakes.get(count) is some(shake) {
-    shake.dog == number and shake.burst.wind_up == old @dogs[number].coat.wind_up
+    shake.dog == number and shake.at == @dogs[number].at and shake.burst.wind_up == old @dogs[number].coat.wind_up
   }
 
   claim every i in old @drops.size..@drops.size {
