@@ -13,8 +13,8 @@ import ./specs/ending {
   shaking_loses_value, value_in_air, waiting_shortens_wind_ups, water_value,
 }
 import ./specs/paths {
-  body_of, starts_at_edge, covers, drops_from, has_every_drop, has_flown, is_fair_flight,
-  is_landing_of, layout_of, lists_everything, lists_nothing_else,
+  body_of, covers, drops_from, has_every_drop, has_flown, is_fair_flight, is_landing_of, layout_of,
+  lists_everything, lists_nothing_else, starts_at_edge,
 }
 import ./specs/wind_ups { are_dry_at_home, are_shakes_foretold, are_wind_ups_kept }
 import ./spray { Drop, Target, Thing, course_of }
@@ -125,13 +125,18 @@ pub fn Yard.is_over(self) -> Bool {
 
 pub fn Yard.advance(edit self) {
   claim @tick == old @tick + 1
+
+  // A wind-up begins at this very tick, and runs its course before the dog shakes.
   claim are_wind_ups_fresh(old @dogs, @dogs, old @tick)
   claim are_wind_ups_kept(old @dogs, @dogs, old @tick)
   claim are_shakes_foretold(old self, self)
+
+  // Drops meet things where they stand at the end of the tick, which is where they're drawn.
   claim every drop in old @drops {
     has_flown(layout_of(self), drop, @drops, @ledger.landings[old @ledger.landings.size..])
   }
 
+  // These are what a Shift keeps true all day.
   claim if are_dry_at_home(old @dogs) { are_dry_at_home(@dogs) }
   claim if has_every_drop(old self) { has_every_drop(self) }
   claim if has_true_credits(old self) { has_true_credits(self) }
@@ -195,13 +200,12 @@ fn Yard.shake_dogs(edit self) {
       and (dog.coat.wind_up is none or dog.coat == (old @dogs)[number].coat)
   }
 
-  claim if has_true_credits(old self) { has_true_credits(self) }
-
-  claim are_shakes_foretold(old self, self)
-  claim if has_every_drop(old self) { has_every_drop(self) }
-  claim every drop in old @drops { @drops.has(drop) }
   claim are_wind_ups_kept(old @dogs, @dogs, @tick)
+  claim are_shakes_foretold(old self, self)
+  claim every drop in old @drops { @drops.has(drop) }
   claim if are_dry_at_home(old @dogs) { are_dry_at_home(@dogs) }
+  claim if has_every_drop(old self) { has_every_drop(self) }
+  claim if has_true_credits(old self) { has_true_credits(self) }
 
   claim if old @dogs.any(dog => dog.coat.is_due(@tick)) {
     water_value(self) < water_value(old self)
@@ -227,7 +231,9 @@ fn Yard.shake_if_due(edit self, number: Size) {
   // number.
   claim @ledger.shakes.size == count + if old @dogs[number].coat.is_due(@tick) { 1 } else { 0 }
   claim if @ledger.shakes.get(count) is some(shake) {
-    shake.dog == number and shake.at == @dogs[number].at and shake.burst.wind_up == old @dogs[number].coat.wind_up
+    shake.dog == number
+      and shake.at == @dogs[number].at
+      and shake.burst.wind_up == old @dogs[number].coat.wind_up
   }
 
   claim every i in old @drops.size..@drops.size {
@@ -235,10 +241,10 @@ fn Yard.shake_if_due(edit self, number: Size) {
   }
 
   claim layout_of(self) == layout_of(old self)
+  claim if has_every_drop(old self) { has_every_drop(self) }
   claim if has_true_credits(old self) { has_true_credits(self) }
 
-  claim if has_every_drop(old self) { has_every_drop(self) }
-
+  // This is why a chain can't go on for ever.
   claim if old @dogs[number].coat.is_due(@tick) {
     water_value(self) < water_value(old self)
   } else {
@@ -267,10 +273,9 @@ fn Yard.fly_drops(edit self) {
   claim every number, dog in @dogs { dog.place == (old @dogs)[number].place }
   claim are_wetted_by(old @dogs, @dogs, @ledger.landings[count..])
   claim are_wind_ups_fresh(old @dogs, @dogs, @tick)
-  claim if has_true_credits(old self) { has_true_credits(self) }
-
   claim if are_dry_at_home(old @dogs) { are_dry_at_home(@dogs) }
   claim if has_every_drop(old self) { has_every_drop(self) }
+  claim if has_true_credits(old self) { has_true_credits(self) }
 
   claim water_value(self) <= water_value(old self)
   claim if old @drops.is_empty() {
@@ -358,7 +363,6 @@ fn Yard.land(edit self, drop: Drop, target: Target) {
   }
 
   claim if has_true_credits(old self) { has_true_credits(self) }
-
   claim water_value(self) <= water_value(old self) + drop_value(layout_of(self).bodies, drop)
 
   at = drop.at()
