@@ -15,26 +15,50 @@ A dog wash and a laundry have unwisely rented the same yard. Wash five days' wor
 - A dog pays $6 to $16 at the gate, and $2 more within 25 seconds. A spotless sheet earns $2. Each drop on a sheet costs 20¢, or 40¢ from a muddy dog.
 - A day ends when every dog is home, or at closing time once the last chain has played out. You get the bill, and a replay of the worst chain at a third of the speed. The worst is the costliest, and then the longest. A lone shake only counts if no dog set off another.
 
-By keyboard, N chooses a dog, S sends it on, the arrows carry it, D puts it down and P pauses. Leaving the window pauses too. On an upright phone the yard runs from top to bottom. The browser keeps each day's best total.
+By keyboard, N chooses a dog, S sends it on, the arrows carry it, D puts it down and P pauses. Leaving the window pauses too, and the clock stops if the window is too small to show any yard. On an upright phone the yard runs from top to bottom. The browser keeps each day's best total.
 
 ## The rules that it keeps
 
+The proofs are about calls that don't panic, and that none does is only tested. Those about the picture say what the brush is asked to draw, and not which pixels it paints. A referee also checks the first three rules on each tick of random play.
+
 **A dog shakes only when its wetness passes its shown limit, and always winds up visibly first.**
-Proved: a coat is winding up exactly while it's past its limit. Every recorded shake was past the limit, and came at least 90 ticks after its wind-up began. Picking a dog up, carrying it and putting it down never change a coat.
-Only tested: that the gauge's bar and the wind-up's ring are drawn, and for how long. The figures on the gauge were only checked by eye.
+
+Proved:
+- A coat is winding up exactly while it's past its limit. Every shake ends a wind-up of that dog's, which began at least 90 ticks earlier by the yard's clock. Picking a dog up, carrying it and putting it down never change a coat.
+- In play and in the replay, each dog in the yard gets a gauge, whose figures are its coat's own wetness and limit. It gets a red ring just when it's past that limit, wherever it is. A dog that has gone home stays dry, so none shakes out of sight.
+- A frame counts for a tenth of a second at most, however long the page stalled, so a wind-up needs more than a dozen frames' worth of ticks.
+
+Only tested: that the page runs just those ticks and draws after each frame, that the gauge and the ring show at their dog, and how the bar and the ring fill. Where dogs overlap, one's gauge or ring can cover another's.
 
 **Each thrown drop lands on the first thing in its path.**
-Proved: a drop's course has no gaps, and the drop passes through none of the things that it's given. It lands on a thing that's where it stopped, or else on the ground at the end of its course.
-Only tested: that each shape has the right points, that every dog, sheet, tub, umbrella and fence is among those things, and that every drop lands just once. Towels and puddles are part of the ground, and a drop that reaches a dog's tub has reached the dog.
+
+Proved:
+- A drop starts outside its dog's edge, by three units at most, in a yard that's 960 wide. Its course has no gaps.
+- From there it passes through no dog, sheet, tub, umbrella or fence, as they stand at each tick. It lands on one that's where it stopped, or else on the ground at the end of its course.
+- All day, a shake's drops in the air and its landings add up to what it threw. The hand can't move or remove a drop.
+
+Only tested: that a course points straight out from the dog, how long it is, and that drops and stains are drawn on it. To the rules a dog is a disc, towels and puddles are part of the ground, and a drop that reaches a dog's tub has reached the dog. If it meets two things at the same point, the proof allows either.
 
 **Every shake in a chain is credited to the splash that triggered it.**
-Proved, a step at a time: the drop that takes a dog past its limit is named as the cause, and no later drop replaces it. A shake is recorded with that cause, and its own drops bear its number. It joins the chain of the earlier shake that splashed it, and any other shake begins a chain.
-Only tested: that a whole day puts those steps together. A referee checks all three rules on each tick of random play.
 
-It's also proved that putting a dog down at the gate sends it home just when it's clean and dry, and that the bill counts just the dogs that went home and the drops that hit sheets. The amounts, the choice of the worst chain, the replay, the forecast, the controls and the saved totals are only tested. So is when each sound plays, and nobody has listened to them.
+Proved:
+- All day, whatever the hand does, each shake that's credited to a splash has a recorded landing to match: a drop of that shake, on that dog, at that spot, in the tick when its wind-up began.
+- That's the very drop that took the dog past its limit, even if several land in one tick, and no later drop replaces it. A tub or a puddle is only blamed if the dog was in one.
+- A shake joins the chain of the earlier one that splashed it, and any other shake begins a chain. A chain lists just its own shakes, in order.
+- An arrow in the replay is given the credited shake's place as its start, and the spot where the drop struck as its end.
+
+Only tested: the replay's words, and that its arrows are drawn.
+
+**Every day ends.**
+
+Proved: after closing time the hand can do nothing, and the last chain comes to an end, however many dogs there are and however tightly they're packed.
+
+Only tested: that it ends soon, which for a heap of twenty dogs means within a minute, and that the page then shows the bill.
+
+**The rest.** It's proved that putting a dog down at the gate sends it home just when it's clean and dry. So is that the bill has the fees of just the dogs that went home, and charges 20¢ or 40¢ for just the drops that hit sheets. Tips, spotless sheets, the total, the choice of the worst chain, the replay's playing, the forecast, the controls and the saved totals are only tested. So is when each sound plays, and nobody has listened to them.
 
 ## The code
 
-In site/src, rules/ has the game, with no vars or views. Begin with coat.stet, spray.stet and ledger.stet, which each keep one rule. picture/ draws it, and the other files are the page's state and views.
+In site/src, rules/ has the game, with no vars or views. Begin with coat.stet, spray.stet and ledger.stet, which each keep one rule. rules/specs/ says what the rules mean for a whole yard, for the claims in yard.stet and shift.stet, and explains why a day ends. picture/ draws the game, and the other files are the page's state and views.
 
 The page uses Stet's look, icons, dialog, shortcuts and data_table. It leaves out toasts and tooltips, which would cover the yard or need an element for each dog, and has one line of advice below the canvas.
