@@ -271,6 +271,17 @@ test "a gauge's figures stand out from its bar, before the limit and past it" {
   expect colors.has(alarm_red) and colors.has(white)
 }
 
+test "a dog that's held over another doesn't hide its gauge" {
+  tab = start_monday()
+  wait(19s)
+  carry(tab, point(294, 334), point(puddle.x, puddle.y - 6))
+  expect becomes_true(3s, () => tab.has_text(css(".advice"), "Biscuit is about to shake"))
+
+  // Biscuit's gauge is red, and Moose's is gold. The ring has yet to come this far round.
+  colors = List.filled_by(15, n => color(tab, point(puddle.x - 23, puddle.y + 5 + n * 4)))
+  expect colors.has(alarm_red) and colors.has(gold)
+}
+
 test "the umbrella can be dragged" {
   tab = start_monday()
   for button in ["Pause", "Menu"] { tab.click(button) }
