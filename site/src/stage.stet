@@ -11,7 +11,8 @@ import ./hand
 import ./playback
 import ./picture/spotlight { draw_replay }
 import ./picture/brush { Brush }
-import ./picture/dogs { draw_gauges, draw_wishes }
+import ./picture/dogs { draw_wishes }
+import ./picture/gauges { draw_gauges }
 import ./picture/scene { brush_for, draw_yard }
 
 fn animate(canvas: HTMLCanvasElement) {

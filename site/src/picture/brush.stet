@@ -13,8 +13,13 @@ pub const gold = "#ffc53d"
 // On an upright screen the yard's x and y are swapped, while what stands in it stays right way up.
 pub data Brush { pen: CanvasRenderingContext2D, is_upright: Bool }
 
+pub fn in_picture(at: Point, is_upright: Bool) -> Point {
+  if is_upright { point(at.y, at.x) } else { at }
+}
+
 pub fn Brush.place(self, at: Point) -> (F64, F64) {
-  if @is_upright { (F64(at.y), F64(at.x)) } else { (F64(at.x), F64(at.y)) }
+  placed = in_picture(at, @is_upright)
+  (F64(placed.x), F64(placed.y))
 }
 
 pub fn Brush.size_of(self, rect: Rect) -> (F64, F64) {

@@ -1,4 +1,4 @@
-// The dogs as they move, with the gauges that show their wetness and limits.
+// The dogs as they move, with the bubbles that show what they need.
 import browser
 import ../rules/coat { Coat, wind_up_ticks }
 import ../rules/dog { Dog, Need, tip_ticks }
@@ -20,7 +20,7 @@ pub fn draw_dogs(brush: Brush, yard: Yard, time: F64) {
   }
 }
 
-fn wind_up_share(coat: Coat, time: F64) -> F64? {
+pub fn wind_up_share(coat: Coat, time: F64) -> F64? {
   ((time - F64(try coat.wind_up?.since)) / F64(wind_up_ticks)).clamp(0.0, 1.0)
 }
 
@@ -106,51 +106,6 @@ fn draw_sparkles(brush: Brush, time: F64) {
     brush.line((x - size, y), (x + size, y), white, 3.0)
     brush.line((x, y - size), (x, y + size), white, 3.0)
   }
-}
-
-// These go over everything else, so that nothing can hide a wind-up.
-pub fn draw_gauges(brush: Brush, yard: Yard, time: F64) {
-  // Wherever a dog is, it has a gauge, and a ring too if it's past its limit.
-  claim every dog in yard.dogs { dog.place is :home(_) or draw_gauge(coat: dog.coat) called }
-  claim every dog in yard.dogs {
-    dog.coat.wetness <= dog.coat.limit or draw_ring(dog: dog) called
-  }
-
-  claim before draw_ring(_, dog, _) { dog.coat.wetness > dog.coat.limit }
-
-  for dog in yard.dogs {
-    if wind_up_share(dog.coat, time) is some(share) { draw_ring(brush, dog, share) }
-  }
-
-  for dog in yard.dogs {
-    if dog.is_home() { continue }
-    (x, y) = brush.place(dog.at)
-    brush.moved(x, y + F64(dog.breed.radius) + 2.0, () => draw_gauge(brush, dog.coat))
-  }
-}
-
-fn draw_ring(brush: Brush, dog: Dog, share: F64) {
-  claim Brush.at(at: dog.at) called and Brush.ring(color: alarm_red, share: share) called
-
-  brush.at(dog.at, () => {
-    brush.ring(F64(dog.breed.radius) + 10.0, white, 10.0)
-    brush.ring(F64(dog.breed.radius) + 10.0, alarm_red, 7.0, share: share)
-  })
-}
-
-fn draw_gauge(brush: Brush, coat: Coat) {
-  // The figures are the very ones that decide when the coat shakes.
-  claim Brush.label(text: "{coat.wetness}/{coat.limit}") called and Brush.label.calls.size == 1
-
-  // An upright screen is usually a phone, where the figures would be too small.
-  if brush.is_upright { brush.pen.scale(1.2, 1.2) }
-  is_over = coat.wetness > coat.limit
-  color = if is_over { alarm_red } else if coat.is_brimming() { gold } else { "#8fd3fa" }
-  brush.box(-29.0, -9.0, 58.0, 18.0, 9.0, white, edge: 4.0)
-  brush.pen.clip()
-  brush.paint(white, 0.0)
-  brush.box(-29.0, -9.0, 58.0 * F64(coat.wetness) / F64(coat.limit), 18.0, 0.0, color)
-  brush.label("{coat.wetness}/{coat.limit}", 0.0, 1.0, 14.0, if is_over { white } else { ink })
 }
 
 // A bubble shows where each dog should go next, and a coin shows how long its tip will last.

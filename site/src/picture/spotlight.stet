@@ -5,7 +5,7 @@ import ../rules/geometry { point }
 import ../rules/plan { yard_height, yard_width }
 import ../rules/replay { Link, Replay, Splash }
 import ./brush { Brush, gold, ink }
-import ./dogs { draw_gauges }
+import ./gauges { draw_gauges }
 import ./scene { draw_yard }
 
 const closest_zoom = 1.4

@@ -29,6 +29,15 @@ pub fn rounded(number: F64) -> Int { number.round().to_int_clamped() }
 // A rectangle includes its edges.
 pub data Rect { left: Int, top: Int, right: Int, bottom: Int }
 
+pub fn rect_around(center: Point, half_width: Int, half_height: Int) -> Rect {
+  Rect {
+    left: center.x - half_width,
+    top: center.y - half_height,
+    right: center.x + half_width,
+    bottom: center.y + half_height,
+  }
+}
+
 pub fn Rect.has(self, at: Point) -> Bool { @left <= at.x <= @right and @top <= at.y <= @bottom }
 
 pub fn Rect.nearest(self, to: Point) -> Point {

@@ -1,6 +1,6 @@
 // What's fixed about a day: where things stand, and which dogs are coming.
 import ./dog { Breed }
-import ./geometry { Point, Rect, point }
+import ./geometry { Point, Rect, point, rect_around }
 
 pub const yard_width = 960
 pub const yard_height = 640
@@ -29,6 +29,4 @@ pub data Plan {
   closing_tick: Int,
 }
 
-pub fn sheet_at(x: Int, y: Int) -> Rect {
-  Rect { left: x - 56, top: y - 48, right: x + 56, bottom: y + 48 }
-}
+pub fn sheet_at(x: Int, y: Int) -> Rect { rect_around(point(x, y), 56, 48) }

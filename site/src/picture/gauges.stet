@@ -1,0 +1,72 @@
+// The gauges that show each dog's wetness and limit, and the rings that show a wind-up.
+import browser
+import ../rules/coat { Coat }
+import ../rules/dog { Dog }
+import ../rules/geometry { Rect, point, rect_around }
+import ../rules/yard { Yard }
+import ./brush { Brush, alarm_red, gold, in_picture, ink, white }
+import ./dogs { wind_up_share }
+
+// These go over everything else, so that nothing can hide a wind-up.
+pub fn draw_gauges(brush: Brush, yard: Yard, time: F64) {
+  // Wherever a dog is, it has a gauge, and a ring too if it's past its limit.
+  claim every dog in yard.dogs { dog.place is :home(_) or draw_gauge(coat: dog.coat) called }
+  claim every dog in yard.dogs {
+    dog.coat.wetness <= dog.coat.limit or draw_ring(dog: dog) called
+  }
+
+  claim before draw_ring(_, dog, _) { dog.coat.wetness > dog.coat.limit }
+
+  // However the dogs are piled up, no gauge covers another.
+  claim before draw_gauge(_, _, frame) {
+    every draw_gauge(_, _, earlier) returned _ { are_apart(frame, earlier) }
+  }
+
+  for dog in yard.dogs {
+    if wind_up_share(dog.coat, time) is some(share) { draw_ring(brush, dog, share) }
+  }
+
+  for dog in yard.dogs {
+    if dog.is_home() { continue }
+    draw_gauge(brush, dog.coat, frame_for(dog, brush.is_upright))
+  }
+}
+
+spec fn are_apart(a: Rect, b: Rect) -> Bool {
+  a.right <= b.left or b.right <= a.left or a.bottom <= b.top or b.bottom <= a.top
+}
+
+// Where in the picture a dog's gauge goes, outline and all.
+fn frame_for(dog: Dog, is_upright: Bool) -> Rect {
+  center = in_picture(dog.at, is_upright)
+  feet = point(center.x, center.y + dog.breed.radius + 2)
+
+  // An upright screen is usually a phone, where the figures need to be larger.
+  if is_upright { rect_around(feet, 37, 13) } else { rect_around(feet, 31, 11) }
+}
+
+fn draw_ring(brush: Brush, dog: Dog, share: F64) {
+  claim Brush.at(at: dog.at) called and Brush.ring(color: alarm_red, share: share) called
+
+  brush.at(dog.at, () => {
+    brush.ring(F64(dog.breed.radius) + 10.0, white, 10.0)
+    brush.ring(F64(dog.breed.radius) + 10.0, alarm_red, 7.0, share: share)
+  })
+}
+
+fn draw_gauge(brush: Brush, coat: Coat, frame: Rect) {
+  // The figures are the very ones that decide when the coat shakes.
+  claim Brush.label(text: "{coat.wetness}/{coat.limit}") called and Brush.label.calls.size == 1
+
+  is_over = coat.wetness > coat.limit
+  color = if is_over { alarm_red } else if coat.is_brimming() { gold } else { "#8fd3fa" }
+  scale = F64(frame.bottom - frame.top) / 22.0
+  brush.moved(F64(frame.left + frame.right) / 2.0, F64(frame.top + frame.bottom) / 2.0, () => {
+    brush.pen.scale(scale, scale)
+    brush.box(-29.0, -9.0, 58.0, 18.0, 9.0, white, edge: 4.0)
+    brush.pen.clip()
+    brush.paint(white, 0.0)
+    brush.box(-29.0, -9.0, 58.0 * F64(coat.wetness) / F64(coat.limit), 18.0, 0.0, color)
+    brush.label("{coat.wetness}/{coat.limit}", 0.0, 1.0, 14.0, if is_over { white } else { ink })
+  })
+}
