@@ -3,6 +3,7 @@ import browser
 import ../rules/coat { Coat }
 import ../rules/dog { Dog }
 import ../rules/geometry { Rect, point, rect_around }
+import ../rules/plan { yard_height, yard_width }
 import ../rules/yard { Yard }
 import ./brush { Brush, alarm_red, gold, in_picture, ink, white }
 import ./dogs { wind_up_share }
@@ -26,9 +27,14 @@ pub fn draw_gauges(brush: Brush, yard: Yard, time: F64) {
     if wind_up_share(dog.coat, time) is some(share) { draw_ring(brush, dog, share) }
   }
 
+  var taken = List<Rect>()
   for dog in yard.dogs {
+    invariant every draw_gauge(_, _, earlier) returned _ { taken.has(earlier) }
+
     if dog.is_home() { continue }
-    draw_gauge(brush, dog.coat, frame_for(dog, brush.is_upright))
+    frame = frame_for(dog, brush.is_upright, taken)
+    draw_gauge(brush, dog.coat, frame)
+    taken.push(frame)
   }
 }
 
@@ -36,13 +42,29 @@ spec fn are_apart(a: Rect, b: Rect) -> Bool {
   a.right <= b.left or b.right <= a.left or a.bottom <= b.top or b.bottom <= a.top
 }
 
-// Where in the picture a dog's gauge goes, outline and all.
-fn frame_for(dog: Dog, is_upright: Bool) -> Rect {
+// Where in the picture a dog's gauge goes, outline and all. That's at its feet, or else as little
+// above or below them as clears what's `taken`.
+fn frame_for(dog: Dog, is_upright: Bool, taken: [Rect]) -> Rect {
+  claim every other in taken { are_apart(result, other) }
+
   center = in_picture(dog.at, is_upright)
-  feet = point(center.x, center.y + dog.breed.radius + 2)
+  feet = center.y + dog.breed.radius + 2
+  height = in_picture(point(yard_width, yard_height), is_upright).y
 
   // An upright screen is usually a phone, where the figures need to be larger.
-  if is_upright { rect_around(feet, 37, 13) } else { rect_around(feet, 31, 11) }
+  (half_width, half_height) = if is_upright { (37, 13) } else { (31, 11) }
+  var distance = 0
+  loop {
+    for y in [feet + distance, feet - distance] {
+      frame = rect_around(point(center.x, y), half_width, half_height)
+
+      // It only leaves the picture if there's no room anywhere from top to bottom.
+      is_allowed = (0 <= frame.top and frame.bottom <= height) or distance > height
+      if is_allowed and not taken.any(other => frame.overlaps(other)) { return frame }
+    }
+
+    distance += 1
+  }
 }
 
 fn draw_ring(brush: Brush, dog: Dog, share: F64) {

@@ -40,6 +40,11 @@ pub fn rect_around(center: Point, half_width: Int, half_height: Int) -> Rect {
 
 pub fn Rect.has(self, at: Point) -> Bool { @left <= at.x <= @right and @top <= at.y <= @bottom }
 
+// Whether they share more than an edge.
+pub fn Rect.overlaps(self, other: Rect) -> Bool {
+  @left < other.right and other.left < @right and @top < other.bottom and other.top < @bottom
+}
+
 pub fn Rect.nearest(self, to: Point) -> Point {
   point(max(@left, min(to.x, @right)), max(@top, min(to.y, @bottom)))
 }
