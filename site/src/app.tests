@@ -282,6 +282,18 @@ test "a dog that's held over another doesn't hide its gauge" {
   expect colors.has(alarm_red) and colors.has(gold)
 }
 
+test "a ring that has just begun doesn't hide one that's further round" {
+  tab = start_monday()
+  wait(20.4s)
+  side = point(puddle.x + 40, puddle.y)
+  expect color(tab, side) == alarm_red
+
+  // Pickle passed its limit 25 ticks after Biscuit.
+  carry(tab, point(228, 391), puddle)
+  wait(100ms)
+  expect color(tab, side) == alarm_red
+}
+
 test "the umbrella can be dragged" {
   tab = start_monday()
   for button in ["Pause", "Menu"] { tab.click(button) }
