@@ -18,7 +18,11 @@ pub fn draw_gauges(brush: Brush, yard: Yard, time: F64) {
 
   claim before draw_ring(_, dog, _) { dog.coat.wetness > dog.coat.limit }
 
-  // However the dogs are piled up, no gauge covers another.
+  // However the dogs are piled up, no ring covers the red of another, and no gauge covers another.
+  claim before Brush.ring(color: color) {
+    color == alarm_red or Brush.ring(color: alarm_red) never called
+  }
+
   claim before draw_gauge(_, _, frame) {
     every draw_gauge(_, _, earlier) returned _ { are_apart(frame, earlier) }
   }
