@@ -28,6 +28,11 @@ pub fn draw_gauges(brush: Brush, yard: Yard, time: F64) {
   }
 
   for dog in yard.dogs {
+    if dog.coat.wind_up is none { continue }
+    brush.at(dog.at, () => brush.ring(ring_radius(dog), white, 10.0))
+  }
+
+  for dog in yard.dogs {
     if wind_up_share(dog.coat, time) is some(share) { draw_ring(brush, dog, share) }
   }
 
@@ -71,13 +76,12 @@ fn frame_for(dog: Dog, is_upright: Bool, taken: [Rect]) -> Rect {
   }
 }
 
+fn ring_radius(dog: Dog) -> F64 { F64(dog.breed.radius) + 10.0 }
+
 fn draw_ring(brush: Brush, dog: Dog, share: F64) {
   claim Brush.at(at: dog.at) called and Brush.ring(color: alarm_red, share: share) called
 
-  brush.at(dog.at, () => {
-    brush.ring(F64(dog.breed.radius) + 10.0, white, 10.0)
-    brush.ring(F64(dog.breed.radius) + 10.0, alarm_red, 7.0, share: share)
-  })
+  brush.at(dog.at, () => brush.ring(ring_radius(dog), alarm_red, 7.0, share: share))
 }
 
 fn draw_gauge(brush: Brush, coat: Coat, frame: Rect) {
