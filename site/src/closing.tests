@@ -99,6 +99,27 @@ test "the worst chain is listed with its credits, and replayed at a third of the
   expect tab.texts(css(".current strong")) == ["1. Pickle"]
 }
 
+// The dogs crowd the puddle all day, and its worst chain has 18 shakes.
+fn neglect_monday() -> BrowserTab {
+  tab = start_monday()
+  wait(97s)
+  tab
+}
+
+test "an arrow from below leaves its dog's gauge in full view" {
+  set_time_limit(120s)
+  tab = neglect_monday()
+  tab.type("Replay position", "320")
+  wait(200ms)
+
+  // Biscuit has just splashed Gus. These are the right end of his gauge, and the arrow's head.
+  rows = List.filled_by(17, n => 244 + n * 3)
+  gauge_rows = rows.filter(y => color(tab, point(293, y)) == alarm_red)
+  arrow_rows = rows.filter(y => color(tab, point(245, y)) == gold)
+  expect gauge_rows.size >= 5 and arrow_rows.size >= 5
+  expect not gauge_rows.any(y => arrow_rows.has(y))
+}
+
 test "a day's total is kept over a reload, unless there's a better one" {
   set_time_limit(120s)
   (earlier, best) = each((6999, "Best $70.00"), (7001, "Best $70.01"))
