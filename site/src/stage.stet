@@ -30,6 +30,11 @@ fn animate(canvas: HTMLCanvasElement) {
 }
 
 fn draw(brush: Brush) {
+  // The brush makes no mark after the gauges, so nothing covers them.
+  claim after draw_gauges returned _ {
+    Brush.paint never called and Brush.stroke never called and Brush.label never called
+  }
+
   if game.phase == :menu {
     draw_play(brush, game.accident, none)
   } else if game.phase != :closed {
