@@ -12,7 +12,7 @@ import ./playback
 import ./picture/spotlight { draw_replay }
 import ./picture/brush { Brush }
 import ./picture/dogs { draw_wishes }
-import ./picture/gauges { draw_gauges }
+import ./picture/gauges { draw_gauges, draw_rings }
 import ./picture/scene { brush_for, draw_yard }
 
 fn animate(canvas: HTMLCanvasElement) {
@@ -47,7 +47,7 @@ fn draw(brush: Brush) {
 }
 
 fn draw_play(brush: Brush, yard: Yard, focus: Item?) {
-  claim draw_gauges(yard: yard) called
+  claim draw_rings(yard: yard) called and draw_gauges(yard: yard) called
 
   time = game.time_in(yard)
   draw_yard(brush, yard, time)
@@ -61,7 +61,8 @@ fn draw_play(brush: Brush, yard: Yard, focus: Item?) {
 
   draw_payments(brush, yard, time)
   draw_callouts(brush, yard.ledger, time)
-  draw_gauges(brush, yard, time)
+  draw_rings(brush, yard, time)
+  draw_gauges(brush, yard)
 }
 
 pub view Stage() {

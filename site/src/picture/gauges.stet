@@ -8,23 +8,17 @@ import ../rules/yard { Yard }
 import ./brush { Brush, alarm_red, gold, in_picture, ink, white }
 import ./dogs { wind_up_share }
 
-// These go over everything else, so that nothing can hide a wind-up.
-pub fn draw_gauges(brush: Brush, yard: Yard, time: F64) {
-  // Wherever a dog is, it has a gauge, and a ring too if it's past its limit.
-  claim every dog in yard.dogs { dog.place is :home(_) or draw_gauge(coat: dog.coat) called }
+pub fn draw_rings(brush: Brush, yard: Yard, time: F64) {
+  // Wherever a dog is, it has a ring just when it's past its limit.
   claim every dog in yard.dogs {
     dog.coat.wetness <= dog.coat.limit or draw_ring(dog: dog) called
   }
 
   claim before draw_ring(_, dog, _) { dog.coat.wetness > dog.coat.limit }
 
-  // However the dogs are piled up, no ring covers the red of another, and no gauge covers another.
+  // However the dogs are piled up, no ring covers the red of another.
   claim before Brush.ring(color: color) {
     color == alarm_red or Brush.ring(color: alarm_red) never called
-  }
-
-  claim before draw_gauge(_, _, frame) {
-    every draw_gauge(_, _, earlier) returned _ { are_apart(frame, earlier) }
   }
 
   for dog in yard.dogs {
@@ -34,45 +28,6 @@ pub fn draw_gauges(brush: Brush, yard: Yard, time: F64) {
 
   for dog in yard.dogs {
     if wind_up_share(dog.coat, time) is some(share) { draw_ring(brush, dog, share) }
-  }
-
-  var taken = List<Rect>()
-  for dog in yard.dogs {
-    invariant every draw_gauge(_, _, earlier) returned _ { taken.has(earlier) }
-
-    if dog.is_home() { continue }
-    frame = frame_for(dog, brush.is_upright, taken)
-    draw_gauge(brush, dog.coat, frame)
-    taken.push(frame)
-  }
-}
-
-spec fn are_apart(a: Rect, b: Rect) -> Bool {
-  a.right <= b.left or b.right <= a.left or a.bottom <= b.top or b.bottom <= a.top
-}
-
-// Where in the picture a dog's gauge goes, outline and all. That's at its feet, or else as little
-// above or below them as clears what's `taken`.
-fn frame_for(dog: Dog, is_upright: Bool, taken: [Rect]) -> Rect {
-  claim every other in taken { are_apart(result, other) }
-
-  center = in_picture(dog.at, is_upright)
-  feet = center.y + dog.breed.radius + 2
-  height = in_picture(point(yard_width, yard_height), is_upright).y
-
-  // An upright screen is usually a phone, where the figures need to be larger.
-  (half_width, half_height) = if is_upright { (37, 13) } else { (31, 11) }
-  var distance = 0
-  loop {
-    for y in [feet + distance, feet - distance] {
-      frame = rect_around(point(center.x, y), half_width, half_height)
-
-      // It only leaves the picture if there's no room anywhere from top to bottom.
-      is_allowed = (0 <= frame.top and frame.bottom <= height) or distance > height
-      if is_allowed and not taken.any(other => frame.overlaps(other)) { return frame }
-    }
-
-    distance += 1
   }
 }
 
@@ -84,13 +39,71 @@ fn draw_ring(brush: Brush, dog: Dog, share: F64) {
   brush.at(dog.at, () => brush.ring(ring_radius(dog), alarm_red, 7.0, share: share))
 }
 
+// The gauges go over everything else, but keep off the `marks` in the picture where they can.
+pub fn draw_gauges(brush: Brush, yard: Yard, marks: [Rect] = []) {
+  // Wherever a dog is, it has a gauge.
+  claim every dog in yard.dogs { dog.place is :home(_) or draw_gauge(coat: dog.coat) called }
+
+  // However the dogs are piled up, no gauge covers another.
+  claim before draw_gauge(_, _, frame) {
+    every draw_gauge(_, _, earlier) returned _ { are_apart(frame, earlier) }
+  }
+
+  var taken = List<Rect>()
+  for dog in yard.dogs {
+    invariant every draw_gauge(_, _, earlier) returned _ { taken.has(earlier) }
+
+    if dog.is_home() { continue }
+    frame = frame_for(dog, brush.is_upright, taken, marks)
+    draw_gauge(brush, dog.coat, frame)
+    taken.push(frame)
+  }
+}
+
+spec fn are_apart(a: Rect, b: Rect) -> Bool {
+  a.right <= b.left or b.right <= a.left or a.bottom <= b.top or b.bottom <= a.top
+}
+
+// Where in the picture the bar of a dog's gauge goes. It starts at the dog's feet, and rises as far
+// as its middle to find room. It strays further to clear what's `taken`, but not for a mere mark,
+// since it might then seem to be another dog's.
+fn frame_for(dog: Dog, is_upright: Bool, taken: [Rect], marks: [Rect]) -> Rect {
+  claim every other in taken { are_apart(result, other) }
+
+  center = in_picture(dog.at, is_upright)
+  feet = center.y + dog.breed.radius + 2
+
+  // An upright screen is usually a phone, where the figures need to be larger.
+  (half_width, half_height) = if is_upright { (34, 11) } else { (29, 9) }
+  for y in reverse center.y..=feet {
+    frame = rect_around(point(center.x, y), half_width, half_height)
+    if is_clear(frame, taken) and is_clear(frame, marks) { return frame }
+  }
+
+  height = in_picture(point(yard_width, yard_height), is_upright).y
+  var distance = 0
+  loop {
+    for y in [feet + distance, feet - distance] {
+      frame = rect_around(point(center.x, y), half_width, half_height)
+
+      // It only leaves the picture if there's no room anywhere from top to bottom.
+      is_allowed = (0 <= frame.top and frame.bottom <= height) or distance > height
+      if is_allowed and is_clear(frame, taken) { return frame }
+    }
+
+    distance += 1
+  }
+}
+
+fn is_clear(frame: Rect, others: [Rect]) -> Bool { not others.any(other => frame.overlaps(other)) }
+
 fn draw_gauge(brush: Brush, coat: Coat, frame: Rect) {
   // The figures are the very ones that decide when the coat shakes.
   claim Brush.label(text: "{coat.wetness}/{coat.limit}") called and Brush.label.calls.size == 1
 
   is_over = coat.wetness > coat.limit
   color = if is_over { alarm_red } else if coat.is_brimming() { gold } else { "#8fd3fa" }
-  scale = F64(frame.bottom - frame.top) / 22.0
+  scale = F64(frame.right - frame.left) / 58.0
   brush.moved(F64(frame.left + frame.right) / 2.0, F64(frame.top + frame.bottom) / 2.0, () => {
     brush.pen.scale(scale, scale)
     brush.box(-29.0, -9.0, 58.0, 18.0, 9.0, white, edge: 4.0)

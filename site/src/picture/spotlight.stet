@@ -1,11 +1,11 @@
 // The replay's picture, which closes in on the chain and draws who set off whom.
 import browser
 import ../rules/coat { wind_up_ticks }
-import ../rules/geometry { point }
+import ../rules/geometry { Rect, point, rect_around }
 import ../rules/plan { yard_height, yard_width }
 import ../rules/replay { Link, Replay, Splash }
-import ./brush { Brush, gold, ink }
-import ./gauges { draw_gauges }
+import ./brush { Brush, gold, in_picture, ink }
+import ./gauges { draw_gauges, draw_rings }
 import ./scene { draw_yard }
 
 const closest_zoom = 1.4
@@ -15,24 +15,34 @@ const room_for_spray = 200.0
 const arrow_ticks = F64(wind_up_ticks)
 
 pub fn draw_replay(brush: Brush, replay: Replay, time: F64) {
-  claim draw_gauges(yard: replay.shift.yard) called
+  claim draw_rings(yard: replay.shift.yard) called and draw_gauges(yard: replay.shift.yard) called
 
   yard = replay.shift.yard
   (x, y, radius) = close_in(brush, replay)
   draw_yard(brush, yard, time)
   darken_beyond(brush, x, y, radius)
-  draw_gauges(brush, yard, time)
+  draw_rings(brush, yard, time)
+
+  // The gauges make way for each arrow's head, and each badge's number.
+  var marks = List<Rect>()
   for index, link in replay.links {
     if link.start() >= yard.tick { continue }
     freshness = 1.0 - (time - F64(link.start())) / arrow_ticks
     if link.splash is some(splash) and freshness > 0.0 {
       brush.faded(freshness * 4.0, () => draw_arrow(brush, splash))
+      head = splash.to.toward(splash.from, 9)
+      marks.push(rect_around(in_picture(head, brush.is_upright), 8, 8))
     }
 
     dog = yard.dogs[link.shake.dog]
     if dog.is_home() { continue }
-    brush.at(dog.at, () => draw_badge(brush, index + 1, -F64(dog.breed.radius) * 0.85))
+    offset = dog.breed.radius * 85 / 100
+    badge = point(dog.at.x - offset, dog.at.y - offset)
+    brush.at(badge, () => draw_badge(brush, index + 1))
+    marks.push(rect_around(in_picture(badge, brush.is_upright), 10, 8))
   }
+
+  draw_gauges(brush, yard, marks: marks)
 }
 
 // Zooms to fit the chain's dogs and where they shake, and returns a circle round those.
@@ -89,7 +99,7 @@ fn draw_arrow(brush: Brush, splash: Splash) {
   })
 }
 
-fn draw_badge(brush: Brush, number: Int, offset: F64) {
-  brush.disc(offset, offset, 14.0, gold, edge: 2.0)
-  brush.label("{number}", offset, offset + 1.0, if number < 100 { 17.0 } else { 13.0 }, ink)
+fn draw_badge(brush: Brush, number: Int) {
+  brush.disc(0.0, 0.0, 14.0, gold, edge: 2.0)
+  brush.label("{number}", 0.0, 1.0, if number < 100 { 17.0 } else { 13.0 }, ink)
 }
