@@ -1,5 +1,5 @@
 // Whole days, and what's shown at their end.
-import test_tabs { BrowserTab, css, open_blank_tab, wait }
+import test_tabs { BrowserTab, css, open_blank_tab, open_tab, wait }
 import ./picture/brush { alarm_red, gold }
 import ./player { carry, color, drag, puddle, scores, start_monday, towel, tub, wash }
 import ./rules/geometry { point }
@@ -7,8 +7,14 @@ import ./rules/plan { gate }
 
 with test_tabs
 
-// Every dog goes home, but Pickle is forgotten in the tub, and splashes Moose in the next one.
 fn play_monday() -> BrowserTab {
+  tab = send_every_dog_home()
+  wait(1s)
+  tab
+}
+
+// Pickle is forgotten in the tub, and splashes Moose in the next one.
+fn send_every_dog_home() -> BrowserTab {
   tab = start_monday()
   wash(tab, puddle, 5s, 4s)
   wait(4s)
@@ -37,7 +43,6 @@ fn wash_last_three(tab: BrowserTab) {
   wash(tab, puddle, 4.1s, 3s)
   wash(tab, point(250, 560), 5.1s, 5s)
   wash(tab, point(100, 560), 6.6s, 9s)
-  wait(1s)
 }
 
 test "the bill and the dogs' accounts add up, and the next day starts afresh" {
@@ -131,6 +136,15 @@ test "a day's total is kept over a reload, unless there's a better one" {
   expect tab.is_visible(best)
 }
 
+test "a day's total is kept if the player leaves as the last dog does" {
+  set_time_limit(120s)
+  tab = send_every_dog_home()
+  tab.hide()
+  wait(1m)
+  tab.close()
+  expect open_tab("/").is_visible("Best $70.00")
+}
+
 test "a day without a shake has three stars, and nothing to replay" {
   set_time_limit(120s)
   tab = start_monday()
@@ -140,6 +154,7 @@ test "a day without a shake has three stars, and nothing to replay" {
   wash(tab, point(295, 320), 3.1s, 1.9s)
   wash(tab, point(100, 560), 5.6s, 7.4s)
   wash_last_three(tab)
+  wait(1s)
 
   // That's $63 of fees, five tips and four spotless sheets.
   expect tab.texts(css(".total")) == ["Total $81.00"] and tab.count(css(".earned")) == 3
