@@ -26,6 +26,9 @@ var seconds_over = 0.0
 
 pub live bill = Bill(@shift.yard)
 
+// Once a day is over its total is safe, whatever the player does next.
+tested claim if @shift.yard.is_over() { saved.best(@day) is some(best) and best >= @bill.total() }
+
 pub fn time_in(yard: Yard) -> F64 { F64(yard.tick) + @metronome.spare_ticks }
 
 pub fn start(chosen: Day) {
