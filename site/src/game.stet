@@ -47,6 +47,7 @@ pub fn make(move: Move) {
   if @phase != :playing { return }
   @moves.push(TimedMove { tick: @shift.yard.tick, move })
   @shift.apply(move)
+  keep_total()
 }
 
 // The end of a drag may never be heard, so a pause puts down whatever is held.
@@ -86,12 +87,17 @@ fn work(frame: Frame) {
   since = @shift.yard.tick
   for _ in 0..@metronome.count_ticks(frame) { @shift.advance() }
   sound.play(cues(@shift.yard, since))
+  keep_total()
   if @shift.yard.is_over() { @seconds_over += frame.seconds }
   if @seconds_over >= lingering_seconds { close() }
 }
 
+// The player may leave before the bill shows.
+fn keep_total() {
+  if @shift.yard.is_over() { saved.record(@day, @bill.total()) }
+}
+
 fn close() {
-  saved.record(@day, @bill.total())
   playback.load(@shift.yard, @moves)
   @phase = :closed
 }

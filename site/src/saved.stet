@@ -12,6 +12,7 @@ live records = storage.slot("wet-dogs.records", Records {})
 pub fn best(day: Day) -> Int? { Int(try @records.value.best.get(day.name)) }
 
 pub fn record(day: Day, total: Int) {
+  if best(day) is some(kept) and kept >= total { return }
   cents = i32(total)
   @records.change(it => it.best[day.name] = max(cents, it.best.get(day.name) else cents))
 }
