@@ -97,6 +97,16 @@ test "no time passes while the window has no room for the yard" {
   expect scores(tab) == ["1:28", "0 of 6", "$0.00", "$0.00"]
 }
 
+test "a drag survives a window that has no room for the yard" {
+  tab = start_monday()
+  carry(tab, puddle, point(300, 500))
+  tab.resize(240, 100)
+  tab.point_at(css("canvas"), 5.0, 5.0)
+  tab.pointer_up()
+  tab.resize(900, 640)
+  expect is_biscuit_at(tab, point(300, 500))
+}
+
 test "leaving the tab in the middle of a drag puts the dog down and stops the clock" {
   tab = start_monday()
   carry(tab, puddle, point(200, 520))
