@@ -30,6 +30,9 @@ pub fn brush_for(canvas: HTMLCanvasElement) -> Brush? {
 
 // The point of the yard that's under a pointer on the canvas.
 pub fn yard_point(event: PointerEvent) -> Point {
+  // Whatever the browser reports, the rules get a point that they can measure without overflow.
+  claim result.x.abs() <= 10_000 and result.y.abs() <= 10_000
+
   scale = F64(yard_width) / max(event.width, event.height)
   (x, y) = (rounded(event.x * scale), rounded(event.y * scale))
   if event.height > event.width { point(y, x) } else { point(x, y) }
