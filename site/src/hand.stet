@@ -30,7 +30,7 @@ pub live focus = if game.shift.held is some(held) {
 pub fn press(event: PointerEvent) {
   is_dragging = @grip is not none and game.shift.held is not none
   if event.button != 0 or is_dragging { return }
-  at = yard_point(event)
+  at = yard_point(event) else return
   item = game.shift.item_at(at) else return
   put_down()
   center = game.shift.position_of(item)
@@ -39,7 +39,7 @@ pub fn press(event: PointerEvent) {
 }
 
 pub fn slide(event: PointerEvent) {
-  at = yard_point(event)
+  at = yard_point(event) else return
   @chosen = none
   @hovering_at = if event.touch { none } else { at }
   if @grip is some(grip) and grip.pointer == event.id {

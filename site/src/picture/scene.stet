@@ -1,13 +1,16 @@
 // Puts the picture together. Its time is in ticks, with a fraction for smooth slow motion.
 import browser
 import ./water { draw_spray, draw_stains, draw_wet_grass }
-import ../rules/geometry { Point, point, rounded }
+import ../rules/geometry { Point, point, rect_around, rounded }
 import ../rules/plan { yard_width }
 import ../rules/yard { Yard }
 import ./brush { Brush }
 import ./dogs { draw_dogs }
 import ./ground { draw_ground }
 import ./props { draw_sheet, draw_tub, draw_umbrella }
+
+// A drag can go far over the fence, where it makes no difference how far.
+const surroundings = rect_around(point(0, 0), 2 * yard_width, 2 * yard_width)
 
 // Gives the canvas a pixel for each of the screen's, and returns a brush that works in yard units.
 pub fn brush_for(canvas: HTMLCanvasElement) -> Brush? {
@@ -28,14 +31,15 @@ pub fn brush_for(canvas: HTMLCanvasElement) -> Brush? {
   Brush { pen, is_upright: height > width }
 }
 
-// The point of the yard that's under a pointer on the canvas.
-pub fn yard_point(event: PointerEvent) -> Point {
+// The point of the yard that's under a pointer on the canvas, unless that has no size.
+pub fn yard_point(event: PointerEvent) -> Point? {
   // Whatever the browser reports, the rules get a point that they can measure without overflow.
-  claim result.x.abs() <= 10_000 and result.y.abs() <= 10_000
+  claim if result is some(at) { at.x.abs() <= 10_000 and at.y.abs() <= 10_000 }
 
+  if event.width == 0.0 or event.height == 0.0 { return none }
   scale = F64(yard_width) / max(event.width, event.height)
   (x, y) = (rounded(event.x * scale), rounded(event.y * scale))
-  if event.height > event.width { point(y, x) } else { point(x, y) }
+  surroundings.nearest(if event.height > event.width { point(y, x) } else { point(x, y) })
 }
 
 pub fn draw_yard(brush: Brush, yard: Yard, time: F64) {
