@@ -304,13 +304,29 @@ test "a ring that has just begun doesn't hide one that's further round" {
   expect color(tab, side) == alarm_red
 }
 
-test "the umbrella can be dragged" {
+fn start_day(title: Str) -> BrowserTab {
   tab = start_monday()
   for button in ["Pause", "Menu"] { tab.click(button) }
-  tab.click(css(".days button", showing: "Tuesday"))
+  tab.click(css(".days button", showing: title))
+  tab
+}
+
+test "the umbrella can be dragged" {
+  tab = start_day("Tuesday")
   drag(tab, point(450, 470), point(820, 520))
   wait(200ms)
   expect color(tab, point(820, 520)) == gold and color(tab, point(450, 470)) != gold
+}
+
+test "the keys can carry the umbrella past Thursday's tubs" {
+  tab = start_day("Thursday")
+  wait(200ms)
+  for _ in 0..2 { tab.press("n") }
+  for _ in 0..15 { tab.press("right") }
+  wait(200ms)
+
+  // It has purple panels, and ends up on one side of the gate or the other.
+  expect List.filled_by(24, n => point(875, 170 + n * 13)).any(at => color(tab, at) == "#7a5cd6")
 }
 
 test "random clicks and keys don't break the page" {
