@@ -3,9 +3,8 @@ import page
 import ./game
 import ./picture/scene { yard_point }
 import ./rules/geometry { Point, point }
+import ./rules/nudge { nudge_goal }
 import ./rules/shift { Item, destinations }
-
-const nudge_distance = 40
 
 // The offset keeps a thing from jumping to the pointer as it's picked up.
 data Grip { pointer: Int, offset: Point }
@@ -69,9 +68,8 @@ pub fn choose_next() {
 pub fn nudge(right: Int, down: Int) {
   item = @focus else return
   is_upright = page.rect("canvas") is some(box) and box.height > box.width
-  (x, y) = if is_upright { (down, right) } else { (right, down) }
-  from = game.shift.position_of(item)
-  carry(item, point(from.x + x * nudge_distance, from.y + y * nudge_distance))
+  (east, south) = if is_upright { (down, right) } else { (right, down) }
+  carry(item, nudge_goal(game.shift, item, east, south))
 }
 
 // A dog that's already where it needs to be, or has nowhere free to go, stays put.
