@@ -318,6 +318,17 @@ test "the umbrella can be dragged" {
   expect color(tab, point(820, 520)) == gold and color(tab, point(450, 470)) != gold
 }
 
+test "the umbrella gets a name tag when it's chosen by key" {
+  tab = start_day("Tuesday")
+  above = List.filled_by(12, n => point(420 + n * 5, 399))
+  wait(200ms)
+  for is_chosen in [false, true] {
+    tab.press("n")
+    wait(100ms)
+    expect above.any(at => color(tab, at) == ink) == is_chosen
+  }
+}
+
 test "the keys can carry the umbrella past Thursday's tubs" {
   tab = start_day("Thursday")
   wait(200ms)
