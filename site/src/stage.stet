@@ -1,6 +1,8 @@
 // The canvas, and the loop that runs the game and draws it.
 import browser
-import ./picture/guides { draw_destinations, draw_forecast, draw_payments, draw_price_tag }
+import ./picture/guides {
+  draw_destinations, draw_forecast, draw_payments, draw_price_tag, draw_tag,
+}
 import ./rules/forecast { Forecast }
 import ./rules/pace { Frame }
 import ./rules/shift { Item }
@@ -48,6 +50,13 @@ fn draw(brush: Brush) {
 
 fn draw_play(brush: Brush, yard: Yard, focus: Item?) {
   claim draw_rings(yard: yard) called and draw_gauges(yard: yard) called
+
+  // A tag shows what the keys would move, whatever it is.
+  claim match focus {
+    some(:dog(number)) => draw_tag(at: yard.dogs[number].at) called
+    some(:umbrella) => if yard.umbrella is some(at) { draw_tag(at: at) called }
+    none => true
+  }
 
   time = game.time_in(yard)
   draw_yard(brush, yard, time)

@@ -3,7 +3,7 @@ import browser
 import ../rules/bill { dollars, payment }
 import ../rules/dog { Dog }
 import ../rules/forecast { Forecast }
-import ../rules/geometry { point }
+import ../rules/geometry { Point, point }
 import ../rules/plan { gate, yard_height, yard_width }
 import ../rules/shift { destinations }
 import ../rules/yard { Yard }
@@ -42,17 +42,16 @@ pub fn draw_forecast(brush: Brush, yard: Yard, forecast: Forecast) {
 pub fn draw_price_tag(brush: Brush, dog: Dog, forecast: Forecast) {
   damage = forecast.damage()
   words = if damage > 0 { "{dog.name} {dollars(-damage)}" } else { dog.name }
-  (x, y) = brush.place(dog.at)
+  draw_tag(brush, dog.at, dog.breed.radius, words, if damage > 0 { "#ffb9ae" } else { white })
+}
+
+// Labels the thing that stands at a point.
+pub fn draw_tag(brush: Brush, at: Point, radius: Int, words: Str, color: Str) {
+  (x, y) = brush.place(at)
   (width, _) = brush.place(point(yard_width, yard_height))
-  gap = F64(dog.breed.radius) + 27.0
-  brush.label(
-    words,
-    x.clamp(80.0, width - 80.0),
-    if y < 90.0 { y + gap } else { y - gap },
-    18.0,
-    if damage > 0 { "#ffb9ae" } else { white },
-    edge: 5.0,
-  )
+  gap = F64(radius) + 27.0
+  line = if y < 90.0 { y + gap } else { y - gap }
+  brush.label(words, x.clamp(80.0, width - 80.0), line, 18.0, color, edge: 5.0)
 }
 
 // What an owner pays floats up from the gate.
