@@ -5,6 +5,7 @@ import ./picture/guides {
 }
 import ./rules/forecast { Forecast }
 import ./rules/pace { Frame }
+import ./rules/plan { umbrella_radius }
 import ./rules/shift { Item }
 import ./rules/yard { Yard }
 import ./picture/water { draw_callouts }
@@ -12,7 +13,7 @@ import ./game
 import ./hand
 import ./playback
 import ./picture/spotlight { draw_replay }
-import ./picture/brush { Brush }
+import ./picture/brush { Brush, white }
 import ./picture/dogs { draw_wishes }
 import ./picture/gauges { draw_gauges, draw_rings }
 import ./picture/scene { brush_for, draw_yard }
@@ -66,6 +67,8 @@ fn draw_play(brush: Brush, yard: Yard, focus: Item?) {
     if dog.place == :held { draw_destinations(brush, yard, dog, time) }
     draw_forecast(brush, yard, outlook)
     draw_price_tag(brush, dog, outlook)
+  } else if focus is some(:umbrella) and yard.umbrella is some(at) {
+    draw_tag(brush, at, umbrella_radius, "Umbrella", white)
   }
 
   draw_payments(brush, yard, time)
