@@ -250,6 +250,11 @@ test "a dog that was chosen by key is forgotten when the day starts over" {
   for key in ["s", "left"] { tab.press(key) }
   wait(1.2s)
   expect is_biscuit_at(tab, puddle)
+
+  // It was Moose, who now comes in again.
+  wait(12s)
+  tab.press("left")
+  expect tab.texts(css(".advice")) == ["Biscuit is muddy. Drag Biscuit to a tub."]
 }
 
 test "the sound stays off after a reload" {
