@@ -257,6 +257,29 @@ test "a dog that was chosen by key is forgotten when the day starts over" {
   expect tab.texts(css(".advice")) == ["Biscuit is muddy. Drag Biscuit to a tub."]
 }
 
+type Habit = idle | choose | carry_by_key | drag_by_mouse
+
+test "the controls start afresh each day, whatever they were doing the day before" {
+  set_time_limit(120s)
+  tab = start_day("Tuesday")
+  wait(1.4s)
+  match each(Habit.all) {
+    :idle => {}
+    :choose => for _ in 0..each(1..=3) { tab.press("n") }
+    :carry_by_key => for key in ["n", "left"] { tab.press(key) }
+    :drag_by_mouse => carry(tab, puddle, point(800, 520))
+  }
+
+  tab.press("p")
+  tab.press_in("Start over", "enter")
+  wait(1.4s)
+
+  // The first dog is picked up, and doesn't follow the pointer to the gate.
+  for key in ["n", "down"] { tab.press(key) }
+  point_to(tab, gate)
+  expect tab.texts(css(".advice")) == ["Put Biscuit in a tub."]
+}
+
 test "the sound stays off after a reload" {
   tab = start_monday()
   tab.click("Mute")
