@@ -1,4 +1,5 @@
 // The state of the game, and the passing of its time.
+import ./hand
 import ./playback
 import ./saved
 import ./sound
@@ -33,6 +34,7 @@ pub fn time_in(yard: Yard) -> F64 { F64(yard.tick) + @metronome.spare_ticks }
 
 pub fn start(chosen: Day) {
   sound.wake()
+  hand.start_afresh()
   @day = chosen
   @shift = Shift(chosen.plan())
   @moves = []

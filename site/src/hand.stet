@@ -12,7 +12,7 @@ data Grip { pointer: Int, offset: Point }
 var grip: Grip? = none
 var hovering_at: Point? = none
 
-// What the keys last chose. It may since have gone home, or belong to an earlier day.
+// What the keys last chose. It may since have gone home.
 var chosen: Item? = none
 
 // What's in the hand, or else chosen by key, or else under the pointer.
@@ -24,6 +24,11 @@ pub live focus = if game.shift.held is some(held) {
   game.shift.item_at(at)
 } else {
   none
+}
+
+pub fn start_afresh() {
+  @grip = none
+  @chosen = none
 }
 
 pub fn press(event: PointerEvent) {
