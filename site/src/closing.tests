@@ -125,6 +125,13 @@ test "an arrow from below leaves its dog's gauge in full view" {
   expect not gauge_rows.any(y => arrow_rows.has(y))
 }
 
+test "the replay can be seen on half of a phone's screen" {
+  set_time_limit(120s)
+  tab = neglect_monday()
+  tab.resize(390, 400)
+  expect tab.bounding_box(css("canvas")).width >= 300.0
+}
+
 test "a day's total is kept over a reload, unless there's a better one" {
   set_time_limit(120s)
   (earlier, best) = each((6999, "Best $70.00"), (7001, "Best $70.01"))
