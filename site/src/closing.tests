@@ -125,11 +125,35 @@ test "an arrow from below leaves its dog's gauge in full view" {
   expect not gauge_rows.any(y => arrow_rows.has(y))
 }
 
-test "the replay can be seen on half of a phone's screen" {
+// The windows, from the smallest phone's up, in which the yard is tiny or the page is too wide.
+fn cramped_windows(tab: BrowserTab) -> List<(Int, Int)> {
+  var cramped = List<(Int, Int)>()
+  for width in [320, 390, 480, 560, 640, 700, 900, 1400] {
+    for height in [320, 400, 480, 560, 700, 1000] {
+      tab.resize(width, height)
+      box = tab.bounding_box(css("canvas"))
+      if max(box.width, box.height) < 200.0 or tab.overflows_horizontally(css("html")) {
+        cramped.push((width, height))
+      }
+    }
+  }
+
+  tab.resize(900, 640)
+  cramped
+}
+
+test "every screen has room for the yard, in any shape of window" {
   set_time_limit(120s)
-  tab = neglect_monday()
+  tab = start_monday()
+  expect cramped_windows(tab) == []
+  wait(97s)
+  expect tab.is_visible("Monday's bill") and cramped_windows(tab) == []
+
+  // This is half of a phone's screen.
   tab.resize(390, 400)
   expect tab.bounding_box(css("canvas")).width >= 300.0
+  tab.click("Menu")
+  expect cramped_windows(tab) == []
 }
 
 test "a day's total is kept over a reload, unless there's a better one" {
