@@ -77,3 +77,9 @@ button.icon { width: 2.4rem; flex: none }
   .phase-menu, .phase-closed { grid-template: "top side" auto "stage side" 72dvh "bottom side" 1fr / minmax(0, 1fr) 19rem; height: auto }
   .side { align-content: start }
 }
+
+/* A narrow window has no room for the menu or the bill beside the yard, even if it isn't upright. */
+@media (width < 560px) and (aspect-ratio > 4 / 5), (width < 800px) and (4 / 5 < aspect-ratio < 3 / 2) {
+  .phase-closed { grid-template: "side" auto "top" auto "stage" min(62vw, 90dvh) "bottom" auto / minmax(0, 1fr); height: auto }
+  .phase-menu { grid-template: "top" auto "stage" min(62vw, 90dvh) "side" auto "bottom" auto / minmax(0, 1fr); height: auto }
+}
