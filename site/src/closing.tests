@@ -125,6 +125,13 @@ test "an arrow from below leaves its dog's gauge in full view" {
   expect not gauge_rows.any(y => arrow_rows.has(y))
 }
 
+test "choosing a shake in the list marks it, even if another began in the same tick" {
+  set_time_limit(120s)
+  tab = neglect_monday()
+  tab.click(css("#links strong", text: "4. Moose"))
+  expect tab.texts(css(".current strong")) == ["4. Moose", "5. Gus"]
+}
+
 // The windows, from the smallest phone's up, in which the yard is tiny or the page is too wide.
 fn cramped_windows(tab: BrowserTab) -> List<(Int, Int)> {
   var cramped = List<(Int, Int)>()
