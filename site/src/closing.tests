@@ -128,6 +128,11 @@ test "an arrow from below leaves its dog's gauge in full view" {
 test "choosing a shake in the list marks it, even if another began in the same tick" {
   set_time_limit(120s)
   tab = neglect_monday()
+  for title in tab.texts(css("#links strong")) {
+    tab.click(css("#links strong", text: title))
+    expect tab.texts(css(".current strong")).has(title)
+  }
+
   tab.click(css("#links strong", text: "4. Moose"))
   expect tab.texts(css(".current strong")) == ["4. Moose", "5. Gus"]
 }
