@@ -32,13 +32,15 @@ pub view ReplayHeading() {
 }
 
 pub view ReplayControls(first_tick: Int, last_tick: Int) {
-  live current = @links.find_last_where(link => link.start() < @tick)
+  // The current shakes are those that began last. Several may begin in one tick.
+  live latest_start = @links.last_where(link => link.start() < @tick)?.start()
+  live first_current = @links.find_where(link => link.start() == @latest_start)
 
   // Keeps the current shake in view, in a list that may be far wider than the page.
   task follow {
-    restart on @current
+    restart on @first_current
 
-    Window.scroll("links", max((@current else 0) - 1, 0) * link_pitch, 0)
+    Window.scroll("links", max((@first_current else 0) - 1, 0) * link_pitch, 0)
   }
 
   <section class="replay" aria-label="Replay">
@@ -63,7 +65,10 @@ pub view ReplayControls(first_tick: Int, last_tick: Int) {
     <ol id="links">
       for index, link in @links {
         <li style.width="{link_pitch}px">
-          <button class.current={@current == index} on.click={playback.play_from(link.start() + 1)}>
+          <button
+            class.current={link.start() == @latest_start}
+            on.click={playback.play_from(link.start() + 1)}
+          >
             <strong>"{index + 1}. {link.name}"</strong>
             <span class.bad={link.damage > 0}>{dollars(-link.damage)}</span>
             <small>{link.reason}</small>
