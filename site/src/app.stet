@@ -5,11 +5,14 @@ import ./playback
 import ./replay_panel { ReplayControls, ReplayHeading }
 import ./receipt { Receipt }
 import ./rules/advice { advice }
+import ./rules/replay { Replay }
+import ./rules/yard { Yard }
 import ./scoreboard { PauseDialog, Scoreboard }
 import ./stage { Stage }
 
-// Only the loop that draws the yard lets time pass in it.
+// Only the loop that draws the yard lets time pass in it, though a replay can be wound by hand.
 claim never uses game.pass except [stage.animate]
+claim never uses Yard.advance except [stage.animate, Replay.seek]
 
 view Page() {
   <main class="light phase-{game.phase.name}" on.keydown={keys.press(event)}>

@@ -41,8 +41,12 @@ fn draw_ring(brush: Brush, dog: Dog, share: F64) {
 
 // The gauges go over everything else, but keep off the `marks` in the picture where they can.
 pub fn draw_gauges(brush: Brush, yard: Yard, marks: [Rect] = []) {
-  // Wherever a dog is, it has a gauge.
-  claim every dog in yard.dogs { dog.place is :home(_) or draw_gauge(coat: dog.coat) called }
+  // Wherever a dog is, it has a gauge, which is never off to one side of it.
+  claim every dog in yard.dogs {
+    dog.place is :home(_) or any draw_gauge(_, coat, frame) returned _ {
+      coat == dog.coat and is_in_line(frame, dog, brush.is_upright)
+    }
+  }
 
   // However the dogs are piled up, no gauge covers another.
   claim before draw_gauge(_, _, frame) {
@@ -60,6 +64,10 @@ pub fn draw_gauges(brush: Brush, yard: Yard, marks: [Rect] = []) {
   }
 }
 
+spec fn is_in_line(frame: Rect, dog: Dog, is_upright: Bool) -> Bool {
+  frame.left + frame.right == 2 * if is_upright { dog.at.y } else { dog.at.x }
+}
+
 spec fn are_apart(a: Rect, b: Rect) -> Bool {
   a.right <= b.left or b.right <= a.left or a.bottom <= b.top or b.bottom <= a.top
 }
@@ -68,6 +76,7 @@ spec fn are_apart(a: Rect, b: Rect) -> Bool {
 // as its middle to find room. It strays further to clear what's `taken`, but not for a mere mark,
 // since it might then seem to be another dog's.
 fn frame_for(dog: Dog, is_upright: Bool, taken: [Rect], marks: [Rect]) -> Rect {
+  claim is_in_line(result, dog, is_upright)
   claim every other in taken { are_apart(result, other) }
 
   center = in_picture(dog.at, is_upright)
