@@ -96,6 +96,8 @@ pub fn Ledger.chain(self, first: Size) -> Chain {
 }
 
 pub fn Ledger.chains(self) -> List<Chain> {
+  claim every number, shake in @shakes { shake.trigger() is not none or result.has(@chain(number)) }
+
   var chains = List<Chain>()
   for number, first in @chain_of {
     if number == first { chains.push(@chain(first)) }
@@ -107,5 +109,12 @@ pub fn Ledger.chains(self) -> List<Chain> {
 // The costliest chain, and of those the longest. A lone shake only counts if no dog set off
 // another.
 pub fn Ledger.worst_chain(self) -> Chain? {
+  claim (result is none) == @shakes.is_empty()
+  claim if result is some(worst) {
+    @chains().has(worst) and every other in @chains() {
+      if other.shakes.size > 1 { worst.shakes.size > 1 and worst.damage >= other.damage }
+    }
+  }
+
   @chains().max_by(chain => (chain.shakes.size > 1, chain.damage, chain.shakes.size))
 }

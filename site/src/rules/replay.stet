@@ -27,6 +27,9 @@ pub data Link {
 }
 
 fn Link.new(yard: Yard, number: Size) -> Link {
+  claim result.shake == yard.ledger.shakes[number]
+    and result.name == yard.dogs[result.shake.dog].name
+
   // The arrow runs from the shake that's credited, to where its drop struck.
   claim if yard.ledger.shakes[number].burst.wind_up.cause is :splash(trigger, at) {
     result.splash == Splash { from: yard.ledger.shakes[trigger].at, to: at }

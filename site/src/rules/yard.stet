@@ -227,12 +227,13 @@ fn Yard.shake_dogs(edit self) {
 fn Yard.shake_if_due(edit self, number: Size) {
   spec count = old @ledger.shakes.size
 
-  // A shake is recorded just when it's due, with the dog's own wind-up, and its drops bear its
-  // number.
+  // A shake is recorded just when it's due, with the dog's own wind-up and mud, and its drops bear
+  // its number.
   claim @ledger.shakes.size == count + if old @dogs[number].coat.is_due(@tick) { 1 } else { 0 }
   claim if @ledger.shakes.get(count) is some(shake) {
     shake.dog == number
       and shake.at == @dogs[number].at
+      and shake.is_muddy == (@dogs[number].need() == :tub)
       and shake.burst.wind_up == old @dogs[number].coat.wind_up
   }
 
