@@ -59,7 +59,7 @@ pub fn Drop.step_at(self, age: Int) -> Int {
 }
 
 spec fn is_clear(at: Point, things: [Thing]) -> Bool {
-  every thing in things { not thing.shape.has(at) }
+  every thing in things { not thing.shape.includes(at) }
 }
 
 // Flies for some ticks, and returns what the drop landed on, or none if it's still in the air.
@@ -69,12 +69,14 @@ pub fn Drop.fly(edit self, things: [Thing], ticks: Size = 1) -> Target? {
   // It passed through nothing on the way.
   claim every passed in old @step..@step { is_clear(@course.at(passed), things) }
 
-  // If something is where it stopped, it landed on that. Otherwise it falls at the end of its
-  // course.
+  // If something is where it stopped, it landed on the first such thing in the list. Otherwise it
+  // falls at the end of its course.
   claim if is_clear(@at(), things) {
     result == if @step >= @course.steps() { some(Target.ground) } else { none }
   } else {
-    any thing in things { result == thing.target and thing.shape.has(@at()) }
+    any nth, thing in things {
+      result == thing.target and thing.shape.includes(@at()) and is_clear(@at(), things[..nth])
+    }
   }
 
   // No drop stays in the air for longer than a whole flight.

@@ -14,7 +14,7 @@ import ./specs/ending {
 }
 import ./specs/paths {
   body_of, covers, drops_from, has_every_drop, has_flown, is_fair_flight, is_landing_of, layout_of,
-  lists_everything, lists_nothing_else, starts_at_edge,
+  lists_dogs_first, lists_everything, lists_nothing_else, starts_at_edge,
 }
 import ./specs/wind_ups { are_dry_at_home, are_shakes_foretold, are_wind_ups_kept }
 import ./spray { Drop, Target, Thing, course_of }
@@ -43,6 +43,7 @@ pub fn girth(dog: Dog) -> Int {
 pub fn Yard.things(self) -> List<Thing> {
   claim lists_everything(layout_of(self), result)
   claim lists_nothing_else(layout_of(self), result)
+  claim lists_dogs_first(result)
 
   var things = List<Thing>()
   for number, dog in reverse @dogs {
@@ -324,6 +325,7 @@ fn Yard.fly_drops(edit self) {
 fn Yard.fly_drop(edit self, drop: Drop, things: [Thing]) {
   proved require lists_everything(layout_of(self), things)
   proved require lists_nothing_else(layout_of(self), things)
+  proved require lists_dogs_first(things)
   claim layout_of(self) == layout_of(old self)
   claim are_wetted_by(old @dogs, @dogs, @ledger.landings[old @ledger.landings.size..])
   claim if @drops == old @drops {

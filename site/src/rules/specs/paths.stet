@@ -65,12 +65,25 @@ pub spec fn lists_nothing_else(layout: Layout, things: [Thing]) -> Bool {
   }
 }
 
+pub spec fn lists_dogs_first(things: [Thing]) -> Bool {
+  every later, thing in things {
+    if thing.target is :dog(_) {
+      every earlier in 0..later { things[earlier].target is :dog(_) }
+    }
+  }
+}
+
+pub spec fn has_no_dog(layout: Layout, at: Point) -> Bool {
+  every number: Size { not covers(layout, :dog(number), at) }
+}
+
 pub spec fn is_open_air(layout: Layout, at: Point) -> Bool {
   every target: Target { not covers(layout, target, at) }
 }
 
 // In going from `drop` to `moved`, it passed through nothing. If something is where it stopped,
-// that's what it `hit`. Otherwise it flies on, or falls at the end of its course.
+// that's what it `hit`, and a dog comes before its tub or anything else. Otherwise it flies on, or
+// falls at the end of its course.
 pub spec fn is_fair_flight(layout: Layout, drop: Drop, moved: Drop, hit: Target?) -> Bool {
   opaque
 
@@ -81,7 +94,8 @@ pub spec fn is_fair_flight(layout: Layout, drop: Drop, moved: Drop, hit: Target?
     and match hit {
       none => is_open_air(layout, moved.at()) and moved.step < drop.course.steps()
       some(:ground) => is_open_air(layout, moved.at()) and moved.step >= drop.course.steps()
-      some(target) => covers(layout, target, moved.at())
+      some(target) =>
+        covers(layout, target, moved.at()) and (target is :dog(_) or has_no_dog(layout, moved.at()))
     }
 }
 
