@@ -101,6 +101,8 @@ pub proof fn shaking_loses_value(bodies: [Body], before: Dog, after: Dog, thrown
   (edge, start) = (east_edge(body_of(before)), thrown[0].course.from.x)
   (most, here) = (steep(bodies.size), steep(count_west_of(bodies, edge)))
   steep_rises(count_west_of(bodies, edge) + 1, count_west_of(bodies, start))
+
+  // The first drop starts east of one more dog, which is the one that threw it.
   prove drop_value(bodies, thrown[0]) <= most - steepness * here
   prove value_in_air(bodies, thrown[1..]) <= (thrown.size - 1) * most
 
