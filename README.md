@@ -6,6 +6,16 @@ A dog wash and a laundry have unwisely rented the same yard. Wash five days' wor
     stet prove
     stet test       # needs Chromium
 
+## Open questions
+
+The spec doesn't settle these.
+
+- **Where does a drop's path begin?** It begins up to three units outside the dog, or outside its tub. So a sheepdog that's held right over a shaking corgi catches every drop on the grass, and none in a tub, and about one drop in 30,000 starts beyond a corner that it would have grazed. It could begin at the dog's middle, or a held dog could slide round others as the umbrella does.
+- **Can a lone shake be the worst chain?** A harmless chain of two is replayed ahead of any lone shake, however costly. Cost alone could decide.
+- **Which price should a muddy dog's tag show in a tub?** It shows what a shake would cost now, which is twice what's charged if the dog is clean by the time it shakes. It could look ahead.
+- **Should a move restart the wait for a dog's next drop?** It doesn't, so time in a puddle counts in a tub, and a full dog can pass its limit as soon as it's put in.
+- **How small may the yard be?** The clock only stops when there's no yard to see at all, and runs on with one that's 40 pixels wide. It could stop once the gauges can't be read.
+
 ## How to play
 
 - Drag each dog to a **tub** until it's clean, to a **towel** until it's dry, and then to the **gate**. Its bubble shows what's next, and its coin shows how long the tip will last.
@@ -15,7 +25,7 @@ A dog wash and a laundry have unwisely rented the same yard. Wash five days' wor
 - A dog pays $6 to $16 at the gate, and $2 more within 25 seconds. A spotless sheet earns $2. Each drop on a sheet costs 20¢, or 40¢ from a muddy dog.
 - A day ends when every dog is home, or at closing time once the last chain has played out. You get the bill, and a replay of the worst chain at a third of the speed. The worst is the costliest, and then the longest. A lone shake only counts if no dog set off another.
 
-By keyboard, N chooses a dog, S sends it on, the arrows carry it, D puts it down and P pauses. Leaving the window pauses too, and the clock stops if the window is too small to show any yard. On an upright phone the yard runs from top to bottom. The browser keeps each day's best total.
+By keyboard, N chooses a dog or the umbrella, S sends a dog on, the arrows carry either, D puts it down and P pauses. The umbrella hops over what's in its way. Leaving the window pauses too, and the clock stops if the window is too small to show any yard. On an upright phone the yard runs from top to bottom. The browser keeps each day's best total, from the moment that the day is over.
 
 ## The rules that it keeps
 
@@ -26,18 +36,19 @@ The proofs are about calls that don't panic, and that none does is only tested. 
 Proved:
 - A coat is winding up exactly while it's past its limit. Every shake ends a wind-up of that dog's, which began at least 90 ticks earlier by the yard's clock. Picking a dog up, carrying it and putting it down never change a coat.
 - In play and in the replay, each dog in the yard gets a gauge, whose figures are its coat's own wetness and limit. It gets a red ring just when it's past that limit, wherever it is. A dog that has gone home stays dry, so none shakes out of sight.
+- However the dogs overlap, each gauge is given a space of its own, straight above or below its dog's middle, and the brush makes no mark after the gauges. No ring's white is drawn over another's red.
 - A frame counts for a tenth of a second at most, however long the page stalled, so a wind-up needs more than a dozen frames' worth of ticks.
 
-Only tested: that the page runs just those ticks and draws after each frame, that the gauge and the ring show at their dog, and how the bar and the ring fill. Where dogs overlap, one's gauge or ring can cover another's.
+Only tested: that the page runs just those ticks and draws after each frame, that a gauge is drawn in its space, near its dog and within the picture, that the ring shows at its dog, and how the bar and the ring fill. Gauges, and the replay's arrows and badges, can cover part of a ring.
 
 **Each thrown drop lands on the first thing in its path.**
 
 Proved:
 - A drop starts outside its dog's edge, by three units at most, in a yard that's 960 wide. Its course has no gaps.
-- From there it passes through no dog, sheet, tub, umbrella or fence, as they stand at each tick. It lands on one that's where it stopped, or else on the ground at the end of its course.
+- From there it passes through no dog, sheet, tub, umbrella or fence, as they stand at each tick. It lands on one that's where it stopped, or else on the ground at the end of its course. If a dog is there, it lands on a dog.
 - All day, a shake's drops in the air and its landings add up to what it threw. The hand can't move or remove a drop.
 
-Only tested: that a course points straight out from the dog, how long it is, and that drops and stains are drawn on it. To the rules a dog is a disc, towels and puddles are part of the ground, and a drop that reaches a dog's tub has reached the dog. If it meets two things at the same point, the proof allows either.
+Only tested: that a course points straight out from the dog, how long it is, and that drops and stains are drawn on it. To the rules a dog is a disc, towels and puddles are part of the ground, and a drop that reaches a dog's tub has reached the dog. If it meets two dogs at the same point, or two other things, the proof allows either.
 
 **Every shake in a chain is credited to the splash that triggered it.**
 
@@ -45,7 +56,7 @@ Proved:
 - All day, whatever the hand does, each shake that's credited to a splash has a recorded landing to match: a drop of that shake, on that dog, at that spot, in the tick when its wind-up began.
 - That's the very drop that took the dog past its limit, even if several land in one tick, and no later drop replaces it. A tub or a puddle is only blamed if the dog was in one.
 - A shake joins the chain of the earlier one that splashed it, and any other shake begins a chain. A chain lists just its own shakes, in order.
-- An arrow in the replay is given the credited shake's place as its start, and the spot where the drop struck as its end.
+- Each shake in the replay is given the name of the dog that shook. Its arrow is given the credited shake's place as its start, and the spot where the drop struck as its end.
 
 Only tested: the replay's words, and that its arrows are drawn.
 
@@ -55,7 +66,7 @@ Proved: after closing time the hand can do nothing, and the last chain comes to 
 
 Only tested: that it ends soon, which for a heap of twenty dogs means within a minute, and that the page then shows the bill.
 
-**The rest.** It's proved that putting a dog down at the gate sends it home just when it's clean and dry. So is that the bill has the fees of just the dogs that went home, and charges 20¢ or 40¢ for just the drops that hit sheets. Tips, spotless sheets, the total, the choice of the worst chain, the replay's playing, the forecast, the controls and the saved totals are only tested. So is when each sound plays, and nobody has listened to them.
+**The rest.** It's proved that putting a dog down at the gate sends it home just when it's clean and dry. So is that the bill has the fees of just the dogs that went home, and charges 20¢ or 40¢ for just the drops that hit sheets, and that a shake is muddy just when its dog still needs a tub. So is that a day with a shake has a worst chain, and that if any dog set off another, it's a costliest chain of two or more. The choice among lone shakes or equal costs, tips, spotless sheets, the total, the replay's playing, the forecast, the controls, the layout and the saved totals are only tested. So is when each sound plays, and nobody has listened to them.
 
 ## The code
 
