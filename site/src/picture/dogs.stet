@@ -1,9 +1,9 @@
 // The dogs as they move, with the bubbles that show what they need.
 import browser
 import ../rules/coat { Coat, wind_up_ticks }
-import ../rules/dog { Dog, Need, tip_ticks }
+import ../rules/dog { Dog, tip_ticks }
 import ../rules/yard { Yard }
-import ./brush { Brush, alarm_red, gold, ink, water_blue, white }
+import ./brush { Brush, gold, ink, water_blue, white }
 import ./portrait { Face, Pose, draw_portrait, portrait_radius }
 import ./props { shade }
 
