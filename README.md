@@ -6,24 +6,16 @@ A dog wash and a laundry have unwisely rented the same yard. Wash five days' wor
     stet prove
     stet test       # needs Chromium
 
-## Open questions
-
-The spec doesn't settle these.
-
-- **Where does a drop's path begin?** It begins up to three units outside the dog, or outside its tub. So a sheepdog that's held right over a shaking corgi catches every drop on the grass, and none in a tub, and about one drop in 30,000 starts beyond a corner that it would have grazed. It could begin at the dog's middle, or a held dog could slide round others as the umbrella does.
-- **Can a lone shake be the worst chain?** A harmless chain of two is replayed ahead of any lone shake, however costly. Cost alone could decide.
-- **Which price should a muddy dog's tag show in a tub?** It shows what a shake would cost now, which is twice what's charged if the dog is clean by the time it shakes. It could look ahead.
-- **Should a move restart the wait for a dog's next drop?** It doesn't, so time in a puddle counts in a tub, and a full dog can pass its limit as soon as it's put in.
-- **How small may the yard be?** The clock only stops when there's no yard to see at all, and runs on with one that's 40 pixels wide. It could stop once the gauges can't be read.
-
 ## How to play
 
 - Drag each dog to a **tub** until it's clean, to a **towel** until it's dry, and then to the **gate**. Its bubble shows what's next, and its coin shows how long the tip will last.
 - A dog's gauge shows its wetness and its limit, from a pug's 12 drops to a sheepdog's 64. Tubs, puddles and splashes add to it, and every new dog heads for a puddle.
+- A move doesn't restart the wait for a dog's next drop, or lifting a dog would wash it without water. So time in a puddle counts in a tub, and a full dog can pass its limit as soon as it's put in.
 - Past its limit, a dog winds up for a second and a half. No towel can stop it now, but you can carry it somewhere better before it wriggles free. A shake leaves a coat a quarter full, so a safe one saves time on the towel.
+- A drop's path begins just outside its dog, or its dog's tub. So a held dog can catch a whole shake on the grass, but not one from a tub.
 - Hold or point at a dog to see where its spray would land. Red lines end on sheets, and gold ones would set off another dog. A dry dog makes a good shield, and from Tuesday there's an umbrella to drag.
 - A dog pays $6 to $16 at the gate, and $2 more within 25 seconds. A spotless sheet earns $2. Each drop on a sheet costs 20¢, or 40¢ from a muddy dog.
-- A day ends when every dog is home, or at closing time once the last chain has played out. You get the bill, and a replay of the worst chain at a third of the speed. The worst is the costliest, and then the longest. A lone shake only counts if no dog set off another.
+- A day ends when every dog is home, or at closing time once the last chain has played out. You get the bill, and a replay of the worst chain at a third of the speed. The worst is the costliest, and then the longest. Any chain of two or more is replayed ahead of any lone shake, since chains are what the game is about.
 
 By keyboard, N chooses a dog or the umbrella, S sends a dog on, the arrows carry either, D puts it down and P pauses. The umbrella hops over what's in its way. Leaving the window pauses too, and the clock stops if the window is too small to show any yard. On an upright phone the yard runs from top to bottom. The browser keeps each day's best total, from the moment that the day is over.
 
