@@ -1,6 +1,7 @@
-import ./dog { Breed }
-import ./plan { Plan }
-import ./scenes { add_dog, run, small_plan, tub }
+import ./dog { Breed, Place }
+import ./geometry { point }
+import ./plan { Plan, sheet_at }
+import ./scenes { add_dog, puddle, run, small_plan, tub }
 import ./week { Day }
 
 test "a forecast comes true, drop for drop" (breed: Breed, x: u8, y: u8, shortfall: u8) {
@@ -44,4 +45,68 @@ test "a dog in Monday's upper tub, or held over it, is tagged with what it's the
   day.dogs[0].place = :tub
   while day.ledger.shakes.is_empty() or not day.drops.is_empty() { day.advance() }
   expect day.ledger.shakes[0].is_muddy == is_muddy and day.ledger.damage_by(0) == cents
+}
+
+// Wetness is counted down from one past the limit, and `waited` is the time toward the next drop.
+data Sitter { breed: Breed, shortfall: u8, mud: u8, waited: u8 }
+
+fn seat(edit day: Yard, sitter: Sitter, at: Point, place: Place) {
+  most = sitter.breed.limit + 1
+  add_dog(edit day, sitter.breed, at.x, at.y, wetness: most - sitter.shortfall % (most + 1))
+  edit dog = day.dogs[day.dogs.size - 1]
+  (dog.place, dog.mud, dog.sitting_ticks) = (place, sitter.mud, sitter.waited % 110)
+}
+
+// A sheet is near both the tub and the puddle.
+const bath_plan = Plan { ..small_plan, sheets: [sheet_at(150, 500)] }
+
+// Lets go of the first dog, and checks its next shake, unless another dog splashes one meanwhile.
+fn expect_forecast_to_come_true(take day: Yard) {
+  (forecast, earlier) = (Forecast(day, 0), day.ledger.shakes.size)
+  if day.dogs[0].place == :held { day.dogs[0] = set_down(day, day.dogs[0]) }
+  while not day.ledger.shakes[earlier..].any(shake => shake.dog == 0) { day.advance() }
+  shake = day.ledger.shakes.find_last_where(shake => shake.dog == 0) else panic("it has shaken")
+  while day.drops.any(drop => drop.shake == shake) { day.advance() }
+
+  landed = day.ledger.landings.filter(landing => landing.shake == shake)
+  expect landed.size > 0
+  for landing in day.ledger.landings {
+    if landing.target is :dog(_) and day.ledger.shakes[landing.shake].dog != 0 { return }
+  }
+
+  expect forecast.damage() == day.ledger.damage_by(shake)
+  expect forecast.streaks.size == landed.size
+  for streak in forecast.streaks {
+    expect landed.any(landing => landing.at == streak.to and landing.target == streak.target)
+  }
+
+  for number, dog in day.dogs {
+    is_set_off = dog.coat.wind_up?.cause is some(:splash(by, _)) and by == shake
+    expect forecast.set_off.has(number) == is_set_off
+  }
+}
+
+test "a bathing dog's forecast comes true, whenever it's made" (bather: Sitter, head_start: u8) {
+  (at, place) = each((tub, Place.tub), (puddle, Place.puddle))
+  var day = Yard(bath_plan)
+  seat(edit day, bather, at, place)
+  run(edit day, Int(head_start) * 3)
+  if each(false, true) { (day.dogs[0].place, day.dogs[0].at.x) = (:held, at.x + 20) }
+  expect_forecast_to_come_true(day)
+}
+
+test "its gold rings come true, as a neighbor soaks or dries" (bather: Sitter, neighbor: Sitter) {
+  var day = Yard(bath_plan)
+  seat(edit day, bather, tub, :tub)
+  seat(edit day, neighbor, point(tub.x + 95, tub.y), each(:grass, :puddle, :tub, :towel))
+  expect_forecast_to_come_true(day)
+}
+
+// Each of the pug's shakes lands two drops on the poodle.
+test "its gold rings allow for the drops of its last shake that are still in the air" {
+  var day = Yard(bath_plan)
+  seat(edit day, Sitter { breed: :pug, shortfall: 0, mud: 0, waited: 0 }, tub, :tub)
+  add_dog(edit day, :poodle, tub.x + 95, tub.y, wetness: each(30..=36))
+  run(edit day, each(85..=100))
+  expect_forecast_to_come_true(day)
 }
