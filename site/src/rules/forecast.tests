@@ -1,4 +1,4 @@
-import ./dog { Breed, Place }
+import ./dog { Breed, Dog, Place }
 import ./geometry { point }
 import ./plan { Plan, sheet_at }
 import ./scenes { add_dog, puddle, run, small_plan, tub }
@@ -102,11 +102,24 @@ test "its gold rings come true, as a neighbor soaks or dries" (bather: Sitter, n
   expect_forecast_to_come_true(day)
 }
 
-// Each of the pug's shakes lands two drops on the poodle.
 test "its gold rings allow for the drops of its last shake that are still in the air" {
   var day = Yard(bath_plan)
   seat(edit day, Sitter { breed: :pug, shortfall: 0, mud: 0, waited: 0 }, tub, :tub)
   add_dog(edit day, :poodle, tub.x + 95, tub.y, wetness: each(30..=36))
   run(edit day, each(85..=100))
   expect_forecast_to_come_true(day)
+}
+
+test "a neighbor is ringed for how wet it will be, and only when the shaker is bathing" {
+  (shaker_place, place, wetness, is_ringed) = each(
+    (Place.tub, Place.towel, 64, false),
+    (Place.tub, Place.tub, 0, true),
+    (Place.grass, Place.towel, 64, true),
+    (Place.grass, Place.tub, 0, false),
+  )
+  var day = Yard(small_plan)
+  add_dog(edit day, :corgi, 400, 380)
+  add_dog(edit day, :sheepdog, 495, 380, wetness: wetness)
+  (day.dogs[0].place, day.dogs[1].place) = (shaker_place, place)
+  expect Forecast(day, 0).set_off.has(1) == is_ringed
 }

@@ -156,6 +156,18 @@ pub fn Yard.advance(edit self) {
   @tick += 1
 }
 
+// A tick as a forecast sees it. Nothing moves, the yard stays open, and only one dog splashes.
+pub fn Yard.rehearse(edit self, splasher: Size) {
+  for number, edit dog in @dogs {
+    if dog.place is not :trotting(_) { dog.pass_tick(@tick) }
+    if number != splasher { _ = dog.coat.shake(@tick) }
+  }
+
+  @shake_if_due(splasher)
+  @fly_drops()
+  @tick += 1
+}
+
 fn Yard.tend_dogs(edit self) {
   claim identical(self, Yard { ..old self, dogs: @dogs })
   claim are_wind_ups_kept(old @dogs, @dogs, @tick)
