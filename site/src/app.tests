@@ -97,6 +97,22 @@ test "no time passes while the window has no room for the yard" {
   expect scores(tab) == ["1:28", "0 of 6", "$0.00", "$0.00"]
 }
 
+const too_small = "This window is too small to play in."
+
+test "the day waits in a window that's too small to play in, and goes on once there's room" {
+  tab = start_monday()
+  for (width, height) in [(300, 200), (320, 240)] {
+    tab.resize(width, height)
+    wait(20s)
+    expect scores(tab)[0] == "1:29" and tab.texts(css(".advice")) == [too_small]
+  }
+
+  tab.resize(320, 320)
+  wait(1s)
+  expect scores(tab)[0] == "1:28"
+  expect tab.texts(css(".advice")) == ["Biscuit is muddy. Drag Biscuit to a tub."]
+}
+
 test "a drag survives a window that has no room for the yard" {
   tab = start_monday()
   carry(tab, puddle, point(300, 500))
