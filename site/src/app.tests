@@ -1,4 +1,4 @@
-import test_tabs { BrowserTab, becomes_true, css, open_tab, wait }
+import test_tabs { BoundingBox, BrowserTab, becomes_true, css, open_tab, wait }
 import ./player {
   carry, color, drag, on_canvas, point_to, puddle, scores, start_monday, towel, tub, wash,
 }
@@ -111,6 +111,36 @@ test "the day waits in a window that's too small to play in, and goes on once th
   wait(1s)
   expect scores(tab)[0] == "1:28"
   expect tab.texts(css(".advice")) == ["Biscuit is muddy. Drag Biscuit to a tub."]
+}
+
+test "in any window, the clock runs just when the yard is 200 pixels long, or the advice says why" {
+  set_time_limit(120s)
+
+  // These yards are 199, 200, 199.5 and 201 pixels long.
+  var windows: List<(Int, Int)> = [(459, 200), (460, 200), (149, 600), (150, 600)]
+  for width in [160, 240, 320, 480] {
+    for height in [100, 200, 280, 320, 400] { windows.push((width, height)) }
+  }
+
+  tab = start_monday()
+  var seconds_left = 89
+  for (width, height) in windows {
+    tab.resize(width, height, pixel_ratio: if height > width { 2.0 } else { 1.0 })
+    wait(1s)
+    yard = tab.bounding_box(css("canvas"))
+    has_room = max(yard.width, yard.height) >= 200.0
+    if has_room { seconds_left -= 1 }
+    expect scores(tab)[0] == "1:{(seconds_left - 60).zero_pad(2)}"
+    expect tab.is_visible(too_small) == not has_room
+    if not has_room {
+      expect is_in_window(tab.bounding_box(css(".advice *")), width, height)
+    }
+  }
+}
+
+fn is_in_window(box: BoundingBox, width: Int, height: Int) -> Bool {
+  0.0 <= box.x < box.x + box.width <= F64(width)
+    and 0.0 <= box.y < box.y + box.height <= F64(height)
 }
 
 test "a drag survives a window that has no room for the yard" {
