@@ -48,6 +48,9 @@ canvas.grabbing { cursor: grabbing }
   text-align: center;
 }
 
+/* The shortest windows end above the advice. Its row stays, or the yard would grow into it. */
+.too-small { position: fixed; inset: auto 0 0; padding: 8px; background: #f8efdc }
+
 .phase-menu, .phase-closed { grid-template: "top side" auto "stage side" minmax(0, 1fr) "bottom side" auto / minmax(0, 1fr) 21.5rem }
 .side { grid-area: side; display: grid; align-content: safe center; gap: 14px; padding: 4px; overflow-y: auto }
 .actions { display: flex; flex-wrap: wrap; gap: 10px }

@@ -6,6 +6,7 @@ import ./replay_panel { ReplayControls, ReplayHeading }
 import ./receipt { Receipt }
 import ./rules/advice { advice }
 import ./rules/replay { Replay }
+import ./rules/shift { Shift }
 import ./rules/yard { Yard }
 import ./scoreboard { PauseDialog, Scoreboard }
 import ./stage { Stage }
@@ -13,6 +14,7 @@ import ./stage { Stage }
 // Only the loop that draws the yard lets time pass in it, though a replay can be wound by hand.
 claim never uses game.pass except [stage.animate]
 claim never uses Yard.advance except [stage.animate, Replay.seek]
+claim never uses Shift.advance except [game.work, Replay.seek]
 
 view Page() {
   <main class="light phase-{game.phase.name}" on.keydown={keys.press(event)}>
@@ -21,7 +23,13 @@ view Page() {
       :menu => <Menu/>
       :playing | :paused => {
         <Scoreboard/>
-        <p class="advice" role="status">{advice(game.shift.yard)}</p>
+        <p class="advice" role="status">
+          if game.has_room {
+            {advice(game.shift.yard)}
+          } else {
+            <span class="too-small">"This window is too small to play in."</span>
+          }
+        </p>
       }
       :closed => {
         <ReplayHeading/>

@@ -133,9 +133,23 @@ test "in any window, the clock runs just when the yard is 200 pixels long, or th
     expect scores(tab)[0] == "1:{(seconds_left - 60).zero_pad(2)}"
     expect tab.is_visible(too_small) == not has_room
     if not has_room {
-      expect is_in_window(tab.bounding_box(css(".advice *")), width, height)
+      expect is_in_window(tab.bounding_box(css(".too-small")), width, height)
     }
   }
+}
+
+test "a day that's started in too small a window loses none of its first second" {
+  tab = start_monday()
+  for button in ["Pause", "Menu"] { tab.click(button) }
+  tab.resize(300, 200)
+  wait(200ms)
+  tab.click("Open up on Monday")
+  wait(5s)
+  tab.resize(900, 640)
+  wait(900ms)
+  expect scores(tab)[0] == "1:30"
+  wait(100ms)
+  expect scores(tab)[0] == "1:29"
 }
 
 fn is_in_window(box: BoundingBox, width: Int, height: Int) -> Bool {

@@ -15,12 +15,16 @@ import ./rules/yard { Yard }
 // The bill waits this long, so that the last dog is seen to leave.
 const lingering_seconds = 0.8
 
+// The yard's longer side has to be this many CSS pixels, or its wind-ups are too small to see.
+const smallest_yard = 200.0
+
 pub type Phase = menu | playing | paused | closed
 
 pub var phase = Phase.menu
 pub var day = Day.monday
 pub var shift = Shift(Day.monday.plan())
 pub var accident = demo_yard()
+pub var has_room = true
 var moves: List<TimedMove> = []
 var metronome = Metronome()
 var seconds_over = 0.0
@@ -70,10 +74,17 @@ task pause_when_left {
   }
 }
 
+// Takes the yard's size on the screen, in CSS pixels.
+pub fn measure(width: F64, height: F64) {
+  claim @has_room == (width >= 200.0 or height >= 200.0)
+
+  @has_room = width >= smallest_yard or height >= smallest_yard
+}
+
 pub fn pass(frame: Frame) {
   match @phase {
     :menu => demonstrate(frame)
-    :playing => work(frame)
+    :playing => if @has_room { work(frame) }
     :paused => {}
     :closed => playback.pass(frame)
   }
@@ -86,6 +97,9 @@ fn demonstrate(frame: Frame) {
 }
 
 fn work(frame: Frame) {
+  // No time passes in a yard that's too small to play in.
+  proved require @has_room
+
   since = @shift.yard.tick
   for _ in 0..@metronome.count_ticks(frame) { @shift.advance() }
   sound.play(cues(@shift.yard, since))

@@ -24,6 +24,8 @@ fn animate(canvas: HTMLCanvasElement) {
     now = await Window.next_frame()
     frame = Frame(now - last_frame)
     last_frame = now
+    box = canvas.get_bounding_client_rect()
+    game.measure(box.width, box.height)
 
     // Time only passes in a frame that's drawn, so that no dog winds up unseen.
     brush = brush_for(canvas) else continue
