@@ -291,6 +291,15 @@ test "a dog can be washed by the keys alone, and pressing one twice does no harm
   expect not tab.is_visible("Sit. Stay.")
 }
 
+test "the pause dialog lists the keys in a narrow window" {
+  (width, height) = each((700, 800), (390, 800), (320, 320))
+  tab = start_monday(width: width, height: height)
+  tab.press("p")
+  expect tab.texts(css("dialog dd")) == ["N", "S", "←", "→", "↑", "↓", "D", "P"]
+  tab.click("Carry on")
+  expect not tab.is_visible("Sit. Stay.")
+}
+
 test "a held arrow carries a dog down the screen, whichever way up the yard is" {
   (width, end) = each((900, point(215, 440)), (390, point(335, 320)))
   tab = start_monday(width: width)
