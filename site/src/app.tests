@@ -300,6 +300,38 @@ test "the pause dialog lists the keys in a narrow window" {
   expect not tab.is_visible("Sit. Stay.")
 }
 
+// Scrolls the dialog from its top to its bottom, and counts the parts that were ever in full view.
+fn count_in_reach(tab: BrowserTab, parts: Str, width: Int, height: Int) -> Int {
+  dialog = tab.bounding_box(css("dialog"))
+  expect is_in_window(dialog, width, height) and not tab.overflows_horizontally(css("dialog"))
+  var seen = Set<Int>()
+  for step in 0..8 {
+    tab.scroll_by(css("dialog"), 0.0, if step == 0 { -1000.0 } else { 60.0 })
+    for nth, part in tab.bounding_boxes(parts) {
+      if dialog.y <= part.y < part.y + part.height <= dialog.y + dialog.height { seen.add(nth) }
+    }
+  }
+
+  seen.size
+}
+
+test "in any window, every key and button of the pause dialog can be scrolled into view" {
+  set_time_limit(120s)
+  tab = start_monday()
+  for width in [300, 390, 700, 1400] {
+    for height in [200, 320, 800] {
+      tab.resize(width, height)
+      tab.press("p")
+      wait(500ms)
+      expect is_in_window(tab.bounding_box("Carry on"), width, height)
+
+      // There are eight keys, each with its words, and three buttons.
+      expect count_in_reach(tab, css("dialog :is(dt, dd, button)"), width, height) == 19
+      tab.click("Carry on")
+    }
+  }
+}
+
 test "a held arrow carries a dog down the screen, whichever way up the yard is" {
   (width, end) = each((900, point(215, 440)), (390, point(335, 320)))
   tab = start_monday(width: width)
