@@ -38,7 +38,7 @@ pub view Scoreboard() {
 pub view PauseDialog() {
   <dialog.Dialog aria-label="Paused" on.close={game.resume()}>
     <h2>"Sit. Stay."</h2>
-    <shortcuts.Sheet commands={keys.commands} class="wide-only"/>
+    <shortcuts.Sheet commands={keys.commands}/>
     <footer class="row">
       <button on.click={game.show_menu()}>"Menu"</button>
       <button on.click={game.start(game.day)}>"Start over"</button>
