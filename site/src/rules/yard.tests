@@ -23,6 +23,17 @@ test "a dry dog soaks up a splash without shaking" {
   expect hits > 0 and yard.dogs[1].coat.wetness == hits and yard.ledger.shakes.size == 1
 }
 
+test "of two dogs on one spot, the held one gets wet, or else the one that came in later" {
+  (held, wetness) = each((some(0), [6, 0]), (some(1), [0, 6]), (none, [0, 6]))
+  var yard = Yard(small_plan)
+  for _ in 0..2 { add_dog(edit yard, :corgi, 500, 380) }
+  add_dog(edit yard, :sheepdog, 400, 380, wetness: 65)
+  if held is some(number) { yard.dogs[number].place = :held }
+  run(edit yard, 200)
+
+  expect yard.dogs[..2].map(dog => Int(dog.coat.wetness)) == wetness
+}
+
 test "a dog or the umbrella shields the sheet behind it" {
   shield = each("nothing", "dog", "umbrella")
   var yard = Yard(small_plan)
