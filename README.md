@@ -12,7 +12,7 @@ A dog wash and a laundry have unwisely rented the same yard. Wash five days' wor
 - A dog's gauge shows its wetness and its limit, from a pug's 12 drops to a sheepdog's 64. Tubs, puddles and splashes add to it, and every new dog heads for a puddle.
 - A move doesn't restart the wait for a dog's next drop, or lifting a dog would wash it without water. So time in a puddle counts in a tub, and a full dog can pass its limit as soon as it's put in.
 - Past its limit, a dog winds up for a second and a half. No towel can stop it now, but you can carry it somewhere better before it wriggles free. A shake leaves a coat a quarter full, so a safe one saves time on the towel.
-- A drop's path begins just outside its dog, or its dog's tub. So a held dog can catch a whole shake on the grass, but not one from a tub.
+- A drop's path begins just outside its dog, or its dog's tub. So a held dog can catch a whole shake on the grass, but not one from a tub. Where a drop meets two dogs at one point, it wets the one that's drawn on top: the held dog, or else the one that came in later.
 - Hold or point at a dog to see where its spray would land. Its tag has the price, red lines end on sheets, and gold ones would set off the dog with a gold ring. A dry dog makes a good shield, and from Tuesday there's an umbrella to drag.
 - For a dog in a tub or a puddle, or held where it would be put down in one, those show the shake that it will make if it's left there. It's as wet and as muddy as it will be when its wind-up ends, and its neighbors soak or dry meanwhile. That assumes that nothing moves, that no other dog splashes, and that the yard stays open. Anywhere else, they show a shake with every dog as it is now.
 - A dog pays $6 to $16 at the gate, and $2 more within 25 seconds. A spotless sheet earns $2. Each drop on a sheet costs 20¢, or 40¢ from a muddy dog.
@@ -38,10 +38,10 @@ Only tested: that the page runs just those ticks and draws after each frame, tha
 
 Proved:
 - A drop starts outside its dog's edge, by three units at most, in a yard that's 960 wide. Its course has no gaps.
-- From there it passes through no dog, sheet, tub, umbrella or fence, as they stand at each tick. It lands on one that's where it stopped, or else on the ground at the end of its course. If a dog is there, it lands on a dog.
+- From there it passes through no dog, sheet, tub, umbrella or fence, as they stand at each tick. It lands on one that's where it stopped, or else on the ground at the end of its course. If a dog is there, it lands on a dog, and never on one that has another on top of it at that point. Only the dog in the hand counts as held.
 - All day, a shake's drops in the air and its landings add up to what it threw. The hand can't move or remove a drop.
 
-Only tested: that a course points straight out from the dog, how long it is, and that drops and stains are drawn on it. To the rules a dog is a disc, towels and puddles are part of the ground, and a drop that reaches a dog's tub has reached the dog. If it meets two dogs at the same point, or two other things, the proof allows either.
+Only tested: that a course points straight out from the dog, how long it is, that drops and stains are drawn on it, and that the held dog is drawn on top. To the rules a dog is a disc, towels and puddles are part of the ground, and a drop that reaches a dog's tub has reached the dog. If it meets two things at the same point, and neither is a dog, the proof allows either.
 
 **Every shake in a chain is credited to the splash that triggered it.**
 

@@ -421,6 +421,15 @@ test "a dog that's held over another doesn't hide its gauge" {
   expect colors.has(alarm_red) and colors.has(gold)
 }
 
+test "the dog that's drawn on top is the held one, though it came in first" {
+  tab = start_monday()
+  wait(14s)
+  moose = point(294, 334)
+  expect not is_biscuit_at(tab, moose)
+  carry(tab, puddle, moose)
+  expect is_biscuit_at(tab, moose)
+}
+
 test "a ring that has just begun doesn't hide one that's further round" {
   tab = start_monday()
   wait(20.4s)

@@ -20,6 +20,7 @@ pub type Shift { pub readonly yard: Yard, pub readonly held: Item? }
   claim has_every_drop(@yard)
   claim has_true_credits(@yard)
   claim @held is none or @yard.tick < @yard.plan.closing_tick
+  claim every number, dog in @yard.dogs { dog.place != :held or @held == Item.dog(number) }
 
 pub fn Shift.new(take plan: Plan) -> Shift { Shift { yard: Yard(plan), held: none } }
 

@@ -14,7 +14,7 @@ import ./specs/ending {
 }
 import ./specs/paths {
   body_of, covers, drops_from, has_every_drop, has_flown, is_fair_flight, is_landing_of, layout_of,
-  lists_dogs_first, lists_everything, lists_nothing_else, starts_at_edge,
+  lists_everything, lists_nothing_else, lists_top_first, starts_at_edge,
 }
 import ./specs/wind_ups { are_dry_at_home, are_shakes_foretold, are_wind_ups_kept }
 import ./spray { Drop, Target, Thing, course_of }
@@ -43,10 +43,13 @@ pub fn girth(dog: Dog) -> Int {
 pub fn Yard.things(self) -> List<Thing> {
   claim lists_everything(layout_of(self), result)
   claim lists_nothing_else(layout_of(self), result)
-  claim lists_dogs_first(result)
+  claim lists_top_first(layout_of(self), result)
 
   var things = List<Thing>()
   for number, dog in reverse @dogs {
+    invariant lists_top_first(layout_of(self), things)
+    invariant every thing in things { thing.target is :dog(other) and number <= other < @dogs.size }
+
     if dog.is_home() { continue }
     thing = Thing { target: :dog(number), shape: :disc(dog.at, girth(dog)) }
     if dog.place == :held { things.insert(0, thing) } else { things.push(thing) }
@@ -141,6 +144,9 @@ pub fn Yard.advance(edit self) {
   claim if are_dry_at_home(old @dogs) { are_dry_at_home(@dogs) }
   claim if has_every_drop(old self) { has_every_drop(self) }
   claim if has_true_credits(old self) { has_true_credits(self) }
+  claim every number, dog in @dogs {
+    dog.place != :held or (old @dogs).get(number)?.place == :held
+  }
 
   // After closing, each tick brings the end nearer, and a day that's over stays over.
   claim if old @is_over() {
@@ -174,6 +180,9 @@ fn Yard.tend_dogs(edit self) {
   claim if are_dry_at_home(old @dogs) { are_dry_at_home(@dogs) }
   claim are_wind_ups_fresh(old @dogs, @dogs, @tick)
   claim if has_true_credits(old self) { has_true_credits(self) }
+  claim every number, dog in @dogs {
+    dog.place != :held or (old @dogs).get(number)?.place == :held
+  }
 
   for booking in @plan.bookings.filter(booking => booking.due == @tick) { @admit(booking) }
   for number in 0..@dogs.size { @tend(number) }
@@ -337,7 +346,7 @@ fn Yard.fly_drops(edit self) {
 fn Yard.fly_drop(edit self, drop: Drop, things: [Thing]) {
   proved require lists_everything(layout_of(self), things)
   proved require lists_nothing_else(layout_of(self), things)
-  proved require lists_dogs_first(things)
+  proved require lists_top_first(layout_of(self), things)
   claim layout_of(self) == layout_of(old self)
   claim are_wetted_by(old @dogs, @dogs, @ledger.landings[old @ledger.landings.size..])
   claim if @drops == old @drops {

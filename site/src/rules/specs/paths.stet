@@ -7,11 +7,11 @@ import ../plan { Plan, lawn, tub_radius, umbrella_radius }
 import ../spray { Drop, Target, Thing }
 import ../yard { Yard }
 
-pub spec data Body { center: Point, radius: Int, is_home: Bool }
+pub spec data Body { center: Point, radius: Int, is_home: Bool, is_held: Bool }
 
 pub spec fn body_of(dog: Dog) -> Body {
   radius = if dog.place is :tub { tub_radius } else { dog.breed.radius }
-  Body { center: dog.at, radius, is_home: dog.place is :home(_) }
+  Body { center: dog.at, radius, is_home: dog.place is :home(_), is_held: dog.place is :held }
 }
 
 // Where everything stands.
@@ -65,16 +65,29 @@ pub spec fn lists_nothing_else(layout: Layout, things: [Thing]) -> Bool {
   }
 }
 
-pub spec fn lists_dogs_first(things: [Thing]) -> Bool {
+// The held dog is on top of the others, and of those the one that came in later.
+pub spec fn is_on_top_of(layout: Layout, upper: Size, lower: Size) -> Bool {
+  layout.bodies.get(lower)?.is_held == false
+    and (layout.bodies.get(upper)?.is_held == true or upper > lower)
+}
+
+// Whether this dog, where it's in the way, shields the target. Any dog shields what isn't a dog.
+pub spec fn shields(layout: Layout, dog: Size, target: Target) -> Bool {
+  if target is :dog(other) { is_on_top_of(layout, dog, other) } else { true }
+}
+
+pub spec fn lists_top_first(layout: Layout, things: [Thing]) -> Bool {
   every later, thing in things {
-    if thing.target is :dog(_) {
-      every earlier in 0..later { things[earlier].target is :dog(_) }
+    if thing.target is :dog(number) {
+      every earlier in 0..later { not shields(layout, number, things[earlier].target) }
     }
   }
 }
 
-pub spec fn has_no_dog(layout: Layout, at: Point) -> Bool {
-  every number: Size { not covers(layout, :dog(number), at) }
+pub spec fn is_exposed(layout: Layout, target: Target, at: Point) -> Bool {
+  every number: Size {
+    not (covers(layout, :dog(number), at) and shields(layout, number, target))
+  }
 }
 
 pub spec fn is_open_air(layout: Layout, at: Point) -> Bool {
@@ -82,8 +95,8 @@ pub spec fn is_open_air(layout: Layout, at: Point) -> Bool {
 }
 
 // In going from `drop` to `moved`, it passed through nothing. If something is where it stopped,
-// that's what it `hit`, and a dog comes before its tub or anything else. Otherwise it flies on, or
-// falls at the end of its course.
+// that's what it `hit`. The dog on top comes before another dog, and any dog before its tub or
+// anything else. Otherwise it flies on, or falls at the end of its course.
 pub spec fn is_fair_flight(layout: Layout, drop: Drop, moved: Drop, hit: Target?) -> Bool {
   opaque
 
@@ -94,8 +107,7 @@ pub spec fn is_fair_flight(layout: Layout, drop: Drop, moved: Drop, hit: Target?
     and match hit {
       none => is_open_air(layout, moved.at()) and moved.step < drop.course.steps()
       some(:ground) => is_open_air(layout, moved.at()) and moved.step >= drop.course.steps()
-      some(target) =>
-        covers(layout, target, moved.at()) and (target is :dog(_) or has_no_dog(layout, moved.at()))
+      some(target) => covers(layout, target, moved.at()) and is_exposed(layout, target, moved.at())
     }
 }
 
