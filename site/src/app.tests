@@ -442,6 +442,31 @@ test "a ring that has just begun doesn't hide one that's further round" {
   expect color(tab, side) == alarm_red
 }
 
+// How many points along a row of the yard have a color.
+fn count_along(tab: BrowserTab, left: Int, right: Int, y: Int, wanted: Str) -> Int {
+  List
+    .filled_by((right - left) / 3, n => point(left + n * 3, y))
+    .count(at => color(tab, at) == wanted)
+}
+
+// Monday after some time with nothing touched. A small window makes the wait cheaper.
+fn idle_monday(time: Duration) -> BrowserTab {
+  tab = start_monday(width: 320, height: 320)
+  wait(time - 1.5s)
+  tab.resize(900, 640)
+  wait(100ms)
+  tab
+}
+
+test "the count of a chain steps aside for a ring, and for a gauge" {
+  set_time_limit(120s)
+  tab = idle_monday(85.8s)
+
+  // Waffles's ring is where "Chain ×6" would begin, and his gauge is where "Chain ×8" would be.
+  expect color(tab, point(190, 259)) == alarm_red and color(tab, point(118, 321)) == alarm_red
+  expect count_along(tab, 200, 300, 237, gold) >= 4 and count_along(tab, 70, 170, 372, gold) >= 4
+}
+
 fn start_day(title: Str) -> BrowserTab {
   tab = start_monday()
   for button in ["Pause", "Menu"] { tab.click(button) }
