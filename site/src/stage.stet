@@ -14,6 +14,7 @@ import ./hand
 import ./playback
 import ./picture/spotlight { draw_replay }
 import ./picture/brush { Brush, white }
+import ./picture/clutter { Clutter }
 import ./picture/dogs { draw_wishes }
 import ./picture/gauges { draw_gauges, draw_rings }
 import ./picture/scene { brush_for, draw_yard }
@@ -74,7 +75,8 @@ fn draw_play(brush: Brush, yard: Yard, focus: Item?) {
   }
 
   draw_payments(brush, yard, time)
-  draw_callouts(brush, yard.ledger, time)
+  var clutter = Clutter(yard, brush.is_upright)
+  draw_callouts(brush, edit clutter, yard.ledger, time)
   draw_rings(brush, yard, time)
   draw_gauges(brush, yard)
 }

@@ -136,7 +136,7 @@ pub fn Brush.ring(self, radius: F64, color: Str, width: F64, share: F64 = 1.0) {
 }
 
 pub fn Brush.label(self, text: Str, x: F64, y: F64, size: F64, color: Str, edge: F64 = 0.0) {
-  @pen.font = "bold {size}px ui-rounded, 'Trebuchet MS', Arial, sans-serif"
+  @pen.font = font_of(size)
   @pen.text_align = :center
   @pen.text_baseline = :middle
   if edge > 0.0 {
@@ -147,6 +147,16 @@ pub fn Brush.label(self, text: Str, x: F64, y: F64, size: F64, color: Str, edge:
 
   @pen.fill_style = color
   @pen.fill_text(text, x, y)
+}
+
+// How far a label reaches on each side of its middle.
+pub fn Brush.half_width_of(self, text: Str, size: F64, edge: F64) -> Int {
+  @pen.font = font_of(size)
+  ((@pen.measure_text(text).width + edge) / 2.0).ceil().to_int_clamped()
+}
+
+fn font_of(size: F64) -> Text {
+  "bold {size}px ui-rounded, 'Trebuchet MS', Arial, sans-serif"
 }
 
 // A number from 0 up to 1 that looks random, and is the same in every frame.

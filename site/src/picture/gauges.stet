@@ -8,6 +8,11 @@ import ../rules/yard { Yard }
 import ./brush { Brush, alarm_red, gold, in_picture, ink, white }
 import ./dogs { wind_up_share }
 
+const ring_offset = 10
+const ring_width = 10
+
+pub data Gauge { coat: Coat, frame: Rect }
+
 pub fn draw_rings(brush: Brush, yard: Yard, time: F64) {
   // Wherever a dog is, it has a ring just when it's past its limit.
   claim every dog in yard.dogs {
@@ -23,7 +28,7 @@ pub fn draw_rings(brush: Brush, yard: Yard, time: F64) {
 
   for dog in yard.dogs {
     if dog.coat.wind_up is none { continue }
-    brush.at(dog.at, () => brush.ring(ring_radius(dog), white, 10.0))
+    brush.at(dog.at, () => brush.ring(ring_radius(dog), white, F64(ring_width)))
   }
 
   for dog in yard.dogs {
@@ -31,7 +36,10 @@ pub fn draw_rings(brush: Brush, yard: Yard, time: F64) {
   }
 }
 
-fn ring_radius(dog: Dog) -> F64 { F64(dog.breed.radius) + 10.0 }
+fn ring_radius(dog: Dog) -> F64 { F64(dog.breed.radius + ring_offset) }
+
+// How far from the dog's middle its ring ends.
+pub fn ring_extent(dog: Dog) -> Int { dog.breed.radius + ring_offset + ring_width / 2 }
 
 fn draw_ring(brush: Brush, dog: Dog, share: F64) {
   claim Brush.at(at: dog.at) called and Brush.ring(color: alarm_red, share: share) called
@@ -53,15 +61,39 @@ pub fn draw_gauges(brush: Brush, yard: Yard, marks: [Rect] = []) {
     every draw_gauge(_, _, earlier) returned _ { are_apart(frame, earlier) }
   }
 
-  var taken = List<Rect>()
-  for dog in yard.dogs {
-    invariant every draw_gauge(_, _, earlier) returned _ { taken.has(earlier) }
+  gauges = gauges_for(yard, brush.is_upright, marks: marks)
+  for nth, gauge in gauges {
+    invariant every drawn in gauges[..nth] {
+      draw_gauge(coat: drawn.coat, frame: drawn.frame) returned _
+    }
 
-    if dog.is_home() { continue }
-    frame = frame_for(dog, brush.is_upright, taken, marks)
-    draw_gauge(brush, dog.coat, frame)
-    taken.push(frame)
+    invariant every draw_gauge(_, _, frame) returned _ {
+      any drawn in gauges[..nth] { drawn.frame == frame }
+    }
+
+    draw_gauge(brush, gauge.coat, gauge.frame)
   }
+}
+
+pub fn gauges_for(yard: Yard, is_upright: Bool, marks: [Rect] = []) -> List<Gauge> {
+  claim every dog in yard.dogs {
+    dog.place is :home(_) or any gauge in result {
+      gauge.coat == dog.coat and is_in_line(gauge.frame, dog, is_upright)
+    }
+  }
+
+  claim every later, gauge in result {
+    every earlier in 0..later { are_apart(gauge.frame, result[earlier].frame) }
+  }
+
+  var gauges = List<Gauge>()
+  for dog in yard.dogs {
+    if dog.is_home() { continue }
+    taken = gauges.map(gauge => gauge.frame)
+    gauges.push(Gauge { coat: dog.coat, frame: frame_for(dog, is_upright, taken, marks) })
+  }
+
+  gauges
 }
 
 spec fn is_in_line(frame: Rect, dog: Dog, is_upright: Bool) -> Bool {

@@ -1,10 +1,11 @@
 // Water in the air, and the marks that it leaves.
 import browser
-import ../rules/geometry { Rect, point }
+import ../rules/geometry { Rect, point, rect_around }
 import ../rules/ledger { Landing, Ledger }
 import ../rules/spray { Drop }
 import ../rules/yard { Yard }
-import ./brush { Brush, gold, mud_brown, scatter, water_blue, white }
+import ./brush { Brush, gold, in_picture, mud_brown, scatter, water_blue, white }
+import ./clutter { Clutter }
 
 const splash_ticks = 14.0
 const drying_ticks = 180.0
@@ -96,16 +97,16 @@ fn place_along(brush: Brush, drop: Drop, step: F64) -> (F64, F64) {
   (from.0 + (to.0 - from.0) * share, from.1 + (to.1 - from.1) * share)
 }
 
-// Counts a chain aloud as it grows.
-pub fn draw_callouts(brush: Brush, ledger: Ledger, time: F64) {
+// Counts a chain aloud as it grows. The words are given room for the whole of their rise.
+pub fn draw_callouts(brush: Brush, edit clutter: Clutter, ledger: Ledger, time: F64) {
   for number, shake in ledger.shakes {
     age = (time - F64(shake.burst.tick)) / callout_ticks
     if age >= 1.0 or shake.trigger() is none { continue }
-    (x, y) = brush.place(shake.at)
+    at = in_picture(shake.at, brush.is_upright)
     words = "Chain ×{ledger.link_number(number)}"
-    brush.faded(
-      3.0 - age * 3.0,
-      () => brush.label(words, x, max(y - 56.0 - age * 24.0, 16.0), 24.0, gold, edge: 6.0),
-    )
+    half_width = brush.half_width_of(words, 24.0, 6.0)
+    frame = clutter.place(rect_around(point(at.x, at.y - 68), half_width, 26))
+    (x, y) = (F64(frame.left + half_width), F64(frame.bottom - 14) - age * 24.0)
+    brush.faded(3.0 - age * 3.0, () => brush.label(words, x, y, 24.0, gold, edge: 6.0))
   }
 }

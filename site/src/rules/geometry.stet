@@ -49,6 +49,10 @@ pub fn Rect.nearest(self, to: Point) -> Point {
   point(max(@left, min(to.x, @right)), max(@top, min(to.y, @bottom)))
 }
 
+pub fn Rect.moved(self, by: Point) -> Rect {
+  Rect { left: @left + by.x, top: @top + by.y, right: @right + by.x, bottom: @bottom + by.y }
+}
+
 pub fn Rect.shrunk(self, margin: Int) -> Rect {
   Rect {
     left: @left + margin,
