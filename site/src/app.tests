@@ -1,6 +1,6 @@
 import test_tabs { BoundingBox, BrowserTab, becomes_true, css, open_tab, wait }
 import ./player {
-  carry, color, drag, on_canvas, point_to, puddle, scores, start_monday, towel, tub, wash,
+  carry, color, drag, is_dark, on_canvas, point_to, puddle, scores, start_monday, towel, tub, wash,
 }
 import ./picture/brush { alarm_red, gold, ink, water_blue, white }
 import ./rules/geometry { Point, point }
@@ -456,6 +456,42 @@ fn idle_monday(time: Duration) -> BrowserTab {
   tab.resize(900, 640)
   wait(100ms)
   tab
+}
+
+// Which of these rows of the yard cross the outline of some words, near a column.
+fn inked_rows(tab: BrowserTab, x: Int, rows: [Int]) -> List<Int> {
+  rows.filter(
+    y => List.filled_by(12, n => point(x - 18 + n * 3, y)).count(at => is_dark(tab, at)) >= 3
+  )
+}
+
+test "the dog that the advice names shows its name, and just once when it's pointed at" {
+  set_time_limit(120s)
+  tab = start_monday()
+  expect tab.texts(css(".advice")) == ["Biscuit is muddy. Drag Biscuit to a tub."]
+  rows = [218, 240, 262]
+  expect inked_rows(tab, puddle.x, rows) == [262]
+  point_to(tab, puddle)
+  wait(100ms)
+  expect inked_rows(tab, puddle.x, rows) == [262]
+
+  // In the tub he needs no advice.
+  drag(tab, puddle, tub)
+  point_to(tab, gate)
+  wait(100ms)
+  expect not tab.has_text(css(".advice"), "Biscuit") and inked_rows(tab, tub.x, [212]) == []
+  wait(5s)
+  expect tab.has_text(css(".advice"), "Biscuit") and inked_rows(tab, tub.x, [212]) == [212]
+}
+
+test "of four dogs that wind up at once, the advice's has its name beside it" {
+  set_time_limit(120s)
+  tab = idle_monday(53.1s)
+  expect scores(tab)[0] == "0:37" and tab.has_text(css(".advice"), "Moose is about to shake!")
+  expect inked_rows(tab, 317, [265]) == [265]
+
+  // This is the end of Gus's gauge, which is where the name would otherwise begin.
+  expect color(tab, point(254, 277)) == alarm_red
 }
 
 test "the count of a chain steps aside for a ring, and for a gauge" {

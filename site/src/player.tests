@@ -55,5 +55,12 @@ pub fn color(tab: BrowserTab, at: Point) -> Text {
   "#{pixel.r.hex(2)}{pixel.g.hex(2)}{pixel.b.hex(2)}"
 }
 
+// A thin outline is blended with what's beside it, so it's seldom exactly the ink's color.
+pub fn is_dark(tab: BrowserTab, at: Point) -> Bool {
+  (x, y) = on_canvas(tab, at)
+  pixel = tab.color_at(css("canvas"), x, y)
+  pixel.r < 110 and pixel.g < 110 and pixel.b < 110
+}
+
 // The clock, the dogs that are home, the takings and the laundry's charges.
 pub fn scores(tab: BrowserTab) -> List<Text> { tab.texts(css(".scoreboard dd")) }

@@ -3,6 +3,7 @@ import browser
 import ./picture/guides {
   draw_destinations, draw_forecast, draw_payments, draw_price_tag, draw_tag,
 }
+import ./rules/advice { advised_dog }
 import ./rules/forecast { Forecast }
 import ./rules/pace { Frame }
 import ./rules/plan { umbrella_radius }
@@ -42,9 +43,10 @@ fn draw(brush: Brush) {
   }
 
   if game.phase == :menu {
-    draw_play(brush, game.accident, none)
+    draw_play(brush, game.accident, none, none)
   } else if game.phase != :closed {
-    draw_play(brush, game.shift.yard, hand.focus)
+    named = if game.has_room { advised_dog(game.shift.yard) } else { none }
+    draw_play(brush, game.shift.yard, hand.focus, named)
   } else if playback.reel is some(reel) {
     draw_replay(brush, reel, playback.time)
   } else {
@@ -52,7 +54,8 @@ fn draw(brush: Brush) {
   }
 }
 
-fn draw_play(brush: Brush, yard: Yard, focus: Item?) {
+// `named` is the dog that the advice names.
+fn draw_play(brush: Brush, yard: Yard, focus: Item?, named: Size?) {
   claim draw_rings(yard: yard) called and draw_gauges(yard: yard) called
 
   // A tag shows what the keys would move, whatever it is.
@@ -62,22 +65,41 @@ fn draw_play(brush: Brush, yard: Yard, focus: Item?) {
     none => true
   }
 
+  // The named dog shows its name, and has no second tag if it's in focus too.
+  claim if named is some(number) {
+    any draw_tag(at: at, words: words) returned _ {
+      at == yard.dogs[number].at and words.starts_with(yard.dogs[number].name)
+    } and (focus != Item.dog(number) or draw_tag.calls.size == 1)
+  }
+
   time = game.time_in(yard)
   draw_yard(brush, yard, time)
   draw_wishes(brush, yard, time)
+  var outlook: Forecast? = none
   if focus is some(:dog(number)) {
-    (dog, outlook) = (yard.dogs[number], Forecast(yard, number))
+    (dog, forecast) = (yard.dogs[number], Forecast(yard, number))
     if dog.place == :held { draw_destinations(brush, yard, dog, time) }
-    draw_forecast(brush, yard, outlook)
-    draw_price_tag(brush, dog, outlook)
-  } else if focus is some(:umbrella) and yard.umbrella is some(at) {
-    draw_tag(brush, at, umbrella_radius, "Umbrella", white)
+    draw_forecast(brush, yard, forecast)
+    outlook = forecast
   }
 
   draw_payments(brush, yard, time)
-  var clutter = Clutter(yard, brush.is_upright)
-  draw_callouts(brush, edit clutter, yard.ledger, time)
   draw_rings(brush, yard, time)
+
+  // Words go over the rings, so that they can be read even if there's no room beside one.
+  var clutter = Clutter(yard, brush.is_upright)
+  if focus is some(:dog(number)) and outlook is some(forecast) {
+    draw_price_tag(brush, edit clutter, yard.dogs[number], forecast)
+  } else if focus is some(:umbrella) and yard.umbrella is some(at) {
+    draw_tag(brush, edit clutter, at, umbrella_radius, "Umbrella", white)
+  }
+
+  if named is some(number) and focus != Item.dog(number) {
+    dog = yard.dogs[number]
+    draw_tag(brush, edit clutter, dog.at, dog.breed.radius, dog.name, white)
+  }
+
+  draw_callouts(brush, edit clutter, yard.ledger, time)
   draw_gauges(brush, yard)
 }
 

@@ -1,4 +1,5 @@
 import ../rules/geometry { rect_around }
+import ../rules/scenes { add_dog, small_plan }
 import ../rules/shift { Shift }
 import ../rules/week { Day }
 
@@ -46,4 +47,39 @@ test "in any day's crowd, words over every dog at once are all clear of the ring
       placed.push(words)
     }
   })
+}
+
+// A price tag goes first, and then a name. In a heap the gauges can leave no room on the dog or
+// right beside it, and the tag then points at it.
+test "in any day's crowd, a tag can be read, and is by its own dog" {
+  set_time_limit(120s)
+  is_upright = each(false, true)
+  watch(each(Day.all), yard => {
+    for number, dog in yard.dogs {
+      var clutter = Clutter(yard, is_upright), placed = List<Rect>()
+      priced = yard.dogs[(number + 1) % yard.dogs.size]
+      for (owner, half_width) in [(priced, 80), (dog, 40)] {
+        (at, radius) = (in_picture(owner.at, is_upright), owner.breed.radius)
+        wanted = rect_around(point(at.x, at.y - radius - 27), half_width, 11)
+        tag = clutter.place_tag(wanted, at, radius)
+        expect_to_be_legible(tag, yard, is_upright, placed)
+        expect tag.nearest(at).is_within(radius + 30, at)
+        placed.push(tag)
+      }
+    }
+  })
+}
+
+test "a tag keeps its place over a lone dog, and otherwise keeps off the dog that's there" {
+  var yard = Yard(small_plan)
+  add_dog(edit yard, :corgi, 300, 300, wetness: each(0, 29))
+  wanted = rect_around(point(300, 242), 30, 11)
+  var alone = Clutter(yard, false)
+  expect alone.place_tag(wanted, point(300, 300), 31) == wanted
+
+  add_dog(edit yard, :poodle, 300, 225)
+  var crowded = Clutter(yard, false)
+  tag = crowded.place_tag(wanted, point(300, 300), 31)
+  expect tag.nearest(point(300, 300)).is_within(31 + 22, point(300, 300))
+  expect not tag.nearest(point(300, 225)).is_within(34 + 22, point(300, 225))
 }

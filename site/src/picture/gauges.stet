@@ -11,6 +11,9 @@ import ./dogs { wind_up_share }
 const ring_offset = 10
 const ring_width = 10
 
+// How far a ring reaches beyond its dog.
+pub const ring_reach = ring_offset + ring_width / 2
+
 pub data Gauge { coat: Coat, frame: Rect }
 
 pub fn draw_rings(brush: Brush, yard: Yard, time: F64) {
@@ -37,9 +40,6 @@ pub fn draw_rings(brush: Brush, yard: Yard, time: F64) {
 }
 
 fn ring_radius(dog: Dog) -> F64 { F64(dog.breed.radius + ring_offset) }
-
-// How far from the dog's middle its ring ends.
-pub fn ring_extent(dog: Dog) -> Int { dog.breed.radius + ring_offset + ring_width / 2 }
 
 fn draw_ring(brush: Brush, dog: Dog, share: F64) {
   claim Brush.at(at: dog.at) called and Brush.ring(color: alarm_red, share: share) called

@@ -3,11 +3,12 @@ import browser
 import ../rules/bill { dollars, payment }
 import ../rules/dog { Dog }
 import ../rules/forecast { Forecast }
-import ../rules/geometry { Point, point }
+import ../rules/geometry { Point, point, rect_around }
 import ../rules/plan { gate, yard_height, yard_width }
 import ../rules/shift { destinations }
 import ../rules/yard { Yard }
-import ./brush { Brush, alarm_red, gold, white }
+import ./brush { Brush, alarm_red, gold, in_picture, ink, white }
+import ./clutter { Clutter }
 
 pub fn draw_destinations(brush: Brush, yard: Yard, dog: Dog, time: F64) {
   for at in destinations(yard, dog.need()) {
@@ -39,19 +40,41 @@ pub fn draw_forecast(brush: Brush, yard: Yard, forecast: Forecast) {
   }
 }
 
-pub fn draw_price_tag(brush: Brush, dog: Dog, forecast: Forecast) {
+pub fn draw_price_tag(brush: Brush, edit clutter: Clutter, dog: Dog, forecast: Forecast) {
   damage = forecast.damage()
   words = if damage > 0 { "{dog.name} {dollars(-damage)}" } else { dog.name }
-  draw_tag(brush, dog.at, dog.breed.radius, words, if damage > 0 { "#ffb9ae" } else { white })
+  color = if damage > 0 { "#ffb9ae" } else { white }
+  draw_tag(brush, edit clutter, dog.at, dog.breed.radius, words, color)
 }
 
 // Labels the thing that stands at a point.
-pub fn draw_tag(brush: Brush, at: Point, radius: Int, words: Str, color: Str) {
-  (x, y) = brush.place(at)
-  (width, _) = brush.place(point(yard_width, yard_height))
-  gap = F64(radius) + 27.0
-  line = if y < 90.0 { y + gap } else { y - gap }
-  brush.label(words, x.clamp(80.0, width - 80.0), line, 18.0, color, edge: 5.0)
+pub fn draw_tag(
+  brush: Brush,
+  edit clutter: Clutter,
+  at: Point,
+  radius: Int,
+  words: Str,
+  color: Str,
+) {
+  claim Brush.label(text: words) called and Brush.label.calls.size == 1
+
+  owner = in_picture(at, brush.is_upright)
+  width = in_picture(point(yard_width, yard_height), brush.is_upright).x
+  gap = radius + 27
+  usual =
+    point(owner.x.clamp(80, width - 80), if owner.y < 90 { owner.y + gap } else { owner.y - gap })
+  half_width = brush.half_width_of(words, 18.0, 5.0)
+  wanted = rect_around(usual, half_width, 11)
+  frame = clutter.place_tag(wanted, owner, radius)
+
+  // A tag that had to move points at its owner, unless it's on it.
+  near_end = frame.nearest(owner)
+  if frame != wanted and not near_end.is_within(radius, owner) {
+    far_end = owner.toward(near_end, radius * 3 / 4)
+    brush.line((F64(near_end.x), F64(near_end.y)), (F64(far_end.x), F64(far_end.y)), ink, 3.0)
+  }
+
+  brush.label(words, F64(frame.left + half_width), F64(frame.top + 11), 18.0, color, edge: 5.0)
 }
 
 // What an owner pays floats up from the gate.

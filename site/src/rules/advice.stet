@@ -5,10 +5,26 @@ import ./yard { Yard }
 
 pub fn advice(yard: Yard) -> Text {
   if not yard.is_open() { return "Closing time. Let the last drops land." }
-  most_urgent = yard.dogs.filter_map(dog => advice_about(yard, dog)).min_by(found => found.0)
-  (_, words) = most_urgent
+  (_, words) = most_urgent(yard)
     else return "A dog shakes when its wetness passes its limit. Pick one up to see where the spray would go."
   words
+}
+
+// The number of the dog that the advice names, if it names one.
+pub fn advised_dog(yard: Yard) -> Size? {
+  if not yard.is_open() { return none }
+  (number, _) = try most_urgent(yard)
+  number
+}
+
+fn most_urgent(yard: Yard) -> (Size, Text)? {
+  var found = List<(Int, Size, Text)>()
+  for number, dog in yard.dogs {
+    if advice_about(yard, dog) is some((rank, words)) { found.push((rank, number, words)) }
+  }
+
+  (_, number, words) = try found.min_by(candidate => candidate.0)
+  (number, words)
 }
 
 // The lower its number, the more urgent the advice.

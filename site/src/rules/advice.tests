@@ -1,4 +1,7 @@
-import ./scenes { add_dog, small_plan }
+import random
+import ./scenes { add_dog, fidget, small_plan }
+import ./shift { Shift }
+import ./week { Day }
 
 test "nobody is sent to a tub that's taken, and a wind-up comes before all else" {
   var day = Yard(small_plan)
@@ -11,4 +14,15 @@ test "nobody is sent to a tub that's taken, and a wind-up comes before all else"
   expect advice(day).starts_with("Rex has to wait.")
   add_dog(edit day, :pug, 100, 100, wetness: 13)
   expect advice(day).starts_with("Rex is about to shake!")
+}
+
+test "all day, the advised dog is just the one whose name is in the advice" {
+  set_time_limit(120s)
+  var shift = Shift(each(Day.all).plan()), rng = random.new(1)
+  while not shift.yard.is_over() {
+    if fidget(shift, edit rng) is some(move) { shift.apply(move) }
+    shift.advance()
+    words = advice(shift.yard)
+    expect advised_dog(shift.yard) == shift.yard.dogs.find_where(dog => words.contains(dog.name))
+  }
 }
