@@ -33,8 +33,9 @@ Proved:
 - In play and in the replay, each dog in the yard gets a gauge, whose figures are its coat's own wetness and limit. It gets a red ring just when it's past that limit, wherever it is. A dog that has gone home stays dry, so none shakes out of sight.
 - However the dogs overlap, each gauge is given a space of its own, straight above or below its dog's middle, and the brush makes no mark after the gauges. No ring's white is drawn over another's red.
 - A frame counts for a tenth of a second at most, however long the page stalled, so a wind-up needs more than a dozen frames' worth of ticks.
+- The day's clock only runs if the yard was at least 200 pixels long when it was last measured.
 
-Only tested: that the page runs just those ticks and draws after each frame, that a gauge is drawn in its space, near its dog and within the picture, that the ring shows at its dog, and how the bar and the ring fill. Gauges, and the replay's arrows and badges, can cover part of a ring.
+Only tested: that the page measures the yard, runs just those ticks and draws after each frame, that it loses no time while the yard is too small, that a gauge is drawn in its space, near its dog and within the picture, that the ring shows at its dog, and how the bar and the ring fill. Gauges, the replay's arrows and badges, and a tag in a crowd can cover part of a ring.
 
 **Each thrown drop lands on the first thing in its path.**
 
@@ -61,7 +62,13 @@ Proved: after closing time the hand can do nothing, and the last chain comes to 
 
 Only tested: that it ends soon, which for a heap of twenty dogs means within a minute, and that the page then shows the bill.
 
-**The rest.** It's proved that putting a dog down at the gate sends it home just when it's clean and dry. So is that the bill has the fees of just the dogs that went home, and charges 20¢ or 40¢ for just the drops that hit sheets, and that a shake is muddy just when its dog still needs a tub. So is that a day with a shake has a worst chain, and that if any dog set off another, it's a costliest chain of two or more. The choice among lone shakes or equal costs, tips, spotless sheets, the total, the replay's playing, the forecast, the controls, the layout and the saved totals are only tested. So is when each sound plays, and nobody has listened to them.
+**A bathing dog's tag is what its next shake costs, if nothing disturbs it.**
+
+Proved: a tag's words have the price of the forecast that it's given.
+
+Only tested: the forecast itself. Its price, lines and gold rings are compared with the shake that then comes, for dogs of any breed, wetness and mud, and for a neighbor that soaks or dries.
+
+**The rest.** It's proved that putting a dog down at the gate sends it home just when it's clean and dry. So is that the bill has the fees of just the dogs that went home, and charges 20¢ or 40¢ for just the drops that hit sheets, and that a shake is muddy just when its dog still needs a tub. So is that a day with a shake has a worst chain, and that if any dog set off another, it's a costliest chain of two or more. So is that the dog which the picture is told to name gets a tag that begins with its name, and no second one if it's in focus. That it's the advice's dog, where words go, the choice among lone shakes or equal costs, tips, spotless sheets, the total, the replay's playing, other forecasts, the controls, the layout and the saved totals are only tested. So is when each sound plays, and nobody has listened to them.
 
 ## The code
 

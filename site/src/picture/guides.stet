@@ -41,6 +41,11 @@ pub fn draw_forecast(brush: Brush, yard: Yard, forecast: Forecast) {
 }
 
 pub fn draw_price_tag(brush: Brush, edit clutter: Clutter, dog: Dog, forecast: Forecast) {
+  // A test can't read the tag, so this says that it has the forecast's own price.
+  claim if forecast.damage() > 0 {
+    draw_tag(words: "{dog.name} {dollars(-forecast.damage())}") called
+  }
+
   damage = forecast.damage()
   words = if damage > 0 { "{dog.name} {dollars(-damage)}" } else { dog.name }
   color = if damage > 0 { "#ffb9ae" } else { white }
