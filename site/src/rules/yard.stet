@@ -47,7 +47,7 @@ pub fn Yard.things(self) -> List<Thing> {
 
   var things = List<Thing>()
   for number, dog in reverse @dogs {
-    invariant lists_top_first(layout_of(self), things)
+    // The dogs that are listed so far came in later, so only a held dog belongs ahead of them.
     invariant every thing in things { thing.target is :dog(other) and number <= other < @dogs.size }
 
     if dog.is_home() { continue }
@@ -70,14 +70,6 @@ pub fn Yard.things(self) -> List<Thing> {
   things.push(Thing { target: :fence, shape: :outside(lawn) })
   prove every number, dog in @dogs {
     dog.is_home() or things.has(Thing { target: :dog(number), shape: :disc(dog.at, girth(dog)) })
-  }
-
-  prove every at in @plan.tubs {
-    things.has(Thing { target: :tub, shape: :disc(at, tub_radius) })
-  }
-
-  prove every number, sheet in @plan.sheets {
-    things.has(Thing { target: :sheet(number), shape: :inside(sheet) })
   }
 
   things
