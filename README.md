@@ -16,7 +16,7 @@ A dog wash and a laundry have unwisely rented the same yard. Wash five days' wor
 - Hold or point at a dog to see where its spray would land. Its tag has the price, red lines end on sheets, and gold ones would set off the dog with a gold ring. A dry dog makes a good shield, and from Tuesday there's an umbrella to drag.
 - For a dog in a tub or a puddle, or held where it would be put down in one, those show the shake that it will make if it's left there. It's as wet and as muddy as it will be when its wind-up ends, and its neighbors soak or dry meanwhile. That assumes that nothing moves, that no other dog splashes, and that the yard stays open. Anywhere else, they show a shake with every dog as it is now.
 - Whenever the advice names a dog, that name shows by the dog, unless it already has its tag. A name or a tag keeps clear of gauges, and of rings and other dogs if it can. In a crowd it goes on the dog itself, or points at it.
-- A splashed dog's shake is counted aloud, as in "Chain ×6". Those words move to the nearest room that's clear of rings, gauges and other words, if there is any.
+- A splashed dog's shake shows its place in the chain, as in "Chain ×6". Those words move to the nearest room that's clear of rings, gauges and other words, if there is any.
 - A dog pays $6 to $16 at the gate, and $2 more within 25 seconds. A spotless sheet earns $2. Each drop on a sheet costs 20¢, or 40¢ from a muddy dog.
 - A day ends when every dog is home, or at closing time once the last chain has played out. You get the bill, and a replay of the worst chain at a third of the speed. The worst is the costliest, and then the longest. Any chain of two or more is replayed ahead of any lone shake, since chains are what the game is about.
 
