@@ -1,6 +1,6 @@
 # Wet Dogs, Clean Sheets
 
-A dog wash and a laundry have unwisely rented the same yard. Wash five days' worth of dogs, and keep their shakes off the sheets and off each other. It's a game on a 2D canvas, written in Stet. Stet's pages are experimental, and this one has only been tried in Chromium.
+A dog wash and a laundry have unwisely rented the same yard. Wash five days' worth of dogs, or take the long lease, and keep their shakes off the sheets and off each other. It's a game on a 2D canvas, written in Stet. Stet's pages are experimental, and this one has only been tried in Chromium.
 
     stet run        # serves the page, and needs Node 22.15 or later
     stet prove
@@ -21,6 +21,22 @@ A dog wash and a laundry have unwisely rented the same yard. Wash five days' wor
 - A day ends when every dog is home, or at closing time once the last chain has played out. You get the bill, and a replay of the worst chain at a third of the speed. The worst is the costliest, and then the longest. Any chain of two or more is replayed ahead of any lone shake, since chains are what the game is about.
 
 By keyboard, N chooses a dog or the umbrella, S sends a dog on, the arrows carry either, D puts it down, and P pauses and lists the keys. The umbrella hops over what's in its way. Leaving the window pauses too. During play the clock stops whenever the yard's longer side is under 200 CSS pixels, and the advice says so. The day goes on by itself once there's room, with no time lost. On an upright phone the yard runs from top to bottom. The browser keeps each day's best total, from the moment that the day is over.
+
+## The long lease
+
+A lease brings fresh days, in a yard that you lay out, until you can't pay the rent. Its number, from 1 to 9999, is drawn unless you type one, and always brings the same dogs and sheets.
+
+- **The days.** Day 1 has 6 dogs, 90 seconds and Monday's sheets. Each day adds a dog and 4 seconds, up to 20 dogs. They come in parties of up to five, from opening until half time, and from day 3 at least one party is brimming and at least one isn't. From day 2 the sheets hang in drawn places, with one more on days 3, 5, 7 and 9. From day 4 there are Friday's two puddles.
+- **The morning.** No time passes until you press "Open up". You start with $30, two tubs and a towel. The shop sells tubs at $60 and towels at $50, up to three of each, one umbrella at $30, and two potted hedges at $20. A hedge stops drops at no charge, and no dog or umbrella is put down on it, even in a full yard.
+- **Laying out.** Drag gear, or use N, the arrows and D. It goes to the nearest ground that's clear of the fence, sheets, puddles, the paving at the entrance and the gate, and other gear. A towel needs a square, so that its corners are clear too. Holding or pointing at a tub shows the tag and lines of a dry, muddy sheepdog that's left in it. Once you open up, only the umbrella moves, and it's back the next morning. A dog that's let go between a tub and a towel goes to the nearer.
+- **Making room.** Gear that a sheet or a puddle displaces steps aside for that day only, and then goes back to where you last put it. If the gaps are all too small for a piece, others move for it.
+- **The evening.** The day's total goes into the till, even if it's negative. The rent is $15 times the day's number. If the till doesn't cover it, nothing is paid and the lease is up. Your record is the most days that you've paid for, even in a lease that's still running or was replaced.
+- **Coming back.** The browser keeps one lease, and asks before replacing it. Leaving a day unfinished returns you to its morning. A day counts the moment that it's over, unless another tab has counted it or replaced the lease, even with one of the same number. A morning follows what other tabs do. A lease that can't be read is dropped with a notice, and the record stays.
+
+These must always hold:
+- The till is $30, plus the counted days' totals, less rent paid and gear bought, each exactly once.
+- Gear overlaps nothing when you open up.
+- The rules of shakes, drops and chains hold in any yard that you lay out.
 
 ## The rules that it keeps
 
