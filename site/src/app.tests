@@ -484,6 +484,14 @@ test "the dog that the advice names shows its name, and just once when it's poin
   expect tab.has_text(css(".advice"), "Biscuit") and inked_rows(tab, tub.x, [212]) == [212]
 }
 
+test "a price tag's minus sign is one light bar, with only dark above and below it" {
+  tab = start_monday()
+  drag(tab, puddle, tub)
+  wait(200ms)
+  light_rows = List.filled_by(18, n => 203 + n).filter(y => not is_dark(tab, point(460, y)))
+  expect light_rows.size > 0 and light_rows.all(y => 209 <= y <= 214)
+}
+
 test "of four dogs that wind up at once, the advice's has its name beside it" {
   set_time_limit(120s)
   tab = idle_monday(53.1s)

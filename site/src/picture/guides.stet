@@ -79,6 +79,11 @@ pub fn draw_tag(
     brush.line((F64(near_end.x), F64(near_end.y)), (F64(far_end.x), F64(far_end.y)), ink, 3.0)
   }
 
+  // A minus sign's outline is two dark bars, which read as "=" unless they're lost in a dark plate.
+  if words.contains("−") {
+    brush.box(F64(frame.left), F64(frame.top), F64(2 * half_width), 22.0, 6.0, ink)
+  }
+
   brush.label(words, F64(frame.left + half_width), F64(frame.top + 11), 18.0, color, edge: 5.0)
 }
 
