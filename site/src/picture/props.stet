@@ -1,11 +1,12 @@
-// The things that stand in the yard: sheets, tubs and the umbrella.
+// The things that stand in the yard: sheets, tubs, hedges and the umbrella.
 import browser
 import math { tau }
 import ../rules/geometry { Rect, point }
-import ../rules/plan { tub_radius, umbrella_radius }
+import ../rules/plan { hedge_radius, tub_radius, umbrella_radius }
 import ./brush { Brush, gold, ink, scatter, white }
 
 pub const shade = "rgb(40 70 20 / 0.22)"
+pub const hedge_green = "#2f7a3d"
 
 const hem_colors: List<Text> = ["#f3b5c1", "#c9bdf0", "#f5d98b"]
 
@@ -90,4 +91,16 @@ pub fn draw_umbrella(brush: Brush) {
   }
 
   brush.disc(0.0, 0.0, 5.0, gold, edge: 1.8)
+}
+
+// Its pot is as wide as the rules have it.
+pub fn draw_hedge(brush: Brush) {
+  radius = F64(hedge_radius)
+  brush.disc(3.0, 8.0, radius, shade)
+  brush.disc(0.0, 0.0, radius, "#c8693f", edge: 2.0)
+  brush.cloud(0.0, 0.0, radius - 6.0, radius - 6.0, hedge_green, edge: 1.8, lobes: 11)
+  for tuft in 0..5 {
+    angle = F64(tuft) * tau / 5.0 + 0.4
+    brush.cloud(angle.cos() * 21.0, angle.sin() * 21.0, 9.0, 8.0, "#4a9a4f", lobes: 5)
+  }
 }

@@ -7,7 +7,7 @@ import ../rules/yard { Yard }
 import ./brush { Brush }
 import ./dogs { draw_dogs }
 import ./ground { draw_ground }
-import ./props { draw_sheet, draw_tub, draw_umbrella }
+import ./props { draw_hedge, draw_sheet, draw_tub, draw_umbrella }
 
 // A drag can go far over the fence, where it makes no difference how far.
 const surroundings = rect_around(point(0, 0), 2 * yard_width, 2 * yard_width)
@@ -48,6 +48,7 @@ pub fn draw_yard(brush: Brush, yard: Yard, time: F64) {
   for number, sheet in yard.plan.sheets { draw_sheet(brush, sheet, number, time) }
   draw_stains(brush, yard, time)
   for at in yard.plan.tubs { brush.at(at, () => draw_tub(brush, time)) }
+  for at in yard.plan.hedges { brush.at(at, () => draw_hedge(brush)) }
   if yard.umbrella is some(at) { brush.at(at, () => draw_umbrella(brush)) }
   draw_dogs(brush, yard, time)
   draw_spray(brush, yard, time)

@@ -123,3 +123,18 @@ test "a neighbor is ringed for how wet it will be, and only when the shaker is b
   (day.dogs[0].place, day.dogs[1].place) = (shaker_place, place)
   expect Forecast(day, 0).set_off.has(1) == is_ringed
 }
+
+test "a hedge stops two of a corgi's drops at no charge, as its forecast says" {
+  monday = Day.monday.plan()
+  var day = Yard(Plan { ..monday, hedges: [point(560, 200)], bookings: small_plan.bookings })
+  add_dog(edit day, :corgi, 450, 270)
+  day.dogs[0].place = :tub
+  forecast = Forecast(day, 0)
+  while day.ledger.shakes.is_empty() or not day.drops.is_empty() { day.advance() }
+
+  expect forecast.damage() == 60 and day.ledger.damage_by(0) == 60
+  for targets in [forecast.streaks.map(it => it.target), day.ledger.landings.map(it => it.target)] {
+    expect targets.size == 23 and targets.count(target => target == :hedge) == 2
+    expect targets.count(target => target is :sheet(_)) == 3
+  }
+}

@@ -15,6 +15,7 @@ pub const tub_radius = 46
 pub const towel_radius = 46
 pub const puddle_radius = 92
 pub const umbrella_radius = 44
+pub const hedge_radius = umbrella_radius
 
 // `due` is the tick at which the dog comes in, and `puddle` is where it then heads.
 pub data Booking { name: Text, breed: Breed, due: Int, puddle: Point, is_brimming: Bool = false }
@@ -23,6 +24,7 @@ pub data Plan {
   sheets: List<Rect> = [],
   tubs: List<Point> = [],
   towels: List<Point> = [],
+  hedges: List<Point> = [],
   puddles: List<Point> = [],
   umbrella: Point? = none,
   bookings: List<Booking> = [],

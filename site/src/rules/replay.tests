@@ -1,4 +1,6 @@
 import random
+import ./geometry { point }
+import ./plan { Booking, Plan }
 import ./scenes { fidget }
 import ./week { Day }
 
@@ -53,4 +55,19 @@ test "a neglected Friday's worst chain begins before some of its dogs have come 
   expect chain.shakes.size < replay.places().size < chain.shakes.size * 2
   replay.seek(replay.last_tick)
   expect replay.places().size == chain.shakes.size * 2
+}
+
+test "a replay has the hedge, and the drops that it stopped" {
+  tub = point(450, 270)
+  bookings: List<Booking> = [Booking { name: "Rex", breed: :corgi, due: 0, puddle: tub }]
+  var played = Shift(Plan { ..Day.monday.plan(), hedges: [point(560, 200)], bookings })
+  moves = [Move.grab(:dog(0)), :carry(tub), :release].map(move => TimedMove { tick: 1, move })
+  play_until(edit played, moves, 700)
+  chain = played.yard.ledger.worst_chain() else panic("he has shaken")
+  var replay = Replay(played.yard, moves, chain)
+  replay.seek(replay.last_tick)
+
+  landings = replay.shift.yard.ledger.landings
+  expect landings.size == 23 and landings.count(landing => landing.target == :hedge) == 2
+  expect replay.links.map(link => link.damage) == [60]
 }

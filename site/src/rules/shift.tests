@@ -70,3 +70,15 @@ test "the hand holds one thing at a time, and nothing after closing" {
   shift.apply(:grab(:dog(1)))
   expect shift.held is none
 }
+
+test "no dog or umbrella is put down on a hedge, even in a full yard" (x: i8, y: i8) {
+  (hedge, sheets) = (point(400, 200), each(small_plan.sheets, [lawn]))
+  var shift = Shift(Plan { ..two_pugs().yard.plan, sheets, hedges: [hedge, point(490, 200)] })
+  shift.advance()
+  for item in [Item.dog(0), :umbrella] {
+    put(edit shift, item, point(hedge.x + Int(x), hedge.y + Int(y)))
+    for at in shift.yard.plan.hedges {
+      expect not shift.position_of(item).is_within(44 + shift.radius_of(item), at)
+    }
+  }
+}

@@ -5,7 +5,7 @@ import ./heading { thrown_to }
 pub const flight_ticks = 40
 
 // Dogs and sheets go by their numbers. A drop that meets nothing falls on the ground.
-pub type Target = dog(Size) | sheet(Size) | umbrella | tub | fence | ground
+pub type Target = dog(Size) | sheet(Size) | umbrella | hedge | tub | fence | ground
 
 pub data Thing { target: Target, shape: Shape }
 

@@ -25,6 +25,7 @@ fn targets_at(yard: Yard, at: Point) -> List<Target> {
   }
 
   if yard.umbrella is some(center) and is_near(at, center, 44) { found.push(:umbrella) }
+  if yard.plan.hedges.any(hedge => is_near(at, hedge, 44)) { found.push(:hedge) }
   empty_tubs =
     yard.plan.tubs.filter(tub => yard.dogs.all(dog => dog.place != :tub or dog.at != tub))
   if empty_tubs.any(tub => is_near(at, tub, 46)) { found.push(:tub) }

@@ -4,8 +4,8 @@ import ./dog { Dog }
 import ./geometry { Point, Shape, point }
 import ./ledger { Landing, Ledger, Shake }
 import ./plan {
-  Booking, Plan, door, gate, gate_radius, lawn, puddle_radius, towel_radius, tub_radius,
-  umbrella_radius, yard_width,
+  Booking, Plan, door, gate, gate_radius, hedge_radius, lawn, puddle_radius, towel_radius,
+  tub_radius, umbrella_radius, yard_width,
 }
 import ./specs/credit { are_wetted_by, are_wind_ups_fresh, has_true_credits, wettings_add_up }
 import ./specs/ending {
@@ -59,6 +59,10 @@ pub fn Yard.things(self) -> List<Thing> {
     things.push(Thing { target: :umbrella, shape: :disc(at, umbrella_radius) })
   }
 
+  for at in @plan.hedges {
+    things.push(Thing { target: :hedge, shape: :disc(at, hedge_radius) })
+  }
+
   for at in @plan.tubs {
     things.push(Thing { target: :tub, shape: :disc(at, tub_radius) })
   }
@@ -91,10 +95,20 @@ fn Yard.taken_ground(self) -> List<Shape> {
   taken
 }
 
-// The closest point with room for a disc, found by trying wider and wider rings.
+// The closest point with room for a disc.
 pub fn Yard.room_near(self, wanted: Point, radius: Int) -> Point {
-  taken = @taken_ground()
+  claim every hedge in @plan.hedges { not result.is_within(hedge_radius + radius, hedge) }
+
   center = lawn.shrunk(radius).nearest(wanted)
+  if clear_of(@taken_ground(), center, radius) is some(at) { return at }
+
+  // If the whole yard is full, dogs have to pile up, but not on a hedge.
+  hedges = @plan.hedges.map(at => Shape.disc(at, hedge_radius))
+  clear_of(hedges + [Shape.outside(lawn)], center, radius) else panic("hedges can't fill the yard")
+}
+
+// Tries wider and wider rings.
+fn clear_of(taken: [Shape], center: Point, radius: Int) -> Point? {
   for distance in 0..yard_width by 4 {
     for degrees in 0..360 by 10 {
       at = center.along(F64(degrees).to_radians(), distance)
@@ -102,8 +116,7 @@ pub fn Yard.room_near(self, wanted: Point, radius: Int) -> Point {
     }
   }
 
-  // If the whole yard is full, dogs have to pile up.
-  center
+  none
 }
 
 pub fn Yard.is_puddle(self, at: Point) -> Bool {

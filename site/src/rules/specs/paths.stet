@@ -3,7 +3,7 @@
 import ../dog { Dog }
 import ../geometry { Point }
 import ../ledger { Landing }
-import ../plan { Plan, lawn, tub_radius, umbrella_radius }
+import ../plan { Plan, hedge_radius, lawn, tub_radius, umbrella_radius }
 import ../spray { Drop, Target, Thing }
 import ../yard { Yard }
 
@@ -41,6 +41,7 @@ pub spec fn covers(layout: Layout, target: Target, at: Point) -> Bool {
       and sheet.left <= at.x <= sheet.right
       and sheet.top <= at.y <= sheet.bottom
     :umbrella => layout.umbrella is some(center) and is_near(at, center, umbrella_radius)
+    :hedge => any center in layout.plan.hedges { is_near(at, center, hedge_radius) }
     :tub => any center in layout.plan.tubs { is_near(at, center, tub_radius) }
     :fence => at.x < lawn.left or at.x > lawn.right or at.y < lawn.top or at.y > lawn.bottom
     :ground => false
