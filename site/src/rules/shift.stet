@@ -106,9 +106,9 @@ pub fn set_down(yard: Yard, dog: Dog) -> Dog {
     return Dog { ..dog, at: gate, place: :home(yard.tick) }
   }
 
-  if vacancy(yard, :tub, dog.at) is some(at) { return Dog { ..dog, at, place: :tub } }
-
-  if vacancy(yard, :towel, dog.at) is some(at) { return Dog { ..dog, at, place: :towel } }
+  if vacancy(yard, dog.at) is some(at) {
+    return Dog { ..dog, at, place: if yard.plan.tubs.has(at) { :tub } else { :towel } }
+  }
 
   at = yard.room_near(dog.at, dog.breed.radius)
   Dog { ..dog, at, place: if yard.is_puddle(at) { :puddle } else { :grass } }
@@ -127,9 +127,9 @@ pub fn destinations(yard: Yard, need: Need) -> List<Point> {
   stations.filter(at => not yard.dogs.any(dog => dog.at == at and dog.place is :tub | :towel))
 }
 
-// The closest of those that's in reach.
-fn vacancy(yard: Yard, need: Need, near: Point) -> Point? {
-  destinations(yard, need)
+// The closest free tub or towel that's in reach. The player may have laid them side by side.
+fn vacancy(yard: Yard, near: Point) -> Point? {
+  (destinations(yard, :tub) + destinations(yard, :towel))
     .filter(at => near.is_within(tub_radius + slack, at))
     .min_by(at => near.squared_distance(at))
 }

@@ -37,6 +37,14 @@ test "a tub holds one dog, and the second is put down beside it" {
   expect shift.yard.dogs[1].at.is_within(80, tub) and not shift.yard.dogs[1].at.is_within(74, tub)
 }
 
+test "a dog that's in reach of a tub and a towel goes to the nearer" {
+  (offset, place) = each((44, Place.tub), (50, Place.towel))
+  var shift = Shift(Plan { ..two_pugs().yard.plan, towels: [point(tub.x + 93, tub.y)] })
+  shift.advance()
+  put(edit shift, :dog(0), point(tub.x + offset, tub.y))
+  expect shift.yard.dogs[0].place == place
+}
+
 test "a dog can't be left on a sheet or over the fence" (x: i16, y: i16) {
   var shift = two_pugs()
   put(edit shift, :dog(0), point(600 + Int(x), 200 + Int(y)))
