@@ -1,16 +1,16 @@
 // All that lies flat, and the fence round it.
 import browser
 import math { tau }
-import ../rules/geometry { Point, point }
-import ../rules/plan { Plan, door, gate, puddle_radius, yard_height, yard_width }
+import ../rules/geometry { Rect, point }
+import ../rules/plan { Plan, door_paving, gate_paving, puddle_radius, yard_height, yard_width }
 import ./brush { Brush, ink, scatter, white }
 
 pub fn draw_ground(brush: Brush, plan: Plan, time: F64) {
   (width, height) = brush.place(point(yard_width, yard_height))
   draw_lawn(brush, width, height)
   draw_fence(brush, width, height)
-  draw_paving(brush, point(door.x - 30, door.y), "IN")
-  draw_paving(brush, point(gate.x + 14, gate.y), "GATE")
+  draw_paving(brush, door_paving, "IN")
+  draw_paving(brush, gate_paving, "GATE")
   for at in plan.puddles { brush.at(at, () => draw_puddle(brush, time)) }
   for at in plan.towels { brush.at(at, () => draw_towel(brush)) }
 }
@@ -51,8 +51,8 @@ fn draw_fence(brush: Brush, width: F64, height: F64) {
   }
 }
 
-fn draw_paving(brush: Brush, at: Point, word: Str) {
-  brush.at(at, () => {
+fn draw_paving(brush: Brush, paving: Rect, word: Str) {
+  brush.at(point(paving.left + 64, paving.top + 64), () => {
     brush.box(-64.0, -64.0, 128.0, 128.0, 12.0, "#cdbd9c", edge: 2.0)
     for slab in 0..9 {
       brush.box(

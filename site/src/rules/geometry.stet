@@ -91,3 +91,17 @@ pub fn Shape.touches(self, at: Point, radius: Int) -> Bool {
     :outside(rect) => not rect.shrunk(radius).has(at)
   }
 }
+
+// Whether two shapes overlap or touch.
+pub fn Shape.meets(self, other: Shape) -> Bool {
+  claim every at: Point { result or not (@includes(at) and other.includes(at)) }
+
+  match (self, other) {
+    (:disc(center, radius), _) => other.touches(center, radius)
+    (_, :disc(center, radius)) => @touches(center, radius)
+    (:inside(a), :inside(b)) => a.shrunk(-1).overlaps(b)
+    (:inside(rect), :outside(bounds)) | (:outside(bounds), :inside(rect)) =>
+      not (bounds.has(point(rect.left, rect.top)) and bounds.has(point(rect.right, rect.bottom)))
+    (:outside(_), :outside(_)) => true
+  }
+}

@@ -19,3 +19,16 @@ test "strides end exactly on their goal" (x: i8, y: i8) {
   for _ in 0..100 { at = at.toward(point(x, y), 3) }
   expect at == point(x, y)
 }
+
+fn small_shape(is_disc: Bool, at: Point) -> Shape {
+  if is_disc { :disc(at, 5) } else { :inside(rect_around(at, 5, 5)) }
+}
+
+test "shapes that touch meet, and a unit further apart they don't" {
+  (a, b) = (each(false, true), each(false, true))
+  expect small_shape(a, point(0, 0)).meets(small_shape(b, point(10, 0)))
+  expect not small_shape(a, point(0, 0)).meets(small_shape(b, point(11, 0)))
+  expect small_shape(a, point(0, 0)).meets(small_shape(b, point(10, 10))) == not (a or b)
+  expect small_shape(a, point(14, 20)).meets(:outside(square))
+  expect not Shape.outside(square).meets(small_shape(a, point(15, 20)))
+}

@@ -9,6 +9,8 @@ pub const lawn = Rect { left: 0, top: 0, right: yard_width, bottom: yard_height 
 // Dogs come in by the door, and go home by the gate.
 pub const door = point(64, 320)
 pub const gate = point(890, 320)
+pub const door_paving = rect_around(point(door.x - 30, door.y), 64, 64)
+pub const gate_paving = rect_around(point(gate.x + 14, gate.y), 64, 64)
 
 pub const gate_radius = 56
 pub const tub_radius = 46
