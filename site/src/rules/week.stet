@@ -31,14 +31,14 @@ const names: List<Text> = [
 ]
 
 // Dogs that come in together, at this second of the day. Swimmers come in brimming.
-data Party { second: Int, breeds: List<Breed>, has_swum: Bool }
+pub data Party { second: Int, breeds: List<Breed>, has_swum: Bool }
 
 fn party(second: Int, take breeds: List<Breed>, has_swum: Bool = false) -> Party {
   Party { second, breeds, has_swum }
 }
 
 // The parties take turns at the puddles.
-fn book(parties: [Party], puddles: [Point]) -> List<Booking> {
+pub fn book(parties: [Party], puddles: [Point]) -> List<Booking> {
   var bookings = List<Booking>()
   for turn, group in parties {
     for place_in_line, breed in group.breeds {
@@ -55,8 +55,8 @@ fn book(parties: [Party], puddles: [Point]) -> List<Booking> {
   bookings
 }
 
-const one_puddle: List<Point> = [point(215, 320)]
-const two_puddles: List<Point> = [point(200, 205), point(200, 435)]
+pub const one_puddle: List<Point> = [point(215, 320)]
+pub const two_puddles: List<Point> = [point(200, 205), point(200, 435)]
 
 const monday = Plan {
   sheets: [sheet_at(230, 110), sheet_at(450, 110), sheet_at(670, 130), sheet_at(520, 535)],
