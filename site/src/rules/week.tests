@@ -2,6 +2,8 @@
 // compares the yard before and after each tick, and works out its own geometry.
 import random
 import ./coat { Source }
+import ./layout { scattered }
+import ./lease_days { bare_plan }
 import ./scenes { fidget }
 import ./shift { Shift }
 import ./spray { Drop, Target }
@@ -81,10 +83,8 @@ fn refereed_tick(edit shift: Shift, edit overflows: Map<Int, (Int, Source)>) {
   }
 }
 
-test "the three rules hold all day, whatever the hand does" {
-  set_time_limit(120s)
-  var shift = Shift(each(Day.all).plan()), rng = random.new(each(1..=3))
-  var overflows = Map<Int, (Int, Source)>()
+fn referee_day(plan: Plan, edit rng: random.Rng) {
+  var shift = Shift(plan), overflows = Map<Int, (Int, Source)>()
   while not shift.yard.is_over() {
     if fidget(shift, edit rng) is some(move) { shift.apply(move) }
     refereed_tick(edit shift, edit overflows)
@@ -92,4 +92,17 @@ test "the three rules hold all day, whatever the hand does" {
 
   expect overflows.size == 0
   expect shift.yard.ledger.chains().any(chain => chain.shakes.size > 1)
+}
+
+test "the three rules hold all day, whatever the hand does" {
+  set_time_limit(120s)
+  var rng = random.new(each(1..=3))
+  referee_day(each(Day.all).plan(), edit rng)
+}
+
+test "they hold on a lease's days too, however the gear is laid out" {
+  set_time_limit(120s)
+  (number, day) = (each(1..=3), each(2, 15))
+  var rng = random.new(number)
+  referee_day(scattered(bare_plan(number, day), edit rng).plan(), edit rng)
 }
