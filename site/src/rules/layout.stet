@@ -1,10 +1,10 @@
 // A morning's yard, in which no gear overlaps anything.
 import ./gear { Gear, clear_ground, fits, fixtures, free_bays }
 import ./geometry { Point, Shape }
-import ./plan { Plan }
+import ./plan { Plan, lawn }
 
 // `laid` is where the player last put it. It stands `at` another point only if it had to make room.
-pub data Piece { gear: Gear, laid: Point, at: Point }
+pub data Piece { gear: Gear, laid: Point, at: Point } where lawn.has(laid) and lawn.has(at)
 
 pub fn Piece.new(gear: Gear, at: Point) -> Piece { Piece { gear, laid: at, at } }
 

@@ -9,7 +9,7 @@ const all_gear: List<Gear> = [:tub, :tub, :towel, :tub, :towel, :towel, :umbrell
 pub fn scattered(site: Plan, edit rng: random.Rng) -> Layout {
   var pieces = List<Piece>()
   for gear in all_gear {
-    pieces.push(Piece(gear, point(rng.below(960), rng.below(640))))
+    pieces.push(Piece(gear, point(rng.between(20, 940), rng.between(20, 620))))
   }
 
   Layout(site, pieces)
@@ -56,7 +56,9 @@ test "where every gap is too small, a piece that's in the way moves up" {
     rect_around(point(960, 87), 960 - strip.right, 87),
     rect_around(point(480, 640), 480, 640 - strip.bottom),
   ]
-  pieces = [Piece(:hedge, point(425, 87)), Piece(:hedge, point(535, 87)), Piece(:tub, point(0, 0))]
+  pieces = [
+    Piece(:hedge, point(425, 87)), Piece(:hedge, point(535, 87)), Piece(:tub, point(20, 20)),
+  ]
   layout = Layout(Plan { sheets: walls, closing_tick: 0 }, pieces)
   expect_clear_gear(layout.plan())
   expect layout.pieces[2].at == point(387, 87) and layout.pieces[0].at != point(425, 87)
