@@ -1,6 +1,7 @@
 import ./game
 import ./keys
 import ./menu { Menu }
+import ./office { Office }
 import ./playback
 import ./replay_panel { ReplayControls, ReplayHeading }
 import ./receipt { Receipt }
@@ -8,6 +9,7 @@ import ./rules/advice { advice }
 import ./rules/replay { Replay }
 import ./rules/shift { Shift }
 import ./rules/yard { Yard }
+import ./saved
 import ./scoreboard { PauseDialog, Scoreboard }
 import ./stage { Stage }
 
@@ -21,6 +23,7 @@ view Page() {
     <Stage/>
     match game.phase {
       :menu => <Menu/>
+      :morning => if saved.lease is some(lease) { <Office lease={lease}/> }
       :playing | :paused => {
         <Scoreboard/>
         <p class="advice" role="status">

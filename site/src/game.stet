@@ -18,7 +18,7 @@ const lingering_seconds = 0.8
 // The yard's longer side has to be this many CSS pixels, or its wind-ups are too small to see.
 const smallest_yard = 200.0
 
-pub type Phase = menu | playing | paused | closed
+pub type Phase = menu | morning | playing | paused | closed
 
 pub var phase = Phase.menu
 pub var day = Day.monday
@@ -48,6 +48,18 @@ pub fn start(chosen: Day) {
 }
 
 pub fn show_menu() { @phase = :menu }
+
+pub fn show_morning() {
+  hand.start_afresh()
+  @phase = :morning
+}
+
+// The lease may be up, or another tab may end it.
+task leave_ended_lease {
+  run while @phase == :morning and saved.lease is none
+
+  show_menu()
+}
 
 pub fn make(move: Move) {
   if @phase != :playing { return }
@@ -85,7 +97,7 @@ pub fn pass(frame: Frame) {
   match @phase {
     :menu => demonstrate(frame)
     :playing => if @has_room { work(frame) }
-    :paused => {}
+    :morning | :paused => {}
     :closed => playback.pass(frame)
   }
 }

@@ -14,6 +14,12 @@ li { margin: 0 }
 .days small { font-size: 0.85rem; font-weight: 400 }
 .days button > :global(:nth-child(even)) { text-align: right }
 
+.lease { display: grid; gap: 6px; margin: 0 }
+.lease strong { font-size: 1.1rem }
+.lease small { display: block; font-size: 0.85rem }
+.signing { display: flex; gap: 10px }
+.signing input { flex: 1; width: 0; height: auto }
+
 @media (max-aspect-ratio: 4 / 5) {
   .lessons { grid-template-columns: 1fr }
 }

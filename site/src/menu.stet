@@ -1,7 +1,9 @@
 // The title screen.
+import widgets/dialog
 import ./game
 import ./receipt { Stars }
 import ./rules/bill { dollars, stars }
+import ./rules/lease_days { LeaseNumber }
 import ./rules/week { Day }
 import ./saved
 
@@ -13,14 +15,23 @@ pub view Menu() {
     <p>"A dog wash and a laundry have unwisely rented the same yard."</p>
   </hgroup>
   <aside class="side">
+    if saved.has_dropped_lease {
+      <p class="bad" role="alert">"Your saved lease couldn't be read, so it has been dropped."</p>
+    }
     <div class="actions">
       <button class="primary" autofocus on.click={game.start(@suggested)}>
         "Open up on {@suggested.title}"
       </button>
+      if saved.lease is some(lease) {
+        <button on.click={game.show_morning()}>
+          "Carry on lease {lease.number}, day {lease.day()}"
+        </button>
+      }
     </div>
     <ul class="days">
       for day in Day.all { <li><DayButton day={day}/></li> }
     </ul>
+    <LeaseForm/>
     <small class="wide-only">"No mouse? Press P during a day to see the keys."</small>
   </aside>
   <ul class="lessons">
@@ -54,4 +65,59 @@ view DayButton(day: Day) {
       }
     </small>
   </button>
+}
+
+fn typed_or_drawn(typed: Str) -> LeaseNumber? {
+  if typed.is_blank() { return 1 + Random.below(9999) }
+  LeaseNumber.of(try typed.trim().parse_digits(10))
+}
+
+view LeaseForm() {
+  var typed = ""
+  var is_refused = false
+
+  action take_lease() {
+    skip if running
+
+    chosen = typed_or_drawn(@typed)
+    @is_refused = chosen is none
+    number = chosen else return
+    if saved.lease is some(lease) {
+      is_sure = await dialog.confirm(
+        "Give up lease {lease.number}?",
+        detail: "It's on day {lease.day()}, with {dollars(lease.till)} in the till. Only one lease is kept.",
+        accept: "Replace it",
+        decline: "Keep it",
+        is_destructive: true,
+      )
+      if not is_sure { return }
+    }
+
+    saved.replace_lease(number)
+    game.show_morning()
+  }
+
+  <form class="lease" aria-label="The long lease" on.submit={take_lease()}>
+    <div>
+      <strong>"The long lease"</strong>
+      <small>"Fresh days in your own yard, until you can't pay the rent."</small>
+    </div>
+    <div class="signing">
+      <input
+        aria-label="Lease number"
+        aria-invalid={@is_refused}
+        inputmode="numeric"
+        autocomplete="off"
+        placeholder="Any number"
+        value={edit @typed}
+      />
+      <button>"Take a new lease"</button>
+    </div>
+    if @is_refused {
+      <small class="bad" role="alert">
+        "Type a whole number from 1 to 9999, or leave it blank."
+      </small>
+    }
+  </form>
+  <dialog.ConfirmDialog/>
 }

@@ -1,6 +1,9 @@
 // What the browser keeps between visits.
 import json { Json }
+import page
 import storage
+import ./rules/lease { Lease }
+import ./rules/lease_days { LeaseNumber }
 import ./rules/week { Day }
 
 // The best total of each day, in cents, by the day's name.
@@ -15,6 +18,24 @@ pub fn record(day: Day, total: Int) {
   if best(day) is some(kept) and kept >= total { return }
   cents = i32(total)
   @records.change(it => it.best[day.name] = max(cents, it.best.get(day.name) else cents))
+}
+
+live last_lease = storage.slot<Lease?>("wet-dogs.lease", none)
+
+// The lease that can be carried on.
+pub live lease: Lease? = if @last_lease.value is some(last) and not last.is_up { last } else { none }
+pub var has_dropped_lease = false
+
+task drop_unreadable_lease {
+  run while @last_lease.is_unreadable
+
+  @has_dropped_lease = true
+  @last_lease.set(none)
+}
+
+pub fn replace_lease(number: LeaseNumber) {
+  @has_dropped_lease = false
+  @last_lease.set(Lease(page.uuid(), number))
 }
 
 live muting = storage.slot("wet-dogs.is-muted", false)

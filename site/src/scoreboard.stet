@@ -7,6 +7,7 @@ import ./saved
 import ./keys
 import ./rules/bill { dollars }
 import ./rules/coat { ticks_per_second }
+import ./rules/pace { clock_time }
 
 pub view Scoreboard() {
   live seconds_left =
@@ -16,7 +17,7 @@ pub view Scoreboard() {
     <hgroup><h1>{game.day.title}</h1><p>{game.day.motto}</p></hgroup>
     <dl>
       <div class.bad={@seconds_left <= 15}>
-        <dt>"Closes in"</dt><dd>"{@seconds_left / 60}:{(@seconds_left % 60).zero_pad(2)}"</dd>
+        <dt>"Closes in"</dt><dd>{clock_time(@seconds_left)}</dd>
       </div>
       <div>
         <dt>"Home"</dt><dd>"{game.bill.washes.count} of {game.shift.yard.plan.bookings.size}"</dd>

@@ -12,6 +12,7 @@ import ./rules/yard { Yard }
 import ./picture/water { draw_callouts }
 import ./game
 import ./hand
+import ./morning
 import ./playback
 import ./picture/spotlight { draw_replay }
 import ./picture/brush { Brush, white }
@@ -44,6 +45,8 @@ fn draw(brush: Brush) {
 
   if game.phase == :menu {
     draw_play(brush, game.accident, none, none)
+  } else if game.phase == :morning {
+    if morning.layout is some(layout) { draw_yard(brush, Yard(layout.plan()), 0.0) }
   } else if game.phase != :closed {
     named = if game.has_room { advised_dog(game.shift.yard) } else { none }
     draw_play(brush, game.shift.yard, hand.focus, named)

@@ -1,4 +1,5 @@
 // The gear that a lease's tenant can own, and the ground that it may stand on.
+import json { Json }
 import ./geometry { Point, Shape, point, rect_around }
 import ./plan {
   Plan, door_paving, gate, gate_paving, gate_radius, hedge_radius, lawn, puddle_radius,
@@ -12,6 +13,8 @@ pub table Gear | title: Str     | price_cents: Int | given: Size | most: Size | 
   umbrella     | "Umbrella"     | 3000             | 0           | 1          | umbrella_radius
   hedge        | "Potted hedge" | 2000             | 0           | 2          | hedge_radius
 }
+
+pub Gear is Json
 
 // A towel is drawn with corners, which have to be clear too.
 pub fn Gear.shape(self, at: Point) -> Shape {

@@ -1,7 +1,9 @@
 // The rules measure the yard in whole units, so that a day plays out the same way every time.
+import json { Json }
 import ./specs/paths { is_near }
 
 pub data Point { x: Int, y: Int }
+pub Point is Json
 
 pub fn point(x: Int, y: Int) -> Point { Point { x, y } }
 

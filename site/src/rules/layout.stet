@@ -1,10 +1,12 @@
 // A morning's yard, in which no gear overlaps anything.
+import json { Json }
 import ./gear { Gear, clear_ground, fits, fixtures, free_bays }
 import ./geometry { Point, Shape }
 import ./plan { Plan, lawn }
 
 // `laid` is where the player last put it. It stands `at` another point only if it had to make room.
 pub data Piece { gear: Gear, laid: Point, at: Point } where lawn.has(laid) and lawn.has(at)
+pub Piece is Json
 
 pub fn Piece.new(gear: Gear, at: Point) -> Piece { Piece { gear, laid: at, at } }
 

@@ -1,4 +1,5 @@
 // A long lease: its days so far, its till and its gear. Money is in cents.
+import json { Json }
 import ./gear { Gear }
 import ./geometry { Point, point }
 import ./layout { Layout, Piece }
@@ -33,6 +34,8 @@ pub type Lease {
   claim every gear in Gear.all {
     gear.given <= @pieces.count(piece => piece.gear == gear) <= gear.most
   }
+
+pub Lease is Json
 
 // $15 + $30 + $45, and so on.
 fn rent_of_first(days: Int) -> Int { 750 * days * (days + 1) }

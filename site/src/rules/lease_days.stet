@@ -19,9 +19,9 @@ const entrance_seconds = 3
 // The room that a sheet's posts and shadow need round it.
 const sheet_margin = 22
 
-fn dog_count(day: DayNumber) -> Int { min(day, 15) + 5 }
+pub fn dog_count(day: DayNumber) -> Int { min(day, 15) + 5 }
 
-fn seconds_open(day: DayNumber) -> Int { 90 + 4 * (dog_count(day) - 6) }
+pub fn seconds_open(day: DayNumber) -> Int { 90 + 4 * (dog_count(day) - 6) }
 
 // The day's plan, before any gear is laid out.
 pub fn bare_plan(number: LeaseNumber, day: DayNumber) -> Plan {

@@ -27,6 +27,9 @@ pub fn Metronome.count_ticks(edit self, frame: Frame) -> Int {
   due.floor().to_int_clamped()
 }
 
+// A number of seconds as the clock shows it, such as "1:38".
+pub fn clock_time(seconds: Int) -> Text { "{seconds / 60}:{(seconds % 60).zero_pad(2)}" }
+
 test "ten seconds have 600 ticks, on any screen that shows ten frames a second or more" {
   rate = each(10, 24, 60, 144)
   var metronome = Metronome(), ticks = 0

@@ -1,0 +1,39 @@
+// What's shown round the yard on a lease's morning.
+import ./game
+import ./rules/bill { dollars }
+import ./rules/lease { Lease, rent_for }
+import ./rules/lease_days { dog_count, parties, seconds_open }
+import ./rules/pace { clock_time }
+
+pub view Office(lease: Lease) {
+  <header class="books">
+    <h1>"Lease {lease.number}, day {lease.day()}"</h1>
+    <dl>
+      <div><dt>"Till"</dt><dd>{dollars(lease.till)}</dd></div>
+      <div><dt>"Rent tonight"</dt><dd>{dollars(rent_for(lease.day()))}</dd></div>
+    </dl>
+  </header>
+  <aside class="side">
+    <div class="actions"><button on.click={game.show_menu()}>"Menu"</button></div>
+    <Diary lease={lease}/>
+  </aside>
+}
+
+view Diary(lease: Lease) {
+  <section aria-label="Today's dogs">
+    <h2>"{dog_count(lease.day())} dogs in {clock_time(seconds_open(lease.day()))}"</h2>
+    <ol class="diary">
+      for turn, party in parties(lease.number, lease.day()) key turn {
+        <li>
+          <strong>
+            if party.second == 0 { "At opening" } else { "After {clock_time(party.second)}" }
+          </strong>
+          <div>
+            {party.breeds.map(breed => Text(breed.name)).join(", ")}
+            if party.has_swum { " " <span class="brimming">"brimming"</span> }
+          </div>
+        </li>
+      }
+    </ol>
+  </section>
+}
