@@ -1,5 +1,6 @@
 // The state of the game, and the passing of its time.
 import ./hand
+import ./morning
 import ./playback
 import ./saved
 import ./sound
@@ -7,7 +8,9 @@ import ./rules/cues { cues }
 import ./rules/demo { demo_ticks, demo_yard }
 import ./rules/replay { TimedMove }
 import ./rules/bill { Bill }
+import ./rules/lease { Evening, Stamp }
 import ./rules/pace { Frame, Metronome }
+import ./rules/plan { Plan }
 import ./rules/shift { Move, Shift }
 import ./rules/week { Day }
 import ./rules/yard { Yard }
@@ -20,27 +23,59 @@ const smallest_yard = 200.0
 
 pub type Phase = menu | morning | playing | paused | closed
 
+// The day that's being played, or that was last.
+pub type Job = weekday(Day) | leased(Stamp)
+
 pub var phase = Phase.menu
-pub var day = Day.monday
+pub var job = Job.weekday(:monday)
 pub var shift = Shift(Day.monday.plan())
 pub var accident = demo_yard()
 pub var has_room = true
+
+// A lease's day has one from the moment that it's over.
+pub var evening: Evening? = none
 var moves: List<TimedMove> = []
 var metronome = Metronome()
 var seconds_over = 0.0
 
 pub live bill = Bill(@shift.yard)
 
+pub live title: Text = match @job {
+  :weekday(day) => day.title
+  :leased(stamp) => "Day {stamp.day}"
+}
+
 // Once a day is over its total is safe, whatever the player does next.
-tested claim if @shift.yard.is_over() { saved.best(@day) is some(best) and best >= @bill.total() }
+tested claim if @shift.yard.is_over() {
+  match @job {
+    :weekday(day) => saved.best(day) is some(best) and best >= @bill.total()
+    :leased(_) => @evening is not none
+  }
+}
 
 pub fn time_in(yard: Yard) -> F64 { F64(yard.tick) + @metronome.spare_ticks }
 
-pub fn start(chosen: Day) {
+pub fn start(day: Day) { begin(:weekday(day), day.plan()) }
+
+pub fn open_up() {
+  stamp = saved.lease?.stamp() else return
+  layout = morning.layout else return
+  begin(:leased(stamp), layout.plan())
+}
+
+pub fn start_over() {
+  match @job {
+    :weekday(day) => start(day)
+    :leased(_) => show_morning()
+  }
+}
+
+fn begin(take chosen: Job, take plan: Plan) {
   sound.wake()
   hand.start_afresh()
-  @day = chosen
-  @shift = Shift(chosen.plan())
+  @job = chosen
+  @shift = Shift(plan)
+  @evening = none
   @moves = []
   @metronome = Metronome()
   @seconds_over = 0.0
@@ -122,7 +157,11 @@ fn work(frame: Frame) {
 
 // The player may leave before the bill shows.
 fn keep_total() {
-  if @shift.yard.is_over() { saved.record(@day, @bill.total()) }
+  if not @shift.yard.is_over() { return }
+  match @job {
+    :weekday(day) => saved.record(day, @bill.total())
+    :leased(stamp) => if @evening is none { @evening = saved.count_day(stamp, @bill.total()) }
+  }
 }
 
 fn close() {

@@ -17,6 +17,7 @@ li { margin: 0 }
 .lease { display: grid; gap: 6px; margin: 0 }
 .lease strong { font-size: 1.1rem }
 .lease small { display: block; font-size: 0.85rem }
+.record { font-weight: 700 }
 .signing { display: flex; gap: 10px }
 .signing input { flex: 1; width: 0; height: auto }
 

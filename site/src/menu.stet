@@ -101,6 +101,11 @@ view LeaseForm() {
     <div>
       <strong>"The long lease"</strong>
       <small>"Fresh days in your own yard, until you can't pay the rent."</small>
+      if saved.longest_lease > 0 {
+        <small class="record">
+          "Your record is {saved.longest_lease.with_noun("day", "days")}."
+        </small>
+      }
     </div>
     <div class="signing">
       <input

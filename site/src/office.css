@@ -5,6 +5,8 @@ h1 { margin: 0; font-size: 1.5rem; font-weight: 800; line-height: 1.1 }
 dt { font-size: 0.72rem; letter-spacing: 0.06em; text-transform: uppercase }
 dd { margin: 0; font-size: 1.35rem; font-weight: 800; line-height: 1.2; font-variant-numeric: tabular-nums }
 
+.doors { display: grid; grid-template-columns: 1fr auto; gap: 10px }
+.doors .primary { font-size: 1.1rem }
 h2 { margin: 0 0 6px; font-size: 1.1rem; font-weight: 800 }
 
 .diary { margin: 0; padding: 0; list-style: none; font-size: 0.92rem }

@@ -14,7 +14,10 @@ pub view Office(lease: Lease) {
     </dl>
   </header>
   <aside class="side">
-    <div class="actions"><button on.click={game.show_menu()}>"Menu"</button></div>
+    <div class="doors">
+      <button class="primary" autofocus on.click={game.open_up()}>"Open up"</button>
+      <button on.click={game.show_menu()}>"Menu"</button>
+    </div>
     <Diary lease={lease}/>
   </aside>
 }

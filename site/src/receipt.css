@@ -16,6 +16,7 @@ dt { color: inherit }
 dt, dd { margin: 0; font-size: 0.95rem }
 dl > .total { margin-top: 10px; padding-top: 12px; border-top: 2px dashed #cdbd9c }
 .total > * { font-size: 1.4rem; font-weight: 800 }
+.reckoning { margin-top: 6px; font-weight: 700 }
 
 .stars { color: #d9cdb4; font-size: 1.2rem; white-space: nowrap }
 .receipt .stars { font-size: 3.2rem; line-height: 1.2 }

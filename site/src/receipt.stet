@@ -3,6 +3,8 @@ import extra/data_table { column }
 import widgets/dialog
 import ./game
 import ./rules/bill { Line, accounts, dollars, star_totals, stars }
+import ./rules/lease { Evening, rent_for }
+import ./saved
 
 pub view Receipt() {
   var shows_accounts = false
@@ -10,7 +12,7 @@ pub view Receipt() {
 
   <aside class="side">
     <section class="receipt" aria-label="The bill">
-      <h2>"{game.day.title}'s bill"</h2>
+      <h2>"{game.title}'s bill"</h2>
       <p class="muted">"Suds & Paws, and the Snow White Laundry"</p>
       <dl>
         <Charge label="Dogs sent home" line={game.bill.washes}/>
@@ -20,25 +22,68 @@ pub view Receipt() {
         <Charge label="Mud spots" line={game.bill.mud}/>
         <div class="total"><dt>"Total"</dt><dd class.bad={@total < 0}>{dollars(@total)}</dd></div>
       </dl>
-      <Stars count={stars(@total, game.day.goal_cents)}/>
-      <p class="verdict">
-        if star_totals(game.day.goal_cents).first_where(needed => needed > @total) is some(needed) {
-          "The next star is at {dollars(needed)}."
-        } else {
-          "Who's a good groomer? You are."
-        }
-      </p>
+      if game.job is :weekday(day) { <Verdict total={@total} goal={day.goal_cents}/> }
+      if game.evening is some(evening) { <Reckoning evening={evening}/> }
     </section>
     <div class="actions">
-      if game.day.next() is some(next) {
-        <button class="primary" autofocus on.click={game.start(next)}>"On to {next.title}"</button>
+      match game.job {
+        :weekday(day) => {
+          if day.next() is some(next) {
+            <button class="primary" autofocus on.click={game.start(next)}>
+              "On to {next.title}"
+            </button>
+          }
+          <button on.click={game.start(day)}>"Try again"</button>
+        }
+        :leased(stamp) => if saved.lease is some(lease) and lease.stamp().id == stamp.id {
+          <button class="primary" autofocus on.click={game.show_morning()}>
+            "On to day {lease.day()}"
+          </button>
+        }
       }
-      <button on.click={game.start(game.day)}>"Try again"</button>
       <button on.click={@shows_accounts = true}>"Dog by dog"</button>
       <button on.click={game.show_menu()}>"Menu"</button>
     </div>
     if @shows_accounts { <Accounts on.close={@shows_accounts = false}/> }
   </aside>
+}
+
+view Verdict(total: Int, goal: Int) {
+  <Stars count={stars(total, goal)}/>
+  <p class="verdict">
+    if star_totals(goal).first_where(needed => needed > total) is some(needed) {
+      "The next star is at {dollars(needed)}."
+    } else {
+      "Who's a good groomer? You are."
+    }
+  </p>
+}
+
+view Reckoning(evening: Evening) {
+  match evening {
+    :counted(lease) => {
+      rent = rent_for(lease.day() - 1)
+      <dl class="reckoning">
+        if lease.is_up {
+          <div><dt>"Rent, not paid"</dt><dd>{dollars(rent)}</dd></div>
+        } else {
+          <div><dt>"Rent, paid"</dt><dd class="bad">{dollars(-rent)}</dd></div>
+        }
+        <div><dt>"Till"</dt><dd class.bad={lease.till < 0}>{dollars(lease.till)}</dd></div>
+      </dl>
+      if lease.is_up {
+        <p class="verdict bad">
+          "The lease is up. You paid for {lease.days_paid().with_noun("day", "days")}."
+        </p>
+      }
+    }
+    :counted_already => <p class="verdict bad">
+      "This day didn't count, since another tab had already counted it."
+    </p>
+    :lease_gone => <p class="verdict bad">
+      "This day didn't count, since its lease has been replaced or dropped."
+    </p>
+  }
 }
 
 view Charge(label: Str, line: Line) {

@@ -2,7 +2,7 @@
 import json { Json }
 import page
 import storage
-import ./rules/lease { Lease }
+import ./rules/lease { Evening, Lease, Stamp, close_day }
 import ./rules/lease_days { LeaseNumber }
 import ./rules/week { Day }
 
@@ -23,7 +23,12 @@ pub fn record(day: Day, total: Int) {
 live last_lease = storage.slot<Lease?>("wet-dogs.lease", none)
 
 // The lease that can be carried on.
-pub live lease: Lease? = if @last_lease.value is some(last) and not last.is_up { last } else { none }
+pub live lease: Lease? = if @last_lease.value is some(last) and not last.is_up {
+  last
+} else {
+  none
+}
+
 pub var has_dropped_lease = false
 
 task drop_unreadable_lease {
@@ -36,6 +41,21 @@ task drop_unreadable_lease {
 pub fn replace_lease(number: LeaseNumber) {
   @has_dropped_lease = false
   @last_lease.set(Lease(page.uuid(), number))
+}
+
+// The most days that have been paid for. It's kept apart, so that it outlasts an unreadable lease.
+live longest = storage.slot("wet-dogs.longest-lease", 0)
+pub live longest_lease = @longest.value
+
+pub fn count_day(stamp: Stamp, total: Int) -> Evening {
+  cents = i32(total)
+  evening = @last_lease.change((edit kept) => close_day(edit kept, stamp, cents))
+  if evening is :counted(counted) {
+    days = counted.days_paid()
+    @longest.change((edit most) => most = max(most, days))
+  }
+
+  evening
 }
 
 live muting = storage.slot("wet-dogs.is-muted", false)

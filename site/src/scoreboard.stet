@@ -7,6 +7,7 @@ import ./saved
 import ./keys
 import ./rules/bill { dollars }
 import ./rules/coat { ticks_per_second }
+import ./rules/lease { rent_for }
 import ./rules/pace { clock_time }
 
 pub view Scoreboard() {
@@ -14,7 +15,13 @@ pub view Scoreboard() {
     max(game.shift.yard.plan.closing_tick - game.shift.yard.tick, 0).ceil_div(ticks_per_second)
 
   <header class="scoreboard">
-    <hgroup><h1>{game.day.title}</h1><p>{game.day.motto}</p></hgroup>
+    <hgroup>
+      <h1>{game.title}</h1>
+      match game.job {
+        :weekday(day) => <p>{day.motto}</p>
+        :leased(stamp) => <p>"Lease {stamp.number}, rent {dollars(rent_for(stamp.day))}"</p>
+      }
+    </hgroup>
     <dl>
       <div class.bad={@seconds_left <= 15}>
         <dt>"Closes in"</dt><dd>{clock_time(@seconds_left)}</dd>
@@ -42,7 +49,7 @@ pub view PauseDialog() {
     <shortcuts.Sheet commands={keys.commands}/>
     <footer class="row">
       <button on.click={game.show_menu()}>"Menu"</button>
-      <button on.click={game.start(game.day)}>"Start over"</button>
+      <button on.click={game.start_over()}>"Start over"</button>
       <button class="primary" autofocus on.click={game.resume()}>"Carry on"</button>
     </footer>
   </dialog.Dialog>

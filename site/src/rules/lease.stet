@@ -128,3 +128,18 @@ pub fn Lease.count(edit self, stamp: Stamp, total: i32) -> Bool {
   for edit piece in @pieces { piece.at = piece.laid }
   true
 }
+
+// What came of a day that's over. One that counted has the lease as it left it.
+pub type Evening = counted(Lease) | counted_already | lease_gone
+
+// Counts a day in whichever lease is kept by now.
+pub fn close_day(edit kept: Lease?, stamp: Stamp, total: i32) -> Evening {
+  claim (result is :counted(_)) == (old kept is some(lease) and lease.is_on(stamp))
+  claim if result is :counted(lease) { kept == some(lease) } else { identical(kept, old kept) }
+
+  if edit kept is some(lease) and lease.id == stamp.id {
+    return if lease.count(stamp, total) { :counted(lease) } else { :counted_already }
+  }
+
+  :lease_gone
+}

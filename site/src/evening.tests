@@ -1,0 +1,143 @@
+// Whole days of a lease, and how they count.
+import test_tabs { BrowserTab, css, wait }
+import ./player { scores }
+import ./rules/lease { lease_on }
+import ./tenant { ask_for_lease, books, carry_on, morning_of, open_menu }
+
+with test_tabs
+
+// A small window makes a day cheaper.
+fn open_up(tab: BrowserTab) {
+  tab.resize(320, 320)
+  tab.click("Open up")
+  wait(200ms)
+}
+
+// Sends each dog on in turn, and stops as the last of these leaves. On day 1 of lease 512, all six
+// make a total of $70.
+fn send_home(tab: BrowserTab, count: Int) {
+  loop {
+    for key in ["n", "s"] { tab.press(key) }
+    if scores(tab)[1] == "{count} of 6" { return }
+    wait(500ms)
+  }
+}
+
+fn open_lease_512() -> BrowserTab {
+  tab = open_menu()
+  ask_for_lease(tab, "512")
+  open_up(tab)
+  tab
+}
+
+fn foot_of_bill(tab: BrowserTab) -> List<Text> {
+  tab.texts(css(".receipt :is(.total, .reckoning > div, .verdict)"))
+}
+
+fn neglect(tab: BrowserTab) {
+  while foot_of_bill(tab) == [] { wait(5s) }
+}
+
+const first_morning: List<Text> = ["Lease 512, day 1", "$30.00", "$15.00"]
+const second_morning: List<Text> = ["Lease 512, day 2", "$85.00", "$30.00"]
+
+test "quitting or starting over returns to the morning, with nothing counted" {
+  set_time_limit(120s)
+  tab = open_lease_512()
+  expect scores(tab) == ["1:30", "0 of 6", "$0.00", "$0.00"] and tab.is_visible("Day 1")
+  send_home(tab, 1)
+  for button in ["Pause", "Start over"] { tab.click(button) }
+  expect books(tab) == first_morning
+  open_up(tab)
+  expect scores(tab) == ["1:30", "0 of 6", "$0.00", "$0.00"]
+  for button in ["Pause", "Menu", "Carry on lease 512, day 1"] { tab.click(button) }
+  expect books(tab) == first_morning
+}
+
+test "a reload loses a day until its last dog leaves, and then it has counted once" {
+  set_time_limit(180s)
+  tab = open_lease_512()
+  tab.store(:local, "wet-dogs.records", `{"best": {"monday": 6000}}`)
+  send_home(tab, 2)
+  tab.reload()
+  carry_on(tab)
+  expect books(tab) == first_morning
+
+  open_up(tab)
+  send_home(tab, 6)
+  expect foot_of_bill(tab) == []
+  for _ in 0..3 {
+    tab.reload()
+    expect tab.is_visible("Best $60.00") and tab.is_visible("Your record is 1 day.")
+    carry_on(tab)
+    expect books(tab) == second_morning
+  }
+}
+
+test "of two tabs that open one day, the second to finish is told that it didn't count" {
+  set_time_limit(180s)
+  second = open_lease_512()
+  second.hide()
+  first = open_menu()
+  carry_on(first)
+  open_up(first)
+  send_home(first, 6)
+  wait(1s)
+  expect foot_of_bill(first) == ["Total $70.00", "Rent, paid −$15.00", "Till $85.00"]
+  expect first.texts(css(".actions button")) == ["On to day 2", "Dog by dog", "Menu"]
+  expect first.count(css(".stars")) == 0 and first.is_visible("Day 1's bill")
+
+  first.click("On to day 2")
+  expect books(first) == second_morning
+  first.close()
+
+  second.show()
+  second.click("Carry on")
+  neglect(second)
+  expect foot_of_bill(second)[1..]
+    == ["This day didn't count, since another tab had already counted it."]
+  second.click("On to day 2")
+  expect books(second) == second_morning
+}
+
+test "a day doesn't count if another tab has replaced its lease, even with the same number" {
+  set_time_limit(180s)
+  tab = open_lease_512()
+  tab.click("Pause")
+  other = open_menu()
+  ask_for_lease(other, "512")
+  other.click("Replace it")
+  other.close()
+  tab.click("Carry on")
+  neglect(tab)
+  expect foot_of_bill(tab)[1..]
+    == ["This day didn't count, since its lease has been replaced or dropped."]
+  tab.click("Menu")
+  carry_on(tab)
+  expect books(tab) == first_morning
+}
+
+test "a neglected day 3 ends the lease, and the record is 2 days unless it was higher" {
+  set_time_limit(180s)
+  (earlier, record) = each(("1", "Your record is 2 days."), ("3", "Your record is 3 days."))
+  tab = morning_of(lease_on(3, 2000))
+  tab.store(:local, "wet-dogs.longest-lease", earlier)
+  open_up(tab)
+  neglect(tab)
+  expect foot_of_bill(tab) == [
+    "Total −$83.20",
+    "Rent, not paid $45.00",
+    "Till −$63.20",
+    "The lease is up. You paid for 2 days.",
+  ]
+  expect tab.texts(css(".actions button")) == ["Dog by dog", "Menu"]
+  expect tab.is_visible("The worst chain, slowly")
+  tab.click("Dog by dog")
+  expect tab.count(css("tbody tr")) == 8
+  tab.click("Close")
+
+  tab.click("Menu")
+  expect tab.is_visible(record) and not tab.has_text(css("main"), "Carry on")
+  ask_for_lease(tab, "8")
+  expect books(tab)[0] == "Lease 8, day 1"
+}
