@@ -86,6 +86,7 @@ pub fn show_menu() { @phase = :menu }
 
 pub fn show_morning() {
   hand.start_afresh()
+  morning.start_afresh()
   @phase = :morning
 }
 

@@ -1,6 +1,8 @@
 // What's shown round the yard on a lease's morning.
 import ./game
+import ./morning
 import ./rules/bill { dollars }
+import ./rules/gear { Gear }
 import ./rules/lease { Lease, rent_for }
 import ./rules/lease_days { dog_count, parties, seconds_open }
 import ./rules/pace { clock_time }
@@ -18,8 +20,26 @@ pub view Office(lease: Lease) {
       <button class="primary" autofocus on.click={game.open_up()}>"Open up"</button>
       <button on.click={game.show_menu()}>"Menu"</button>
     </div>
+    <Shop lease={lease}/>
     <Diary lease={lease}/>
   </aside>
+}
+
+// A button stays enabled when its gear can't be had, so that pressing it says why.
+view Shop(lease: Lease) {
+  <section aria-label="The shop">
+    <ul class="shop">
+      for gear in Gear.all {
+        <li>
+          <button on.click={morning.buy(gear)}>
+            <strong>"Buy {gear.title.lower_ascii()}"</strong>
+            <small>"{dollars(gear.price_cents)} · own {lease.owned(gear)} of {gear.most}"</small>
+          </button>
+        </li>
+      }
+    </ul>
+    <p class="reply" role="status">{morning.reply}</p>
+  </section>
 }
 
 view Diary(lease: Lease) {

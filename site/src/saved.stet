@@ -43,6 +43,15 @@ pub fn replace_lease(number: LeaseNumber) {
   @last_lease.set(Lease(page.uuid(), number))
 }
 
+// Changes the lease, unless another tab has just taken it past the morning that this one shows.
+pub fn change_morning<R: Owned>(make_change: pure fn(edit Lease) -> R) -> R? {
+  shown = @lease?.stamp() else return none
+  @last_lease.change((edit kept) => {
+    if edit kept is some(newest) and newest.is_on(shown) { return some(make_change(edit newest)) }
+    none
+  })
+}
+
 // The most days that have been paid for. It's kept apart, so that it outlasts an unreadable lease.
 live longest = storage.slot("wet-dogs.longest-lease", 0)
 pub live longest_lease = @longest.value
