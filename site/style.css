@@ -31,7 +31,7 @@ canvas {
   user-select: none;
 }
 
-.phase-playing canvas { touch-action: none }
+:is(.phase-playing, .phase-morning) canvas { touch-action: none }
 canvas.can-grab { cursor: grab }
 canvas.grabbing { cursor: grabbing }
 

@@ -58,6 +58,7 @@ pub fn time_in(yard: Yard) -> F64 { F64(yard.tick) + @metronome.spare_ticks }
 pub fn start(day: Day) { begin(:weekday(day), day.plan()) }
 
 pub fn open_up() {
+  hand.put_down()
   stamp = saved.lease?.stamp() else return
   layout = morning.layout else return
   begin(:leased(stamp), layout.plan())
@@ -82,7 +83,10 @@ fn begin(take chosen: Job, take plan: Plan) {
   @phase = :playing
 }
 
-pub fn show_menu() { @phase = :menu }
+pub fn show_menu() {
+  hand.put_down()
+  @phase = :menu
+}
 
 pub fn show_morning() {
   hand.start_afresh()
@@ -98,6 +102,7 @@ task leave_ended_lease {
 }
 
 pub fn make(move: Move) {
+  if @phase == :morning { morning.make(move) }
   if @phase != :playing { return }
   @moves.push(TimedMove { tick: @shift.yard.tick, move })
   @shift.apply(move)
@@ -106,9 +111,8 @@ pub fn make(move: Move) {
 
 // The end of a drag may never be heard, so a pause puts down whatever is held.
 pub fn pause() {
-  if @phase != :playing { return }
   make(:release)
-  @phase = :paused
+  if @phase == :playing { @phase = :paused }
 }
 
 pub fn resume() {

@@ -1,9 +1,10 @@
 // Turns a mouse, a finger or the keys into moves.
 import page
 import ./game
+import ./morning
 import ./picture/scene { yard_point }
 import ./rules/geometry { Point, point }
-import ./rules/nudge { nudge_goal }
+import ./rules/nudge { nudge_goal, nudged }
 import ./rules/shift { Item, destinations }
 
 // The offset keeps a thing from jumping to the pointer as it's picked up.
@@ -15,13 +16,28 @@ var hovering_at: Point? = none
 // What the keys last chose. It may since have gone home.
 var chosen: Item? = none
 
+live is_morning = game.phase == :morning
+
+pub live held: Item? =
+  if @is_morning { morning.load.map(load => Item.gear(load.number)) } else { game.shift.held }
+
+live items = if @is_morning { morning.items() } else { game.shift.items() }
+
+fn item_at(at: Point) -> Item? {
+  if @is_morning { morning.item_at(at) } else { game.shift.item_at(at) }
+}
+
+fn position_of(item: Item) -> Point {
+  if item is :gear(number) { morning.position_of(number) } else { game.shift.position_of(item) }
+}
+
 // What's in the hand, or else chosen by key, or else under the pointer.
-pub live focus = if game.shift.held is some(held) {
+pub live focus = if @held is some(held) {
   some(held)
-} else if @chosen is some(chosen) and game.shift.items().has(chosen) {
+} else if @chosen is some(chosen) and @items.has(chosen) {
   some(chosen)
 } else if @hovering_at is some(at) {
-  game.shift.item_at(at)
+  item_at(at)
 } else {
   none
 }
@@ -32,12 +48,12 @@ pub fn start_afresh() {
 }
 
 pub fn press(event: PointerEvent) {
-  is_dragging = @grip is not none and game.shift.held is not none
+  is_dragging = @grip is not none and @held is not none
   if event.button != 0 or is_dragging { return }
   at = yard_point(event) else return
-  item = game.shift.item_at(at) else return
+  item = item_at(at) else return
   put_down()
-  center = game.shift.position_of(item)
+  center = position_of(item)
   @grip = Grip { pointer: event.id, offset: point(center.x - at.x, center.y - at.y) }
   game.make(:grab(item))
 }
@@ -64,9 +80,12 @@ pub fn put_down() {
 
 pub fn choose_next() {
   put_down()
-  items = game.shift.items()
-  after = items.find_where(item => item == @chosen) else -1
-  @chosen = if items.is_empty() { none } else { items[(after + 1) % items.size] }
+  after = @items.find_where(item => item == @chosen) else -1
+  choose(if @items.is_empty() { none } else { @items[(after + 1) % @items.size] })
+}
+
+pub fn choose(item: Item?) {
+  @chosen = item
   @hovering_at = none
 }
 
@@ -74,7 +93,11 @@ pub fn nudge(right: Int, down: Int) {
   item = @focus else return
   is_upright = page.rect("canvas") is some(box) and box.height > box.width
   (east, south) = if is_upright { (down, right) } else { (right, down) }
-  carry(item, nudge_goal(game.shift, item, east, south))
+  if @is_morning {
+    carry(item, nudged(position_of(item), east, south))
+  } else {
+    carry(item, nudge_goal(game.shift, item, east, south))
+  }
 }
 
 // A dog that's already where it needs to be, or has nowhere free to go, stays put.

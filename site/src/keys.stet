@@ -19,7 +19,7 @@ pub const commands: List<Command<Order>> = [
 var listener = shortcuts.Listener()
 
 pub fn press(event: KeyEvent) {
-  if game.phase != :playing { return }
+  if game.phase is not :playing | :morning { return }
   order = @listener.press(event, commands) else return
   match order {
     :next => hand.choose_next()

@@ -1,11 +1,16 @@
+import json
 import test_tabs { BrowserTab, css, wait }
 import ./picture/props { hedge_green }
-import ./player { color }
-import ./rules/geometry { point }
-import ./rules/lease { lease_on }
+import ./picture/brush { alarm_red, gold }
+import ./player { carry, color, drag, is_dark, on_canvas, point_to, towel, tub }
+import ./rules/geometry { Point, point }
+import ./rules/gear { Gear }
+import ./rules/lease { Lease, lease_on }
 import ./tenant { books, carry_on, morning_of, open_menu, take_lease_7 }
 
 with test_tabs
+
+const new_hedge = point(523, 323)
 
 // Returns what the shop says.
 fn ask_for(tab: BrowserTab, noun: Str) -> Text {
@@ -19,8 +24,10 @@ test "$30 buys a hedge, but no tub and no second hedge, and a reload keeps it" {
   expect ask_for(tab, "tub") == "You can't afford the tub, which costs $60.00."
   expect ask_for(tab, "potted hedge") == "Your new potted hedge is in the yard."
   expect ask_for(tab, "potted hedge") == "You can't afford the potted hedge, which costs $20.00."
+  drag(tab, new_hedge, point(800, 520))
+  wait(200ms)
   for _ in 0..2 {
-    expect books(tab)[1] == "$10.00" and color(tab, point(524, 323)) == hedge_green
+    expect books(tab)[1] == "$10.00" and color(tab, point(800, 520)) == hedge_green
     tab.reload()
     carry_on(tab)
   }
@@ -46,4 +53,137 @@ test "two tabs spend from one till" {
   expect ask_for(first, "umbrella") == "Your new umbrella is in the yard."
   expect ask_for(second, "potted hedge") == "You can't afford the potted hedge, which costs $20.00."
   expect books(first)[1] == "$0.00" and books(second)[1] == "$0.00"
+}
+
+// Where the saved lease has each piece of one kind.
+fn places(tab: BrowserTab, gear: Gear) -> List<Point> {
+  lease = json.decode<Lease>(tab.stored(:local, "wet-dogs.lease") else "")
+  lease.layout().pieces.filter(piece => piece.gear == gear).map(piece => piece.at)
+}
+
+// A tub has a gold duck in its middle.
+fn has_tub(tab: BrowserTab, at: Point) -> Bool {
+  wait(200ms)
+  box = tab.bounding_box(css("canvas"))
+  (dx, dy) = if box.height > box.width { (5, -3) } else { (-3, 5) }
+  color(tab, point(at.x + dx, at.y + dy)) == gold
+}
+
+fn tab_to(tab: BrowserTab, target: Str) {
+  for _ in 0..20 {
+    if tab.is_focused(target) { return }
+    tab.press("tab")
+  }
+
+  panic("the Tab key never gets to {target}")
+}
+
+// On an upright screen, the yard's x runs down.
+test "by keys alone on a phone, a tub goes where it's let go, or to the nearest clear ground" {
+  set_time_limit(120s)
+  (keys, expected) = each(
+    ("up up up", point(342, 266)),  // The puddle, whose middle is then just over 138 away.
+    ("left left left", point(450, 205)),  // A sheet.
+    ("down down down down down", point(650, 227)),  // The towel.
+    ("down down", point(530, 270)),
+  )
+  tab = open_menu(width: 390, height: 800)
+  tab_to(tab, "Lease number")
+  for key in ["7", "enter"] { tab.press(key) }
+  tab_to(tab, css(".shop button", showing: "Buy umbrella"))
+  tab.press("enter")
+  expect books(tab)[1] == "$0.00" and not tab.overflows_horizontally(css("html"))
+
+  // The new umbrella is chosen, and the first tub comes next.
+  for key in "right right right d n {keys} d".words() { tab.press(key) }
+  expect places(tab, :tub)[0] == expected and places(tab, :umbrella) == [point(523, 442)]
+  tab_to(tab, "Open up")
+  tab.press("enter")
+  expect has_tub(tab, expected) and not has_tub(tab, tub)
+  for key in ["n", "s"] { tab.press(key) }
+  expect not has_tub(tab, expected) and not tab.has_text(css(".advice"), "Biscuit")
+}
+
+test "a finger drags gear on a phone, and the page doesn't scroll" {
+  tab = take_lease_7()
+  tab.resize(390, 800, pixel_ratio: 2.0)
+  wait(200ms)
+  (start, end) = (on_canvas(tab, tub), on_canvas(tab, point(780, 500)))
+  top = tab.bounding_box(css("canvas")).y
+  tab.finger_down(css("canvas"), start.0, start.1)
+  tab.finger_move(css("canvas"), end.0, end.1)
+  tab.finger_up()
+  expect has_tub(tab, point(780, 500)) and tab.bounding_box(css("canvas")).y == top
+}
+
+test "gear that's still in the hand is put down on clear ground, however the morning is left" {
+  tab = take_lease_7()
+  for key in ["n", "up", "up", "up"] { tab.press(key) }
+  match each("Open up", "Menu", "hide") {
+    "hide" => tab.hide()
+    button => tab.click(button)
+  }
+
+  expect places(tab, :tub)[0] == point(450, 205)
+}
+
+test "once the yard is open only the umbrella moves, and the next morning it's back" {
+  tab = morning_of(lease_on(2, 5000))
+  for (noun, to) in [("potted hedge", point(800, 520)), ("umbrella", point(800, 120))] {
+    _ = ask_for(tab, noun)
+    drag(tab, places(tab, if noun == "umbrella" { :umbrella } else { :hedge })[0], to)
+  }
+
+  (bath, hedge, shade) = (places(tab, :tub)[0], places(tab, :hedge)[0], places(tab, :umbrella)[0])
+  tab.click("Open up")
+  wait(200ms)
+  for from in [bath, hedge, shade] { drag(tab, from, towel) }
+  expect has_tub(tab, bath) and color(tab, hedge) == hedge_green and color(tab, shade) != gold
+  for button in ["Pause", "Start over"] { tab.click(button) }
+  wait(200ms)
+  expect color(tab, shade) == gold
+}
+
+test "if another tab replaces the lease, the piece in the hand is forgotten" {
+  tab = take_lease_7()
+  _ = ask_for(tab, "potted hedge")
+  carry(tab, new_hedge, point(800, 520))
+  tab.store(:local, "wet-dogs.lease", json.encode(Lease("other", 8)))
+  point_to(tab, point(790, 520))
+  tab.pointer_up()
+  wait(200ms)
+  expect books(tab)[0] == "Lease 8, day 1" and color(tab, point(790, 520)) != hedge_green
+  expect json.decode<Lease>(tab.stored(:local, "wet-dogs.lease") else "") == Lease("other", 8)
+}
+
+fn says_sheepdog_costs(tab: BrowserTab, stains: Int, price: Str) -> Bool {
+  wait(200ms)
+  tab.texts(css(".advice")) == [
+    "A sheepdog left in this tub would land {stains} of its 50 drops on sheets, and cost {price}.",
+  ]
+}
+
+test "pointing at a tub or holding it shows what a sheepdog would do there" {
+  tab = take_lease_7()
+
+  // The yard is then 960 pixels wide, so the pointer can get to any point of it.
+  tab.resize(1356, 900)
+  wait(200ms)
+  expect tab.bounding_box(css("canvas")).width == 960.0
+  (line_end, tag) = (point(435, 158), point(450, 193))
+  expect color(tab, line_end) != alarm_red and not is_dark(tab, tag)
+  point_to(tab, tub)
+  expect says_sheepdog_costs(tab, 17, "$3.40")
+  expect color(tab, line_end) == alarm_red and is_dark(tab, tag)
+
+  carry(tab, tub, point(860, 540))
+  expect says_sheepdog_costs(tab, 1, "$0.20")
+  point_to(tab, tub)
+  tab.pointer_up()
+
+  _ = ask_for(tab, "potted hedge")
+  drag(tab, new_hedge, point(560, 200))
+  expect tab.has_text(css(".advice"), "Drag your gear")
+  point_to(tab, tub)
+  expect says_sheepdog_costs(tab, 13, "$2.60")
 }

@@ -1,6 +1,7 @@
 // What's shown round the yard on a lease's morning.
 import ./game
 import ./morning
+import ./rules/advice { morning_advice }
 import ./rules/bill { dollars }
 import ./rules/gear { Gear }
 import ./rules/lease { Lease, rent_for }
@@ -15,6 +16,7 @@ pub view Office(lease: Lease) {
       <div><dt>"Rent tonight"</dt><dd>{dollars(rent_for(lease.day()))}</dd></div>
     </dl>
   </header>
+  <p class="advice" role="status">{morning_advice(morning.outlook)}</p>
   <aside class="side">
     <div class="doors">
       <button class="primary" autofocus on.click={game.open_up()}>"Open up"</button>

@@ -5,6 +5,7 @@ import ./picture/guides {
 }
 import ./rules/advice { advised_dog }
 import ./rules/forecast { Forecast }
+import ./rules/layout { Layout }
 import ./rules/pace { Frame }
 import ./rules/plan { umbrella_radius }
 import ./rules/shift { Item }
@@ -19,7 +20,7 @@ import ./picture/brush { Brush, white }
 import ./picture/clutter { Clutter }
 import ./picture/dogs { draw_wishes }
 import ./picture/gauges { draw_gauges, draw_rings }
-import ./picture/scene { brush_for, draw_yard }
+import ./picture/scene { brush_for, draw_gear, draw_yard }
 
 fn animate(canvas: HTMLCanvasElement) {
   var last_frame = await Window.next_frame()
@@ -46,7 +47,7 @@ fn draw(brush: Brush) {
   if game.phase == :menu {
     draw_play(brush, game.accident, none, none)
   } else if game.phase == :morning {
-    if morning.layout is some(layout) { draw_yard(brush, Yard(layout.plan()), 0.0) }
+    if morning.layout is some(layout) { draw_morning(brush, layout) }
   } else if game.phase != :closed {
     named = if game.has_room { advised_dog(game.shift.yard) } else { none }
     draw_play(brush, game.shift.yard, hand.focus, named)
@@ -54,6 +55,26 @@ fn draw(brush: Brush) {
     draw_replay(brush, reel, playback.time)
   } else {
     draw_yard(brush, game.shift.yard, game.time_in(game.shift.yard))
+  }
+}
+
+// No time passes, so the picture is still. A load is drawn where it would stand, and faintly where
+// the hand has it.
+fn draw_morning(brush: Brush, layout: Layout) {
+  yard = Yard(layout.plan())
+  draw_yard(brush, yard, 0.0)
+  some(:gear(number)) = hand.focus else return
+  piece = layout.pieces[number]
+  if morning.load is some(load) and load.at != piece.at {
+    brush.faded(0.5, () => brush.at(load.at, () => draw_gear(brush, piece.gear)))
+  }
+
+  var clutter = Clutter(yard, brush.is_upright)
+  if morning.outlook is some(forecast) {
+    draw_forecast(brush, yard, forecast)
+    draw_price_tag(brush, edit clutter, forecast.shaker, forecast)
+  } else {
+    draw_tag(brush, edit clutter, piece.at, piece.gear.radius, piece.gear.title, white)
   }
 }
 
@@ -65,7 +86,7 @@ fn draw_play(brush: Brush, yard: Yard, focus: Item?, named: Size?) {
   claim match focus {
     some(:dog(number)) => draw_tag(at: yard.dogs[number].at) called
     some(:umbrella) => if yard.umbrella is some(at) { draw_tag(at: at) called }
-    none => true
+    some(:gear(_)) | none => true
   }
 
   // The named dog shows its name, and has no second tag if it's in focus too.
@@ -111,8 +132,8 @@ pub view Stage() {
     <canvas
       role="img"
       aria-label="The yard"
-      class.can-grab={game.phase == :playing and hand.focus is not none}
-      class.grabbing={game.shift.held is not none}
+      class.can-grab={game.phase is :playing | :morning and hand.focus is not none}
+      class.grabbing={hand.held is not none}
       on.mount={await animate(element)}
       on.pointerdown={hand.press(event)}
       on.pointermove={hand.slide(event)}

@@ -1,12 +1,13 @@
 // Puts the picture together. Its time is in ticks, with a fraction for smooth slow motion.
 import browser
 import ./water { draw_spray, draw_stains, draw_wet_grass }
+import ../rules/gear { Gear }
 import ../rules/geometry { Point, point, rect_around, rounded }
 import ../rules/plan { yard_width }
 import ../rules/yard { Yard }
 import ./brush { Brush }
 import ./dogs { draw_dogs }
-import ./ground { draw_ground }
+import ./ground { draw_ground, draw_towel }
 import ./props { draw_hedge, draw_sheet, draw_tub, draw_umbrella }
 
 // A drag can go far over the fence, where it makes no difference how far.
@@ -52,4 +53,13 @@ pub fn draw_yard(brush: Brush, yard: Yard, time: F64) {
   if yard.umbrella is some(at) { brush.at(at, () => draw_umbrella(brush)) }
   draw_dogs(brush, yard, time)
   draw_spray(brush, yard, time)
+}
+
+pub fn draw_gear(brush: Brush, gear: Gear) {
+  match gear {
+    :tub => draw_tub(brush, 0.0)
+    :towel => draw_towel(brush)
+    :umbrella => draw_umbrella(brush)
+    :hedge => draw_hedge(brush)
+  }
 }

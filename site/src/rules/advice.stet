@@ -1,5 +1,7 @@
 // One sentence about whichever dog most needs the player.
+import ./bill { dollars }
 import ./dog { Dog, Place }
+import ./forecast { Forecast }
 import ./shift { is_at_gate }
 import ./yard { Yard }
 
@@ -8,6 +10,14 @@ pub fn advice(yard: Yard) -> Text {
   (_, words) = most_urgent(yard)
     else return "A dog shakes when its wetness passes its limit. Pick one up to see where the spray would go."
   words
+}
+
+// `outlook` is the forecast for the tub that's held or pointed at.
+pub fn morning_advice(outlook: Forecast?) -> Text {
+  forecast = outlook
+    else return "Drag your gear about. Or press N to choose it, the arrows to carry it, and D to put it down."
+  stains = forecast.streaks.count(streak => streak.target is :sheet(_))
+  "A sheepdog left in this tub would land {stains} of its {forecast.streaks.size} drops on sheets, and cost {dollars(forecast.damage())}."
 }
 
 // The number of the dog that the advice names, if it names one.

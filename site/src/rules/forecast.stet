@@ -2,6 +2,7 @@
 import ./dog { Dog }
 import ./geometry { Point }
 import ./ledger { mud_cents, water_cents }
+import ./plan { Plan }
 import ./shift { set_down }
 import ./spray { Target, flight_ticks }
 import ./yard { Yard, spray_from }
@@ -21,6 +22,11 @@ pub fn Forecast.new(yard: Yard, number: Size) -> Forecast {
     :tub | :puddle => after_soaking(trial, number)
     :trotting(_) | :grass | :towel | :held => as_things_stand(trial, number)
   }
+}
+
+// What a dry, muddy sheepdog would do if it were left in a tub of an empty yard.
+pub fn tub_forecast(plan: Plan, tub: Point) -> Forecast {
+  Forecast(Yard { ..Yard(plan), dogs: [Dog("Sheepdog", :sheepdog, tub, :tub)] }, 0)
 }
 
 // The water will set this dog off, so a trial runs until that shake has landed. Meanwhile the other

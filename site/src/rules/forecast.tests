@@ -138,3 +138,18 @@ test "a hedge stops two of a corgi's drops at no charge, as its forecast says" {
     expect targets.count(target => target is :sheet(_)) == 3
   }
 }
+
+test "a morning's tub is forecast with a dry, muddy sheepdog in it" {
+  (at, has_hedge, on_hedge, red_lines, cents) = each(
+    (point(450, 270), false, 0, 17, 340),
+    (point(450, 270), true, 5, 13, 260),
+    (point(860, 540), false, 0, 1, 20),
+  )
+  var plan = Day.monday.plan()
+  plan.tubs[0] = at
+  if has_hedge { plan.hedges.push(point(560, 200)) }
+  forecast = tub_forecast(plan, at)
+  expect forecast.streaks.size == 50 and forecast.damage() == cents
+  expect forecast.streaks.count(streak => streak.target == :hedge) == on_hedge
+  expect forecast.streaks.count(streak => streak.target is :sheet(_)) == red_lines
+}

@@ -6,10 +6,15 @@ import ./yard { Yard }
 
 const nudge_distance = 40
 
-// Where to carry a thing for one press. Of `east` and `south`, one is 0 and the other is 1 or -1.
+// Of `east` and `south`, one is 0 and the other is 1 or -1.
+pub fn nudged(from: Point, east: Int, south: Int) -> Point {
+  point(from.x + east * nudge_distance, from.y + south * nudge_distance)
+}
+
+// Where to carry a thing for one press.
 pub fn nudge_goal(shift: Shift, item: Item, east: Int, south: Int) -> Point {
   from = shift.position_of(item)
-  step = point(from.x + east * nudge_distance, from.y + south * nudge_distance)
+  step = nudged(from, east, south)
   if item != :umbrella { return step }
 
   // The umbrella slides back off whatever is in its way, so it hops to the first place that gains

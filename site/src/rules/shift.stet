@@ -9,9 +9,10 @@ import ./specs/wind_ups { are_dry_at_home, are_shakes_foretold }
 import ./yard { Yard, girth }
 
 // How far the hand may miss by, in picking a thing up or putting a dog somewhere.
-const slack = 16
+pub const slack = 16
 
-pub type Item = dog(Size) | umbrella
+// `gear` is a piece of a morning's layout. No shift lets the hand have one.
+pub type Item = dog(Size) | umbrella | gear(Size)
 pub type Move = grab(Item) | carry(Point) | release
 
 pub type Shift { pub readonly yard: Yard, pub readonly held: Item? }
@@ -45,6 +46,7 @@ pub fn Shift.position_of(self, item: Item) -> Point {
   match item {
     :dog(number) => @yard.dogs[number].at
     :umbrella => @yard.umbrella else panic("this day has no umbrella")
+    :gear(_) => panic("gear is only moved in the morning")
   }
 }
 
@@ -89,7 +91,7 @@ fn Shift.carry(edit self, to: Point) {
       @yard.umbrella = none
       @yard.umbrella = @yard.room_near(to, umbrella_radius)
     }
-    none => {}
+    some(:gear(_)) | none => {}
   }
 }
 

@@ -69,6 +69,13 @@ test "the umbrella can't be put over a dog" {
   expect not shift.position_of(:umbrella).is_within(28 + 44, point(400, 300))
 }
 
+test "once the yard is open, a tub, a towel or a hedge can't be picked up" {
+  var shift = Shift(Plan { ..small_plan, hedges: [point(800, 500)] })
+  expect [tub, towel, point(800, 500)].all(at => shift.item_at(at) is none)
+  put(edit shift, :gear(0), point(700, 400))
+  expect shift.yard == Yard(shift.yard.plan) and shift.yard.plan.tubs == [tub]
+}
+
 test "the hand holds one thing at a time, and nothing after closing" {
   var shift = two_pugs()
   shift.apply(:grab(:umbrella))
