@@ -80,6 +80,7 @@ button.icon { width: 2.4rem; flex: none }
   .advice { height: auto; font-size: 0.9rem }
   .phase-menu, .phase-morning, .phase-closed { grid-template: "top side" auto "stage side" 72dvh "bottom side" 1fr / minmax(0, 1fr) 19rem; height: auto }
   .side { align-content: start }
+  .phase-morning .advice { align-self: start }
 }
 
 /* A narrow window has no room for the menu or the bill beside the yard, even if it isn't upright. */

@@ -1,7 +1,7 @@
 // Whole days, and what's shown at their end.
 import test_tabs { BrowserTab, css, open_blank_tab, open_tab, wait }
 import ./picture/brush { alarm_red, gold }
-import ./player { carry, color, drag, puddle, scores, start_monday, towel, tub, wash }
+import ./player { carry, color, cramped_windows, drag, puddle, scores, start_monday, towel, tub, wash }
 import ./rules/geometry { point }
 import ./rules/plan { gate }
 
@@ -135,23 +135,6 @@ test "choosing a shake in the list marks it, even if another began in the same t
 
   tab.click(css("#links strong", text: "4. Moose"))
   expect tab.texts(css(".current strong")) == ["4. Moose", "5. Gus"]
-}
-
-// The windows, from the smallest phone's up, in which the yard is tiny or the page is too wide.
-fn cramped_windows(tab: BrowserTab) -> List<(Int, Int)> {
-  var cramped = List<(Int, Int)>()
-  for width in [320, 390, 480, 560, 640, 700, 900, 1400] {
-    for height in [320, 400, 480, 560, 700, 1000] {
-      tab.resize(width, height)
-      box = tab.bounding_box(css("canvas"))
-      if max(box.width, box.height) < 200.0 or tab.overflows_horizontally(css("html")) {
-        cramped.push((width, height))
-      }
-    }
-  }
-
-  tab.resize(900, 640)
-  cramped
 }
 
 test "every screen has room for the yard, in any shape of window" {

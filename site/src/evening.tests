@@ -50,7 +50,7 @@ test "quitting or starting over returns to the morning, with nothing counted" {
   expect books(tab) == first_morning
   open_up(tab)
   expect scores(tab) == ["1:30", "0 of 6", "$0.00", "$0.00"]
-  for button in ["Pause", "Menu", "Carry on lease 512, day 1"] { tab.click(button) }
+  for button in ["Pause", "Menu", "Carry on lease 512: day 1, $30.00"] { tab.click(button) }
   expect books(tab) == first_morning
 }
 

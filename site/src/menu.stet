@@ -24,7 +24,7 @@ pub view Menu() {
       </button>
       if saved.lease is some(lease) {
         <button on.click={game.show_morning()}>
-          "Carry on lease {lease.number}, day {lease.day()}"
+          "Carry on lease {lease.number}: day {lease.day()}, {dollars(lease.till)}"
         </button>
       }
     </div>
@@ -100,7 +100,7 @@ view LeaseForm() {
   <form class="lease" aria-label="The long lease" on.submit={take_lease()}>
     <div>
       <strong>"The long lease"</strong>
-      <small>"Fresh days in your own yard, until you can't pay the rent."</small>
+      <small>"Fresh days, until you can't pay the rent."</small>
       if saved.longest_lease > 0 {
         <small class="record">
           "Your record is {saved.longest_lease.with_noun("day", "days")}."

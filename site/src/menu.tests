@@ -49,7 +49,7 @@ test "a lease is kept over a reload, and replacing it asks first" {
   tab.reload()
   ask_for_lease(tab, "8")
   tab.click("Keep it")
-  tab.click("Carry on lease 7, day 1")
+  tab.click("Carry on lease 7: day 1, $30.00")
   tab.click("Menu")
 
   // With no number typed, each is drawn afresh.

@@ -2,11 +2,11 @@ import json
 import test_tabs { BrowserTab, css, wait }
 import ./picture/props { hedge_green }
 import ./picture/brush { alarm_red, gold }
-import ./player { carry, color, drag, is_dark, on_canvas, point_to, towel, tub }
+import ./player { carry, color, cramped_windows, drag, is_dark, on_canvas, point_to, towel, tub }
 import ./rules/geometry { Point, point }
 import ./rules/gear { Gear }
 import ./rules/lease { Lease, lease_on }
-import ./tenant { books, carry_on, morning_of, open_menu, take_lease_7 }
+import ./tenant { ask_for_lease, books, carry_on, morning_of, open_menu, take_lease_7 }
 
 with test_tabs
 
@@ -186,4 +186,24 @@ test "pointing at a tub or holding it shows what a sheepdog would do there" {
   expect tab.has_text(css(".advice"), "Drag your gear")
   point_to(tab, tub)
   expect says_sheepdog_costs(tab, 13, "$2.60")
+}
+
+test "a morning has room for the yard, in any shape of window" {
+  set_time_limit(120s)
+  expect cramped_windows(morning_of(lease_on(15, 1_234_500, number: 9999))) == []
+}
+
+test "on a phone, the till, the yard and the shop are all in view as the morning begins" {
+  tab = open_menu(width: 390, height: 800)
+  tab.scroll_by(css(".days"), 0.0, 2000.0)
+  ask_for_lease(tab, "7")
+  for part in [".books", "canvas", ".doors", ".shop", ".reply"] {
+    box = tab.bounding_box(css(part))
+    expect 0.0 <= box.y and box.y + box.height <= 800.0
+  }
+}
+
+test "random clicks and keys don't break a lease" {
+  set_time_limit(120s)
+  morning_of(lease_on(9, 73_000)).run_random_steps(40)
 }

@@ -9,6 +9,9 @@ import ./rules/lease_days { dog_count, parties, seconds_open }
 import ./rules/pace { clock_time }
 
 pub view Office(lease: Lease) {
+  // On a phone, the menu or the bill may have left the page scrolled past the till.
+  task show_top { Window.scroll("html", 0, 0) }
+
   <header class="books">
     <h1>"Lease {lease.number}, day {lease.day()}"</h1>
     <dl>

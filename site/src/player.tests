@@ -64,3 +64,20 @@ pub fn is_dark(tab: BrowserTab, at: Point) -> Bool {
 
 // The clock, the dogs that are home, the takings and the laundry's charges.
 pub fn scores(tab: BrowserTab) -> List<Text> { tab.texts(css(".scoreboard dd")) }
+
+// The windows, from the smallest phone's up, in which the yard is tiny or the page is too wide.
+pub fn cramped_windows(tab: BrowserTab) -> List<(Int, Int)> {
+  var cramped = List<(Int, Int)>()
+  for width in [320, 390, 480, 560, 640, 700, 900, 1400] {
+    for height in [320, 400, 480, 560, 700, 1000] {
+      tab.resize(width, height)
+      box = tab.bounding_box(css("canvas"))
+      if max(box.width, box.height) < 200.0 or tab.overflows_horizontally(css("html")) {
+        cramped.push((width, height))
+      }
+    }
+  }
+
+  tab.resize(900, 640)
+  cramped
+}
