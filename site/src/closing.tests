@@ -1,7 +1,9 @@
 // Whole days, and what's shown at their end.
 import test_tabs { BrowserTab, css, open_blank_tab, open_tab, wait }
 import ./picture/brush { alarm_red, gold }
-import ./player { carry, color, cramped_windows, drag, puddle, scores, start_monday, towel, tub, wash }
+import ./player {
+  carry, color, cramped_windows, drag, puddle, scores, start_monday, towel, tub, wash,
+}
 import ./rules/geometry { point }
 import ./rules/plan { gate }
 

@@ -18,8 +18,11 @@ var chosen: Item? = none
 
 live is_morning = game.phase == :morning
 
-pub live held: Item? =
-  if @is_morning { morning.load.map(load => Item.gear(load.number)) } else { game.shift.held }
+pub live held: Item? = if @is_morning {
+  morning.load.map(load => Item.gear(load.number))
+} else {
+  game.shift.held
+}
 
 live items = if @is_morning { morning.items() } else { game.shift.items() }
 

@@ -5,6 +5,7 @@ import ./plan {
   Plan, door_paving, gate, gate_paving, gate_radius, hedge_radius, lawn, puddle_radius,
   towel_radius, tub_radius, umbrella_radius, yard_height,
 }
+import ./specs/clearance { is_bare_grass }
 
 // A tenant starts with `given` of each, and can own `most`.
 pub table Gear | title: Str     | price_cents: Int | given: Size | most: Size | radius: Int {
@@ -23,21 +24,31 @@ pub fn Gear.shape(self, at: Point) -> Shape {
 
 // What stands in a plan's yard before any gear does, apart from the fence.
 pub fn fixtures(plan: Plan) -> List<Shape> {
+  claim every at: Point {
+    not lawn.has(at) or is_bare_grass(plan, at) or any shape in result { shape.includes(at) }
+  }
+
   var shapes: List<Shape> = [:inside(door_paving), :inside(gate_paving), :disc(gate, gate_radius)]
   for at in plan.puddles { shapes.push(:disc(at, puddle_radius)) }
   for sheet in plan.sheets { shapes.push(:inside(sheet)) }
   shapes
 }
 
+pub spec fn keeps_off(shape: Shape, taken: [Shape]) -> Bool {
+  shape.misses(:outside(lawn)) and every other in taken { shape.misses(other) }
+}
+
 // Whether a shape is within the fence, and meets nothing that's `taken`.
 pub fn fits(shape: Shape, taken: [Shape]) -> Bool {
+  claim if result { keeps_off(shape, taken) }
+
   not shape.meets(:outside(lawn)) and not taken.any(other => shape.meets(other))
 }
 
 // The nearest point at which the gear fits, if there is one. It tries each row of the lawn, from
 // the nearest outward, so it misses no gap however tight.
 pub fn clear_ground(gear: Gear, wanted: Point, taken: [Shape]) -> Point? {
-  claim if result is some(at) { fits(gear.shape(at), taken) }
+  claim if result is some(at) { keeps_off(gear.shape(at), taken) }
 
   start = lawn.shrunk(gear.radius).nearest(wanted)
   var best: Point? = none
@@ -59,7 +70,7 @@ pub fn clear_ground(gear: Gear, wanted: Point, taken: [Shape]) -> Point? {
 // Slides gear along a row until it fits, or comes to the fence. Discs and rectangles have no
 // hollows, so one that's in the way at both ends of a stride is in the way throughout.
 fn slide(gear: Gear, from: Point, east: Int, taken: [Shape]) -> Point? {
-  claim if result is some(at) { fits(gear.shape(at), taken) }
+  claim if result is some(at) { keeps_off(gear.shape(at), taken) }
 
   var at = copy from
   loop {
@@ -81,5 +92,7 @@ const bays: List<Point> =
   List.filled_by(9 * 6, nth => point(108 + nth % 9 * bay_pitch, 87 + nth / 9 * bay_pitch))
 
 pub fn free_bays(taken: [Shape]) -> List<Point> {
+  claim every at in result { keeps_off(Gear.towel.shape(at), taken) }
+
   bays.filter(at => fits(Gear.towel.shape(at), taken))
 }

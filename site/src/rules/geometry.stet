@@ -64,7 +64,7 @@ pub fn Rect.shrunk(self, margin: Int) -> Rect {
   }
 }
 
-pub type Shape = disc(center: Point, radius: Int) | inside(Rect) | outside(Rect)
+pub type Shape = disc(center: Point, radius: Size) | inside(Rect) | outside(Rect)
 
 // For claims about every point, however far away, where `has` would overflow.
 pub spec fn Shape.includes(self, at: Point) -> Bool {
@@ -94,9 +94,60 @@ pub fn Shape.touches(self, at: Point, radius: Int) -> Bool {
   }
 }
 
+pub spec fn Shape.misses(self, other: Shape) -> Bool {
+  every at: Point { not (@includes(at) and other.includes(at)) }
+}
+
+proof fn touches_what_it_shares(shape: Shape, center: Point, radius: Size, at: Point) {
+  require shape.includes(at) and is_near(at, center, radius)
+  claim shape.touches(center, radius)
+
+  (x, y) = (at.x - center.x, at.y - center.y)
+  match shape {
+    :disc(other, own_radius) =>
+      legs_add_up(x, y, radius, other.x - at.x, other.y - at.y, own_radius)
+    :inside(rect) => {
+      near = rect.nearest(center)
+      square_grows(near.x - center.x, x)
+      square_grows(near.y - center.y, y)
+    }
+    :outside(_) => prove x.abs() <= radius and y.abs() <= radius
+  }
+}
+
+proof fn square_grows(small: Int, large: Int) {
+  require small.abs() <= large.abs()
+  claim small * small <= large * large
+}
+
+// The triangle inequality.
+proof fn legs_add_up(x: Int, y: Int, first: Int, u: Int, v: Int, second: Int) {
+  require first >= 0 and x * x + y * y <= first * first
+  require second >= 0 and u * u + v * v <= second * second
+  claim (x + u) * (x + u) + (y + v) * (y + v) <= (first + second) * (first + second)
+
+  (dot, cross) = (x * u + y * v, x * v - y * u)
+  prove dot * dot + cross * cross == (x * x + y * y) * (u * u + v * v)
+  prove (x * x + y * y) * (u * u + v * v) <= (first * first) * (second * second)
+  prove dot * dot <= (first * second) * (first * second)
+  prove dot <= first * second
+}
+
 // Whether two shapes overlap or touch.
 pub fn Shape.meets(self, other: Shape) -> Bool {
-  claim every at: Point { result or not (@includes(at) and other.includes(at)) }
+  claim result or @misses(other)
+
+  prove every at: Point {
+    if @includes(at) and other.includes(at) {
+      (if self is :disc(center, radius) { other.touches(center, radius) })
+        and (if other is :disc(center, radius) { @touches(center, radius) })
+    }
+  } by {
+    if @includes(at) and other.includes(at) {
+      if self is :disc(center, radius) { touches_what_it_shares(other, center, radius, at) }
+      if other is :disc(center, radius) { touches_what_it_shares(self, center, radius, at) }
+    }
+  }
 
   match (self, other) {
     (:disc(center, radius), _) => other.touches(center, radius)

@@ -38,7 +38,7 @@ pub type Lease {
 pub Lease is Json
 
 // $15 + $30 + $45, and so on.
-fn rent_of_first(days: Int) -> Int { 750 * days * (days + 1) }
+spec fn rent_of_first(days: Int) -> Int { 750 * days * (days + 1) }
 
 pub fn Lease.new(id: Str, number: LeaseNumber) -> Lease {
   claim result.till == 3000 and result.day() == 1 and not result.is_up
@@ -65,7 +65,12 @@ pub fn Lease.is_on(self, stamp: Stamp) -> Bool { not @is_up and @stamp() == stam
 
 pub fn Lease.owned(self, gear: Gear) -> Size { @pieces.count(piece => piece.gear == gear) }
 
-pub fn Lease.layout(self) -> Layout { Layout(bare_plan(@number, @day()), @pieces) }
+pub fn Lease.layout(self) -> Layout {
+  // Nothing that the player has done changes the day's dogs or sheets.
+  claim identical(result.site, bare_plan(@number, @day()))
+
+  Layout(bare_plan(@number, @day()), @pieces)
+}
 
 pub fn Lease.put(edit self, number: Size, wanted: Point) {
   claim identical(self, Lease { ..old self, pieces: @pieces })
@@ -101,6 +106,14 @@ pub fn Lease.buy(edit self, gear: Gear) -> Refusal? {
   added = Piece(gear, point(yard_width / 2, yard_height / 2))
   var pieces = Layout(before.site, before.pieces + [added]).pieces
   pieces[@pieces.size].laid = pieces[@pieces.size].at
+  prove pieces.map(piece => piece.gear) == @pieces.map(piece => piece.gear) + [gear]
+  prove pieces.map(piece => piece.gear).sum(it => it.price_cents)
+    == @pieces.map(piece => piece.gear).sum(it => it.price_cents) + gear.price_cents
+  prove every kind: Gear {
+    pieces.map(piece => piece.gear).count(it => it == kind)
+      == @pieces.map(piece => piece.gear).count(it => it == kind) + if kind == gear { 1 } else { 0 }
+  }
+
   @pieces = pieces
   @till -= gear.price_cents
   none

@@ -44,6 +44,9 @@ pub fn Yard.things(self) -> List<Thing> {
   claim lists_everything(layout_of(self), result)
   claim lists_nothing_else(layout_of(self), result)
   claim lists_top_first(layout_of(self), result)
+  claim every at in @plan.hedges {
+    result.has(Thing { target: :hedge, shape: :disc(at, hedge_radius) })
+  }
 
   var things = List<Thing>()
   for number, dog in reverse @dogs {
@@ -81,6 +84,8 @@ pub fn Yard.things(self) -> List<Thing> {
 
 // The ground that's spoken for. A trotting dog has booked the spot that it's heading to.
 fn Yard.taken_ground(self) -> List<Shape> {
+  claim every at in @plan.hedges { result.has(:disc(at, hedge_radius)) }
+
   var taken = @things().filter(thing => thing.target is not :dog(_)).map(thing => thing.shape)
   taken.push(:disc(gate, gate_radius))
   for at in @plan.towels { taken.push(:disc(at, towel_radius)) }
@@ -109,6 +114,8 @@ pub fn Yard.room_near(self, wanted: Point, radius: Int) -> Point {
 
 // Tries wider and wider rings.
 fn clear_of(taken: [Shape], center: Point, radius: Int) -> Point? {
+  claim if result is some(at) { not taken.any(shape => shape.touches(at, radius)) }
+
   for distance in 0..yard_width by 4 {
     for degrees in 0..360 by 10 {
       at = center.along(F64(degrees).to_radians(), distance)
