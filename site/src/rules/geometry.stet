@@ -106,18 +106,9 @@ proof fn touches_what_it_shares(shape: Shape, center: Point, radius: Size, at: P
   match shape {
     :disc(other, own_radius) =>
       legs_add_up(x, y, radius, other.x - at.x, other.y - at.y, own_radius)
-    :inside(rect) => {
-      near = rect.nearest(center)
-      square_grows(near.x - center.x, x)
-      square_grows(near.y - center.y, y)
-    }
+    :inside(_) => {}
     :outside(_) => prove x.abs() <= radius and y.abs() <= radius
   }
-}
-
-proof fn square_grows(small: Int, large: Int) {
-  require small.abs() <= large.abs()
-  claim small * small <= large * large
 }
 
 // The triangle inequality.

@@ -82,10 +82,6 @@ fn turn_out(newcomer: Piece, pieces: [Piece], edit is_placed: List<Bool>) {
 proof fn bay_is_on_grass(site: Plan, piece: Piece) {
   require keeps_off(Gear.towel.shape(piece.at), fixtures(site))
   claim is_on_grass(site, piece)
-
-  prove every at: Point {
-    not stands_on(piece, at) or Gear.towel.shape(piece.at).includes(at)
-  }
 }
 
 fn placed_shapes(pieces: [Piece], is_placed: [Bool]) -> List<Shape> {
@@ -112,12 +108,6 @@ fn taken_ground(site: Plan, pieces: [Piece], is_placed: [Bool]) -> List<Shape> {
   (fixed, placed) = (fixtures(site), placed_shapes(pieces, is_placed))
   prove every piece: Piece {
     if keeps_off(piece.shape(), fixed) { is_on_grass(site, piece) }
-  }
-
-  prove every piece: Piece {
-    every other in pieces {
-      if piece.shape().misses(other.shape()) { are_apart(piece, other) and are_apart(other, piece) }
-    }
   }
 
   fixed + placed
