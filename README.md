@@ -13,7 +13,7 @@ A dog wash and a laundry have unwisely rented the same yard. Wash five days' wor
 - A move doesn't restart the wait for a dog's next drop, or lifting a dog would wash it without water. So time in a puddle counts in a tub, and a full dog can pass its limit as soon as it's put in.
 - Past its limit, a dog winds up for a second and a half. No towel can stop it now, but you can carry it somewhere better before it wriggles free. A shake leaves a coat a quarter full, so a safe one saves time on the towel.
 - A drop's path begins just outside its dog, or its dog's tub. So a held dog can catch a whole shake on the grass, but not one from a tub. Where a drop meets two dogs at one point, it wets the one that's drawn on top: the held dog, or else the one that came in later.
-- Hold or point at a dog to see where its spray would land. Its tag has the price, red lines end on sheets, and gold ones would set off the dog with a gold ring. A dry dog makes a good shield, and from Tuesday there's an umbrella to drag.
+- Hold or point at a dog to see where its spray would land. Its tag has the price, on a dark plate. Red lines end on sheets, and gold ones would set off the dog with a gold ring. A dry dog makes a good shield, and from Tuesday there's an umbrella to drag.
 - For a dog in a tub or a puddle, or held where it would be put down in one, those show the shake that it will make if it's left there. It's as wet and as muddy as it will be when its wind-up ends, and its neighbors soak or dry meanwhile. That assumes that nothing moves, that no other dog splashes, and that the yard stays open. Anywhere else, they show a shake with every dog as it is now.
 - Whenever the advice names a dog, that name shows by the dog, unless it already has its tag. A name or a tag keeps clear of gauges, and of rings and other dogs if it can. In a crowd it goes on the dog itself, or points at it.
 - A splashed dog's shake shows its place in the chain, as in "Chain ×6". Those words move to the nearest room that's clear of rings, gauges and other words, if there is any.
@@ -33,14 +33,9 @@ A lease brings fresh days, in a yard that you lay out, until you can't pay the r
 - **The evening.** The day's total goes into the till, even if it's negative. The rent is $15 times the day's number. If the till doesn't cover it, nothing is paid and the lease is up. Your record is the most days that you've paid for, even in a lease that's still running or was replaced.
 - **Coming back.** The browser keeps one lease, and asks before replacing it. Leaving a day unfinished returns you to its morning. A day counts the moment that it's over, unless another tab has counted it or replaced the lease, even with one of the same number. A morning follows what other tabs do. A lease that can't be read is dropped with a notice, and the record stays.
 
-These must always hold:
-- The till is $30, plus the counted days' totals, less rent paid and gear bought, each exactly once.
-- Gear overlaps nothing when you open up.
-- The rules of shakes, drops and chains hold in any yard that you lay out.
-
 ## The rules that it keeps
 
-The proofs are about calls that don't panic, and that none does is only tested. Those about the picture say what the brush is asked to draw, and not which pixels it paints. A referee also checks the first three rules on each tick of random play.
+The proofs are about calls that don't panic, and that none does is only tested. Those about the picture say what the brush is asked to draw, and not which pixels it paints. A referee also checks the first three rules on each tick of random play, on the weekdays and in leased yards with their gear strewn about. The proofs of those three hold for any yard.
 
 **A dog shakes only when its wetness passes its shown limit, and always winds up visibly first.**
 
@@ -57,7 +52,7 @@ Only tested: that the page measures the yard, runs just those ticks and draws af
 
 Proved:
 - A drop starts outside its dog's edge, by three units at most, in a yard that's 960 wide. Its course has no gaps.
-- From there it passes through no dog, sheet, tub, umbrella or fence, as they stand at each tick. It lands on one that's where it stopped, or else on the ground at the end of its course. If a dog is there, it lands on a dog, and never on one that has another on top of it at that point. Only the dog in the hand counts as held.
+- From there it passes through no dog, sheet, tub, hedge, umbrella or fence, as they stand at each tick. It lands on one that's where it stopped, or else on the ground at the end of its course. If a dog is there, it lands on a dog, and never on one that has another on top of it at that point. Only the dog in the hand counts as held.
 - All day, a shake's drops in the air and its landings add up to what it threw. The hand can't move or remove a drop.
 
 Only tested: that a course points straight out from the dog, how long it is, that drops and stains are drawn on it, and that the held dog is drawn on top. To the rules a dog is a disc, towels and puddles are part of the ground, and a drop that reaches a dog's tub has reached the dog. If it meets two things at the same point, and neither is a dog, the proof allows either.
@@ -84,10 +79,31 @@ Proved: a tag's words have the price of the forecast that it's given.
 
 Only tested: the forecast itself. Its price, lines and gold rings are compared with the shake that then comes, for dogs of any breed, wetness and mud, and for a neighbor that soaks or dries.
 
+**The till is always $30, plus the counted days' totals, less rent paid and gear bought, each exactly once.**
+
+Proved:
+- That's so of every lease, whatever is bought, moved or counted. A saved one that doesn't add up is unreadable. No lease has more gear than can be owned.
+- A purchase is refused just when you own the most, or can't afford it. Otherwise it adds one piece, and takes its price.
+- A day counts just when the kept lease is the one that it was opened on, and is still on that day, which it then no longer is. Its rent is paid just when the till covers it, and otherwise the lease is up.
+
+Only tested: that the page counts the bill's total the moment that the day is over, what it saves and shows, the record, and two tabs. A browser has no lock on its storage, so if two tabs save within a few milliseconds, one's whole change can be lost.
+
+**Gear never overlaps anything when you open up.**
+
+Proved: in every morning's layout, no point of any piece is beyond the fence, or on a sheet, a puddle, the paving, the gate or another piece. The plan that's made from a layout has its gear just there, and the hand can't change a plan during the day. The free ground that's found for a dog or the umbrella is never on a hedge.
+
+Only tested: that the page opens with that plan, that gear goes to the nearest clear ground and only moves when it must, and that there's always room. For that, sheets are drawn again until they leave nine free bays, which is checked on every call. To the rules a sheet has no posts, a towel no tassels and a puddle no muddy rim, so gear can cover those.
+
+**A lease's number always brings the same days.**
+
+Proved: a morning's dogs, sheets and puddles depend only on the lease's number and the day's, and the day has the right length and the right number of sheets.
+
+Only tested: the number of dogs, their parties and times, the puddles, and that sheets keep off things.
+
 **The rest.** It's proved that putting a dog down at the gate sends it home just when it's clean and dry. So is that the bill has the fees of just the dogs that went home, and charges 20¢ or 40¢ for just the drops that hit sheets, and that a shake is muddy just when its dog still needs a tub. So is that a day with a shake has a worst chain, and that if any dog set off another, it's a costliest chain of two or more. So is that the dog which the picture is told to name gets a tag that begins with its name, and no second one if it's in focus. That it's the advice's dog, where words go, the choice among lone shakes or equal costs, tips, spotless sheets, the total, the replay's playing, other forecasts, the controls, the layout and the saved totals are only tested. So is when each sound plays, and nobody has listened to them.
 
 ## The code
 
-In site/src, rules/ has the game, with no vars or views. Begin with coat.stet, spray.stet and ledger.stet, which each keep one rule. rules/specs/ says what the rules mean for a whole yard, for the claims in yard.stet and shift.stet, and explains why a day ends. picture/ draws the game, and the other files are the page's state and views.
+In site/src, rules/ has the game, with no vars or views. Begin with coat.stet, spray.stet and ledger.stet, which each keep one rule. rules/specs/ says what the rules mean for a whole yard, for the claims in yard.stet and shift.stet, and explains why a day ends. For the long lease, lease.stet has the money, lease_days.stet draws the days, and layout.stet keeps the gear clear. picture/ draws the game, and the other files are the page's state and views.
 
-The page uses Stet's look, icons, dialog, shortcuts and data_table. It leaves out toasts and tooltips, which would cover the yard or need an element for each dog, and has one line of advice below the canvas.
+The page uses Stet's look, icons, dialog, shortcuts and data_table. It leaves out toasts and tooltips, which would cover the yard or need an element for each dog, and has one line of advice below the canvas. The shop answers in a line of its own for the same reason. A morning's parties are a plain list, with nothing to sort, so they don't use data_table.

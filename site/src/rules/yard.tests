@@ -64,7 +64,7 @@ test "a wind-up at closing time plays out before the day is over" {
   expect yard.ledger.landings.size == 10
 }
 
-// The proof that a day ends doesn't say how soon. No day has as many dogs as this.
+// The proof that a day ends doesn't say how soon. No day has more dogs than this.
 test "twenty overflowing dogs in a heap are quiet within a minute of closing" {
   spacing = each(0, 1, 10, 30, 60)
   breeds =
