@@ -20,7 +20,15 @@ A dog wash and a laundry have unwisely rented the same yard. Wash five days' wor
 - A dog pays $6 to $16 at the gate, and $2 more within 25 seconds. A spotless sheet earns $2. Each drop on a sheet costs 20¢, or 40¢ from a muddy dog.
 - A day ends when every dog is home, or at closing time once the last chain has played out. You get the bill, and a replay of the worst chain at a third of the speed. The worst is the costliest, and then the longest. Any chain of two or more is replayed ahead of any lone shake, since chains are what the game is about.
 
-By keyboard, N chooses a dog or the umbrella, S sends a dog on, the arrows carry either, D puts it down, and P pauses and lists the keys. The umbrella hops over what's in its way. Leaving the window pauses too. During play the clock stops whenever the yard's longer side is under 200 CSS pixels, and the advice says so. The day goes on by itself once there's room, with no time lost. On an upright phone the yard runs from top to bottom. The browser keeps each day's best total, from the moment that the day is over.
+By keyboard, N chooses a dog or the umbrella, S sends a dog on, the arrows carry either, D puts it down, F skips ahead, and P pauses and lists the keys. The umbrella hops over what's in its way. Leaving the window pauses too. During play the clock stops whenever the yard's longer side is under 200 CSS pixels, and the advice says so. The day goes on by itself once there's room, with no time lost. On an upright phone the yard runs from top to bottom. The browser keeps each day's best total, from the moment that the day is over.
+
+## Skipping ahead
+
+"Skip ahead", beside Pause, or the key F jumps the day ahead at once, on a weekday or in a lease. Skipped time is time that you waited, so the bill and the replay are the same.
+
+- **Where it stops.** At the first of these: the next dog comes in, a dog becomes clean in its tub or dry on its towel, a dog passes its limit, or it's closing time. A dog that's still muddy becomes dry on a towel too.
+- **A wind-up is never skipped,** since a dog always winds up visibly first. That's why a skip stops as a dog passes its limit, and you then have the whole second and a half to carry it off. Drops that are already in the air can be skipped, and land where they would have.
+- **When it does nothing,** the button is dimmed. That's when no dog is still to come and none is getting clean or dry, while a dog winds up, while you hold a dog or the umbrella, while the game is paused or the window is too small, and once the yard has closed. Holding a key down is one press.
 
 ## The long lease
 
