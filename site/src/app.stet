@@ -8,15 +8,18 @@ import ./receipt { Receipt }
 import ./rules/advice { advice }
 import ./rules/replay { Replay }
 import ./rules/shift { Shift }
+import ./rules/skip { skip_wait }
 import ./rules/yard { Yard }
 import ./saved
 import ./scoreboard { PauseDialog, Scoreboard }
 import ./stage { Stage }
 
-// Only the loop that draws the yard lets time pass in it, though a replay can be wound by hand.
+// Only the loop that draws the yard lets time pass in it, though a replay can be wound by hand,
+// and a wait can be skipped.
 claim never uses game.pass except [stage.animate]
-claim never uses Yard.advance except [stage.animate, Replay.seek]
-claim never uses Shift.advance except [game.work, Replay.seek]
+claim never uses Yard.advance except [stage.animate, Replay.seek, skip_wait]
+claim never uses Shift.advance except [game.work, Replay.seek, skip_wait]
+claim never uses skip_wait except [game.skip_ahead]
 
 view Page() {
   <main class="light phase-{game.phase.name}" on.keydown={keys.press(event)}>

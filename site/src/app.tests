@@ -295,7 +295,7 @@ test "the pause dialog lists the keys in a narrow window" {
   (width, height) = each((700, 800), (390, 800), (320, 320))
   tab = start_monday(width: width, height: height)
   tab.press("p")
-  expect tab.texts(css("dialog dd")) == ["N", "S", "←", "→", "↑", "↓", "D", "P"]
+  expect tab.texts(css("dialog dd")) == ["N", "S", "←", "→", "↑", "↓", "D", "F", "P"]
   tab.click("Carry on")
   expect not tab.is_visible("Sit. Stay.")
 }
@@ -325,8 +325,8 @@ test "in any window, every key and button of the pause dialog can be scrolled in
       wait(500ms)
       expect is_in_window(tab.bounding_box("Carry on"), width, height)
 
-      // There are eight keys, each with its words, and three buttons.
-      expect count_in_reach(tab, css("dialog :is(dt, dd, button)"), width, height) == 19
+      // There are nine keys, each with its words, and three buttons.
+      expect count_in_reach(tab, css("dialog :is(dt, dd, button)"), width, height) == 21
       tab.click("Carry on")
     }
   }

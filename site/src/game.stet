@@ -12,6 +12,7 @@ import ./rules/lease { Evening, Stamp }
 import ./rules/pace { Frame, Metronome }
 import ./rules/plan { Plan }
 import ./rules/shift { Move, Shift }
+import ./rules/skip
 import ./rules/week { Day }
 import ./rules/yard { Yard }
 
@@ -39,6 +40,8 @@ var metronome = Metronome()
 var seconds_over = 0.0
 
 pub live bill = Bill(@shift.yard)
+
+pub live can_skip = @phase == :playing and @has_room and skip.can_skip(@shift)
 
 pub live title: Text = match @job {
   :weekday(day) => day.title
@@ -158,6 +161,14 @@ fn work(frame: Frame) {
   keep_total()
   if @shift.yard.is_over() { @seconds_over += frame.seconds }
   if @seconds_over >= lingering_seconds { close() }
+}
+
+pub fn skip_ahead() {
+  if not @can_skip { return }
+  since = @shift.yard.tick
+  skip.skip_wait(edit @shift)
+  sound.play(cues(@shift.yard, since))
+  keep_total()
 }
 
 // The player may leave before the bill shows.

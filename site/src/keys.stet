@@ -3,7 +3,7 @@ import widgets/shortcuts { Command }
 import ./game
 import ./hand
 
-pub type Order = next | send | put_down | nudge(right: Int, down: Int) | pause
+pub type Order = next | send | put_down | nudge(right: Int, down: Int) | skip_ahead | pause
 
 pub const commands: List<Command<Order>> = [
   Command { id: Order.next, label: "Choose the next dog, or the umbrella", keys: "n" },
@@ -13,6 +13,7 @@ pub const commands: List<Command<Order>> = [
   Command { id: Order.nudge(0, -1), label: "Carry it up", keys: "up" },
   Command { id: Order.nudge(0, 1), label: "Carry it down", keys: "down" },
   Command { id: Order.put_down, label: "Put it down", keys: "d" },
+  Command { id: Order.skip_ahead, label: "Skip ahead", keys: "f" },
   Command { id: Order.pause, label: "Pause", keys: "p" },
 ]
 
@@ -26,6 +27,7 @@ pub fn press(event: KeyEvent) {
     :send => hand.send_on()
     :put_down => hand.put_down()
     :nudge(right, down) => hand.nudge(right, down)
+    :skip_ahead => if not event.repeat { game.skip_ahead() }
     :pause => game.pause()
   }
 }

@@ -3,7 +3,7 @@
   display: grid;
   grid-template-columns: 1fr auto auto;
   align-items: center;
-  gap: 4px 24px;
+  gap: 4px 0;
   width: min(100%, max(44rem, (100dvh - 130px) * 1.5));
   margin-inline: auto;
 }
@@ -25,8 +25,9 @@ dd { font-size: 1.35rem; font-weight: 800; line-height: 1.2; font-variant-numeri
 }
 
 @media (max-height: 480px) and (min-aspect-ratio: 3 / 2) {
-  .scoreboard { grid-template-columns: 1fr auto; gap: 14px 4px }
-  h1 { font-size: 1.25rem }
+  .scoreboard { grid-template-columns: 1fr auto; gap: 14px 0 }
+  .scoreboard .row { --gap: 4px }
+  h1 { font-size: 1.2rem }
   hgroup p { display: none }
   .scoreboard dl { grid-area: 2 / 1 / 3 / 3; grid-template-columns: 1fr 1fr; row-gap: 10px }
 }

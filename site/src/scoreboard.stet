@@ -36,11 +36,26 @@ pub view Scoreboard() {
     </dl>
     <div class="row">
       <MuteButton/>
+      <SkipButton/>
       <button class="icon" aria-label="Pause" on.click={game.pause()}>
         <Icon name={icons.pause}/>
       </button>
     </div>
   </header>
+}
+
+// It's dimmed without being disabled, so that it keeps the focus. A held Enter would click it again
+// and again.
+view SkipButton() {
+  <button
+    class="icon"
+    aria-label="Skip ahead"
+    aria-disabled={not game.can_skip}
+    on.click={game.skip_ahead()}
+    on.keydown.enter={if event.repeat { event.prevent_default() }}
+  >
+    <Icon name={icons.skip_forward}/>
+  </button>
 }
 
 pub view PauseDialog() {
