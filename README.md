@@ -52,7 +52,8 @@ Proved:
 - In play and in the replay, each dog in the yard gets a gauge, whose figures are its coat's own wetness and limit. It gets a red ring just when it's past that limit, wherever it is. A dog that has gone home stays dry, so none shakes out of sight.
 - However the dogs overlap, each gauge is given a space of its own, straight above or below its dog's middle, and the brush makes no mark after the gauges. No ring's white is drawn over another's red.
 - A frame counts for a tenth of a second at most, however long the page stalled, so a wind-up needs more than a dozen frames' worth of ticks.
-- The day's clock only runs if the yard was at least 200 pixels long when it was last measured.
+- A skip does nothing while a dog is past its limit. No dog shakes in one, and a wind-up that begins in one began in its last tick.
+- The day's clock only runs, or skips, if the yard was at least 200 pixels long when it was last measured.
 
 Only tested: that the page measures the yard, runs just those ticks and draws after each frame, that it loses no time while the yard is too small, that a gauge is drawn in its space, near its dog and within the picture, that the ring shows at its dog, and how the bar and the ring fill. Gauges, the replay's arrows and badges, and a tag in a crowd can cover part of a ring.
 
@@ -80,6 +81,15 @@ Only tested: the replay's words, and that its arrows are drawn.
 Proved: after closing time the hand can do nothing, and the last chain comes to an end, however many dogs there are and however tightly they're packed.
 
 Only tested: that it ends soon, which for a heap of twenty dogs means within a minute, and that the page then shows the bill.
+
+**A day that you skip through is the day that you'd have waited through.**
+
+Proved:
+- A skip leaves the yard and the hand exactly as that many ticks of waiting would.
+- It never goes past closing time, or the tick in which the next dog comes in.
+- It moves the clock just when the rules allow a skip, and never outside play.
+
+Only tested: when a skip is allowed, that it stops as a dog becomes clean or dry, and that it stops no sooner than it has to. Those are compared with a player who waits, in random play. Page tests cover the button and its dimming, the key, that the page's bill and replay come out the same, and that a day which is skipped to its end counts at once.
 
 **A bathing dog's tag is what its next shake costs, if nothing disturbs it.**
 
@@ -112,6 +122,6 @@ Only tested: the number of dogs, their parties and times, the puddles, and that 
 
 ## The code
 
-In site/src, rules/ has the game, with no vars or views. Begin with coat.stet, spray.stet and ledger.stet, which each keep one rule. rules/specs/ says what the rules mean for a whole yard, for the claims in yard.stet and shift.stet, and explains why a day ends. For the long lease, lease.stet has the money, lease_days.stet draws the days, and layout.stet keeps the gear clear. picture/ draws the game, and the other files are the page's state and views.
+In site/src, rules/ has the game, with no vars or views. Begin with coat.stet, spray.stet and ledger.stet, which each keep one rule. rules/specs/ says what the rules mean for a whole yard, for the claims in yard.stet and shift.stet, and explains why a day ends. skip.stet skips a wait. For the long lease, lease.stet has the money, lease_days.stet draws the days, and layout.stet keeps the gear clear. picture/ draws the game, and the other files are the page's state and views.
 
 The page uses Stet's look, icons, dialog, shortcuts and data_table. It leaves out toasts and tooltips, which would cover the yard or need an element for each dog, and has one line of advice below the canvas. The shop answers in a line of its own for the same reason. A morning's parties are a plain list, with nothing to sort, so they don't use data_table.

@@ -19,7 +19,7 @@ import ./stage { Stage }
 claim never uses game.pass except [stage.animate]
 claim never uses Yard.advance except [stage.animate, Replay.seek, skip_wait]
 claim never uses Shift.advance except [game.work, Replay.seek, skip_wait]
-claim never uses skip_wait except [game.skip_ahead]
+claim never uses skip_wait except [game.jump]
 
 view Page() {
   <main class="light phase-{game.phase.name}" on.keydown={keys.press(event)}>

@@ -164,7 +164,13 @@ fn work(frame: Frame) {
 }
 
 pub fn skip_ahead() {
-  if not @can_skip { return }
+  if @can_skip { jump() }
+}
+
+fn jump() {
+  // No time is skipped outside play, or in a yard that's too small to play in.
+  proved require @phase == :playing and @has_room
+
   since = @shift.yard.tick
   skip.skip_wait(edit @shift)
   sound.play(cues(@shift.yard, since))

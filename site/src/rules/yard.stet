@@ -142,6 +142,11 @@ pub fn Yard.is_over(self) -> Bool {
 pub fn Yard.advance(edit self) {
   claim @tick == old @tick + 1
 
+  // A dog comes in at the tick that it's booked for.
+  claim if old @is_open() and @plan.bookings.any(booking => booking.due == old @tick) {
+    @dogs.size > old @dogs.size
+  }
+
   // A wind-up begins at this very tick, and runs its course before the dog shakes.
   claim are_wind_ups_fresh(old @dogs, @dogs, old @tick)
   claim are_wind_ups_kept(old @dogs, @dogs, old @tick)
@@ -188,6 +193,7 @@ pub fn Yard.rehearse(edit self, splasher: Size) {
 
 fn Yard.tend_dogs(edit self) {
   claim identical(self, Yard { ..old self, dogs: @dogs })
+  claim @dogs.size == old @dogs.size + @plan.bookings.count(booking => booking.due == @tick)
   claim are_wind_ups_kept(old @dogs, @dogs, @tick)
   claim if are_dry_at_home(old @dogs) { are_dry_at_home(@dogs) }
   claim are_wind_ups_fresh(old @dogs, @dogs, @tick)
