@@ -64,6 +64,7 @@ spec fn after_waiting(shift: Shift, ticks: Int) -> Shift {
   if ticks <= 0 { shift } else { a_tick_later(after_waiting(shift, ticks - 1)) }
 }
 
+// A spec function can't call one that edits its argument.
 fn a_tick_later(shift: Shift) -> Shift {
   var later = shift
   later.advance()
