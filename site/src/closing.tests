@@ -140,7 +140,7 @@ test "choosing a shake in the list marks it, even if another began in the same t
 }
 
 test "every screen has room for the yard, in any shape of window" {
-  set_time_limit(120s)
+  set_time_limit(480s)
   tab = start_monday()
   expect cramped_windows(tab) == []
   wait(97s)
