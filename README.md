@@ -43,74 +43,81 @@ A lease brings fresh days, in a yard that you lay out, until you can't pay the r
 
 ## The rules that it keeps
 
-The proofs are about calls that don't panic, and that none does is only tested. Those about the picture say what the brush is asked to draw, and not which pixels it paints. A referee also checks the first three rules on each tick of random play, on the weekdays and in leased yards with their gear strewn about. The proofs of those three hold for any yard.
+Each rule says which part of it is proved, and which is only tested. The proofs of the first three hold for any yard, and tests also check those three on each tick of random play. A tick is a sixtieth of a second.
+
+These gaps are shared by several rules, and are only tested:
+- That the game doesn't panic. A proof says nothing about a step that does.
+- What reaches the screen. The proofs say what the page is asked to draw, and not which pixels it paints.
+- Where a dog ends up when it's put down, and whether that counts as a tub, a towel, a puddle or the gate.
+- That a wind-up is a second and a half long, and each breed's size, limit and fee. The proofs use whatever figures the game has.
 
 **A dog shakes only when its wetness passes its shown limit, and always winds up visibly first.**
 
 Proved:
-- A coat is winding up exactly while it's past its limit. Every shake ends a wind-up of that dog's, which began at least 90 ticks earlier by the yard's clock. Picking a dog up, carrying it and putting it down never change a coat.
-- In play and in the replay, each dog in the yard gets a gauge, whose figures are its coat's own wetness and limit. It gets a red ring just when it's past that limit, wherever it is. A dog that has gone home stays dry, so none shakes out of sight.
-- However the dogs overlap, each gauge is given a space of its own, straight above or below its dog's middle, and the brush makes no mark after the gauges. No ring's white is drawn over another's red.
-- A frame counts for a tenth of a second at most, however long the page stalled, so a wind-up needs more than a dozen frames' worth of ticks.
-- A skip does nothing while a dog is past its limit. No dog shakes in one, and a wind-up that begins in one began in its last tick.
+- A dog is winding up exactly while it's past its limit, and only shakes after a whole wind-up. Picking it up, carrying it and putting it down never change its wetness or its wind-up.
+- In play and in the replay, each dog in the yard gets a gauge with its true wetness and limit. It gets a red ring just when it's past that limit. A dog that has gone home stays dry, so none shakes out of sight.
+- However the dogs overlap, each gauge gets a space of its own, straight above or below its dog's middle, and nothing is drawn after the gauges. No ring's white is drawn over another's red.
+- A frame counts for a tenth of a second at most, however long the page stalled, so a wind-up lasts for more than a dozen frames.
+- No dog shakes during a skip. A skip stops as soon as a dog passes its limit, and does nothing while one is past it.
 - The day's clock only runs, or skips, if the yard was at least 200 pixels long when it was last measured.
 
-Only tested: that the page measures the yard, runs just those ticks and draws after each frame, that it loses no time while the yard is too small, that a gauge is drawn in its space, near its dog and within the picture, that the ring shows at its dog, and how the bar and the ring fill. Gauges, the replay's arrows and badges, and a tag in a crowd can cover part of a ring.
+Only tested: that the page measures the yard, keeps to that pace and draws each frame, that it loses no time while the yard is too small, that a gauge is drawn in its space, near its dog and within the picture, that the ring shows at its dog, and how the bar and the ring fill. Gauges, the replay's arrows and badges, and a tag in a crowd can cover part of a ring.
 
 **Each thrown drop lands on the first thing in its path.**
 
 Proved:
-- A drop starts outside its dog's edge, by three units at most, in a yard that's 960 wide. Its course has no gaps.
-- From there it passes through no dog, sheet, tub, hedge, umbrella or fence, as they stand at each tick. It lands on one that's where it stopped, or else on the ground at the end of its course. If a dog is there, it lands on a dog, and never on one that has another on top of it at that point. Only the dog in the hand counts as held.
-- All day, a shake's drops in the air and its landings add up to what it threw. The hand can't move or remove a drop.
+- A drop starts just outside its dog, or its dog's tub: by three units at most, in a yard that's 960 wide.
+- From there it passes through no dog, sheet, tub, hedge, umbrella or fence, as they stand at each tick. It lands on the first that it meets, or else on the ground at the end of its course.
+- Where a drop meets a dog and something else at one point, it wets the dog. Of two dogs, it wets the one in your hand, or else the one that came in later.
+- Every drop that's thrown is either in the air or has landed, once. You can't move or remove one.
 
 Only tested: that a course points straight out from the dog, how long it is, that drops and stains are drawn on it, and that the held dog is drawn on top. To the rules a dog is a disc, towels and puddles are part of the ground, and a drop that reaches a dog's tub has reached the dog. If it meets two things at the same point, and neither is a dog, the proof allows either.
 
 **Every shake in a chain is credited to the splash that triggered it.**
 
 Proved:
-- All day, whatever the hand does, each shake that's credited to a splash has a recorded landing to match: a drop of that shake, on that dog, at that spot, in the tick when its wind-up began.
-- That's the very drop that took the dog past its limit, even if several land in one tick, and no later drop replaces it. A tub or a puddle is only blamed if the dog was in one.
+- When a shake is credited to a splash, that drop really landed on that dog, at that spot, as its wind-up began.
+- It's the very drop that took the dog past its limit, even if several land at once. A tub or a puddle is only blamed if the dog was in one.
 - A shake joins the chain of the earlier one that splashed it, and any other shake begins a chain. A chain lists just its own shakes, in order.
-- Each shake in the replay is given the name of the dog that shook. Its arrow is given the credited shake's place as its start, and the spot where the drop struck as its end.
+- Each shake in the replay has the name of the dog that shook. Its arrow runs from the shake that's credited to the spot where the drop struck.
 
-Only tested: the replay's words, and that its arrows are drawn.
+Only tested: that the replay shows the day as it happened, its words, and that its arrows are drawn.
 
 **Every day ends.**
 
-Proved: after closing time the hand can do nothing, and the last chain comes to an end, however many dogs there are and however tightly they're packed.
+Proved: after closing time you can move nothing, and the last chain comes to an end, however many dogs there are and however tightly they're packed.
 
 Only tested: that it ends soon, which for a heap of twenty dogs means within a minute, and that the page then shows the bill.
 
 **A day that you skip through is the day that you'd have waited through.**
 
 Proved:
-- A skip leaves the yard and the hand exactly as that many ticks of waiting would.
+- A skip leaves the yard exactly as waiting for that long would.
 - It never goes past closing time, or the tick in which the next dog comes in.
-- It moves the clock just when the rules allow a skip, and never outside play.
+- A skip that's allowed always moves the clock, and any other changes nothing. None happens outside play.
 
 Only tested: when a skip is allowed, that it stops as a dog becomes clean or dry, and that it stops no sooner than it has to. Those are compared with a player who waits, in random play. Page tests cover the button and its dimming, the key, that the page's bill and replay come out the same, and that a day which is skipped to its end counts at once.
 
 **A bathing dog's tag is what its next shake costs, if nothing disturbs it.**
 
-Proved: a tag's words have the price of the forecast that it's given.
+Proved: if the forecast says that a shake will cost something, the tag shows that price.
 
 Only tested: the forecast itself. Its price, lines and gold rings are compared with the shake that then comes, for dogs of any breed, wetness and mud, and for a neighbor that soaks or dries.
 
 **The till is always $30, plus the counted days' totals, less rent paid and gear bought, each exactly once.**
 
 Proved:
-- That's so of every lease, whatever is bought, moved or counted. A saved one that doesn't add up is unreadable. No lease has more gear than can be owned.
+- The till always agrees with the totals, rent and gear that the lease has recorded. No lease has more gear than can be owned. A saved lease is checked for both whenever it's read.
 - A purchase is refused just when you own the most, or can't afford it. Otherwise it adds one piece, and takes its price.
-- A day counts just when the kept lease is the one that it was opened on, and is still on that day, which it then no longer is. Its rent is paid just when the till covers it, and otherwise the lease is up.
+- Counting a day moves the lease past it. Its rent is paid just when the till covers it, and otherwise the lease is up.
 
-Only tested: that the page counts the bill's total the moment that the day is over, what it saves and shows, the record, and two tabs. A browser has no lock on its storage, so if two tabs save within a few milliseconds, one's whole change can be lost.
+Only tested: that a day counts the moment that it's over, for the total on its bill, and only if its own lease is still on that day. So are the shop's prices and limits, what the page saves and shows, the record, and two tabs. A browser has no lock on its storage, so if two tabs save within a few milliseconds, one's whole change can be lost.
 
 **Gear never overlaps anything when you open up.**
 
-Proved: in every morning's layout, no point of any piece is beyond the fence, or on a sheet, a puddle, the paving, the gate or another piece. The plan that's made from a layout has its gear just there, and the hand can't change a plan during the day. The free ground that's found for a dog or the umbrella is never on a hedge.
+Proved: in every morning's layout, no point of any piece is beyond the fence, or on a sheet, a puddle, the paving, the gate or another piece. A day that's made from a layout has its gear just there, and you can't then move a tub, a towel or a hedge. The search for free ground for a dog or the umbrella never picks a hedge.
 
-Only tested: that the page opens with that plan, that gear goes to the nearest clear ground and only moves when it must, and that there's always room. For that, sheets are drawn again until they leave nine free bays, which is checked on every call. To the rules a sheet has no posts, a towel no tassels and a puddle no muddy rim, so gear can cover those.
+Only tested: that the page opens up with the morning's layout, that a dog or the umbrella goes to the ground that was found, that gear goes to the nearest clear ground and only moves when it must, and that there's always room. For that, each draw of the sheets is checked, and made again until it leaves room for nine pieces. To the rules a sheet has no posts, a towel no tassels and a puddle no muddy rim, so gear can cover those.
 
 **A lease's number always brings the same days.**
 
@@ -118,7 +125,15 @@ Proved: a morning's dogs, sheets and puddles depend only on the lease's number a
 
 Only tested: the number of dogs, their parties and times, the puddles, and that sheets keep off things.
 
-**The rest.** It's proved that putting a dog down at the gate sends it home just when it's clean and dry. So is that the bill has the fees of just the dogs that went home, and charges 20¢ or 40¢ for just the drops that hit sheets, and that a shake is muddy just when its dog still needs a tub. So is that a day with a shake has a worst chain, and that if any dog set off another, it's a costliest chain of two or more. So is that the dog which the picture is told to name gets a tag that begins with its name, and no second one if it's in focus. That it's the advice's dog, where words go, the choice among lone shakes or equal costs, tips, spotless sheets, the total, the replay's playing, other forecasts, the controls, the layout and the saved totals are only tested. So is when each sound plays, and nobody has listened to them.
+**The gate, the bill and the rest.**
+
+Proved:
+- A dog that's put down at the gate goes home just when it's clean and dry.
+- The bill has the fees of just the dogs that went home. It charges for just the drops that hit sheets: 20¢ each, or 40¢ if the dog still needed a tub when it shook.
+- A day with a shake has a worst chain. If any dog set off another, it's the chain of two or more with the highest cost. Adding up a chain's cost is only tested.
+- A dog that's named in the yard gets one tag, which begins with its name, even if you're pointing at it too. That it's the advice's dog is only tested.
+
+Only tested: tips, spotless sheets and the total, the choice among lone shakes or equal costs, other forecasts, where words go, the controls, the page's layout and the saved bests. So is when each sound plays, and nobody has listened to them.
 
 ## The code
 
