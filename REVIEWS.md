@@ -21,7 +21,7 @@ One small bug, which takes two tabs. None was found in shakes, drops, chains, bi
 
 ### What was tried
 
-- **The rules.** Days 2, 3, 4, 9, 15 and 16 of all 9,999 leases, for their dogs and times. 600 leases with all nine pieces moved about, to day 24. 240 days of neglect or random play, with skips: the accounts added up, each replay had the day's own shakes, and each day ended within nine seconds of closing. Bathing dogs' prices matched their charges. Twenty dogs strewn over 200 of day 15's yards never had to stand on a sheet.
+- **The rules.** Days 2, 3, 4, 9, 15 and 16 of all 9,999 leases, for their dogs and times. 600 leases with all nine pieces moved about, to day 24. 240 days of neglect or random play, with skips: the accounts added up, each replay had the day's own shakes, and each day ended within twelve seconds of closing. All 9,192 prices of undisturbed bathing dogs matched their charges. Twenty dogs strewn over 200 of day 15's yards never had to stand on a sheet.
 - **The built page, in Chromium.** Some 55,000 random keys, drags, resizes and pauses, with 16 bills checked against the till and "Dog by dog", and their replays wound to and fro. A neglected day 15 kept above 50 frames a second, and replayed its chain of 460 shakes.
 - **Doing things twice.** Double clicks and taps between screens, on phones and desktops, and a triple click on "Skip ahead".
 - **Odd input.** F with Caps Lock, Shift, Ctrl and Alt, a drag that ends off the canvas, and odd lease numbers.
