@@ -131,7 +131,7 @@ Proved:
 - A dog that's put down at the gate goes home just when it's clean and dry.
 - The bill has the fees of just the dogs that went home. It charges for just the drops that hit sheets: 20¢ each, or 40¢ if the dog still needed a tub when it shook.
 - A day with a shake has a worst chain. If any dog set off another, it's the chain of two or more with the highest cost. Adding up a chain's cost is only tested.
-- A dog that's named in the yard gets one tag, which begins with its name, even if you're pointing at it too. That it's the advice's dog is only tested.
+- A dog that's named in the yard gets a tag that begins with its name, and no second one if you're pointing at it. That it's the advice's dog is only tested.
 
 Only tested: tips, spotless sheets and the total, the choice among lone shakes or equal costs, other forecasts, where words go, the controls, the page's layout and the saved bests. So is when each sound plays, and nobody has listened to them.
 
