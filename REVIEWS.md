@@ -35,3 +35,25 @@ One small bug, which takes two tabs. None was found in shakes, drops, chains, bi
   - The gate takes dogs in the yard's corner, and not at the gate.
   - All of the grass counts as a puddle.
   - A wind-up is two ticks shorter.
+
+## 2027-01-08, of 95b5a8d
+
+A second review, of what the first one didn't try. It found no new bug. The code hasn't changed, so the bug above is still open.
+
+### For the owner to decide
+
+- **"Start over" can be offered for a day that has already ended the lease.** Open day 3 of lease 7 with $20.00, touch nothing, and press P in the 0.8 seconds between the day's end and its bill. The pause offers "Start over", which leads to the menu, with the lease gone and no word of why. The day counted as README.md says, but its bill and replay are never shown.
+- **Dogs can be moved while a small window stops the clock.** On Monday at 1:29, in a window of 300×200, N and S put Biscuit in a tub, and the clock still said 1:29. A pause allows no such free moves.
+- **Saved bests that can't be read vanish without a notice,** though a lease gets one. With their text cut short, or one total out of range, the menu showed no best for any day. It took editing the storage to do this.
+- **The letter keys don't work on a Russian layout.** The keys in the places of F and P did nothing.
+
+### What was tried
+
+- **The spec's three rules, against a separate model.** 60 lease days with all nine pieces and random moves. Each of 95,347 landings was on the first thing in the drop's path, each of 3,988 shakes came after 90 ticks past the limit, and each of 2,568 credits went to the drop that passed it.
+- **The other lease days.** Days 5 to 8, 10 to 14, 17 and 40 of all 9,999 leases, for their parties, times and sheets.
+- **Frame rates.** The five weekdays were left alone in the built page, each at its own rate, from 4 to 144 frames a second. Each had the same total, and as long a worst chain, as in the rules alone.
+- **Browser settings.** Dark mode, and blocked storage, which gets a notice and plays on. Every screen in ten windows by touch, with text at 16 and 24 pixels. At 24, play scrolls sideways by 11 pixels in 320×560, and 568×320 is too small to play in or to reach the replay's controls.
+- **Other input.** A pen, both mouse buttons in one drag, turning a phone during a drag, and sorting "Dog by dog" by each column. A held Enter neither replaced a lease nor clicked through a bill.
+- **The slowest bill.** After a minute of dragging the umbrella through day 15's twenty dogs, the page froze for about three seconds before the bill.
+
+Only Chromium was tried, and nobody listened to the sound.
