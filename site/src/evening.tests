@@ -2,36 +2,17 @@
 import test_tabs { BrowserTab, css, wait }
 import ./player { scores }
 import ./rules/lease { lease_on }
-import ./tenant { ask_for_lease, books, carry_on, morning_of, open_menu }
+import ./tenant {
+  ask_for_lease, books, carry_on, foot_of_bill, morning_of, open_menu, open_up, send_home,
+}
 
 with test_tabs
-
-// A small window makes a day cheaper.
-fn open_up(tab: BrowserTab) {
-  tab.resize(320, 320)
-  tab.click("Open up")
-  wait(200ms)
-}
-
-// Sends each dog on in turn, and stops as the last of these leaves. On day 1 of lease 512, all six
-// make a total of $70.
-fn send_home(tab: BrowserTab, count: Int) {
-  loop {
-    for key in ["n", "s"] { tab.press(key) }
-    if scores(tab)[1] == "{count} of 6" { return }
-    wait(500ms)
-  }
-}
 
 fn open_lease_512() -> BrowserTab {
   tab = open_menu()
   ask_for_lease(tab, "512")
   open_up(tab)
   tab
-}
-
-fn foot_of_bill(tab: BrowserTab) -> List<Text> {
-  tab.texts(css(".receipt :is(.total, .reckoning > div, .verdict)"))
 }
 
 fn neglect(tab: BrowserTab) {

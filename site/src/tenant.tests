@@ -1,6 +1,7 @@
 // Steps that the page tests of the long lease share.
 import json
 import test_tabs { BrowserTab, css, open_tab, wait }
+import ./player { scores }
 import ./rules/lease { Lease }
 
 pub fn open_menu(width: Int = 900, height: Int = 640) -> BrowserTab {
@@ -37,3 +38,34 @@ pub fn morning_of(lease: Lease) -> BrowserTab {
 
 // The morning's heading, the till and tonight's rent.
 pub fn books(tab: BrowserTab) -> List<Text> { tab.texts(css(".books :is(h1, dd)")) }
+
+// A small window makes a day cheaper.
+pub fn open_up(tab: BrowserTab) {
+  tab.resize(320, 320)
+  tab.click("Open up")
+  wait(200ms)
+}
+
+// Sends each dog on in turn, and stops as the last of these leaves. On day 1 of lease 512, all six
+// make a total of $70.
+pub fn send_home(tab: BrowserTab, count: Int) {
+  loop {
+    for key in ["n", "s"] { tab.press(key) }
+    if scores(tab)[1] == "{count} of 6" { return }
+    wait(500ms)
+  }
+}
+
+pub fn foot_of_bill(tab: BrowserTab) -> List<Text> {
+  tab.texts(css(".receipt :is(.total, .reckoning > div, .verdict)"))
+}
+
+// The title and the words of the question that's open, if one is.
+pub fn question(tab: BrowserTab) -> List<Text> { tab.texts(css("dialog :is(h2, p)")) }
+
+pub fn question_about(number: Int, day: Int, till: Str) -> List<Text> {
+  [
+    "Give up lease {number}?",
+    "It's on day {day}, with {till} in the till. Only one lease is kept.",
+  ]
+}
