@@ -3,7 +3,7 @@ import json
 import test_tabs { BrowserTab, css, wait }
 import ./player { drag, tub }
 import ./rules/geometry { point }
-import ./rules/lease { lease_on }
+import ./rules/lease { Lease, lease_on }
 import ./tenant {
   ask_for_lease, books, carry_on, open_menu, open_up, question, question_about, send_home,
 }
@@ -79,4 +79,64 @@ test "a tab that has missed another's save still asks about that lease" {
   expect question(tab) == question_about(7, 12, "$730.00")
   answer(tab, "Keep it")
   expect tab.is_visible("Carry on lease 7: day 12, $730.00")
+}
+
+// What other tabs may leave in the browser. Each but `nothing` began as lease 7, or replaced it.
+type Kept = nothing | fresh | rearranged | poorer | a_day_on | same_number | other_number | up
+
+fn lease_of(kept: Kept) -> Lease? {
+  var lease = Lease("test", 7)
+  match kept {
+    :nothing => return none
+    :fresh => {}
+    :rearranged => lease.put(0, point(800, 520))
+    :poorer => expect lease.buy(:hedge) is none
+    :a_day_on => expect lease.count(lease.stamp(), 1500)
+    :same_number => lease = Lease("another", 7)
+    :other_number => lease = Lease("another", 512)
+    :up => expect lease.count(lease.stamp(), -9000)
+  }
+
+  lease
+}
+
+fn question_for(kept: Kept) -> List<Text> {
+  match kept {
+    :nothing | :up => []
+    :fresh | :rearranged | :same_number => question_about(7, 1, "$30.00")
+    :poorer => question_about(7, 1, "$10.00")
+    :a_day_on => question_about(7, 2, "$30.00")
+    :other_number => question_about(512, 1, "$30.00")
+  }
+}
+
+fn is_covered_by(asked: Kept, kept: Kept) -> Bool {
+  asked == kept or (asked, kept) is (:fresh, :rearranged) | (:rearranged, :fresh)
+}
+
+// Before each press, another tab leaves the next of `saves`, or the last of them again.
+fn take_lease_9_amid(tab: BrowserTab, saves: [Kept], is_heard: Bool) {
+  var asked = Kept.nothing
+  for kept in saves + [saves[saves.size - 1]] {
+    text = lease_of(kept).map(lease => json.encode(lease))
+    tab.store(:local, "wet-dogs.lease", text, is_heard: is_heard)
+    if asked == :nothing { ask_for_lease(tab, "9") } else { answer(tab, "Replace it") }
+    if question_for(kept) == [] or is_covered_by(asked, kept) { break }
+    expect question(tab) == question_for(kept) and tab.stored(:local, "wet-dogs.lease") == text
+    asked = kept
+  }
+
+  expect books(tab) == new_morning
+  tab.click("Menu")
+}
+
+test "whatever other tabs save, a running lease goes just when its own question is answered" {
+  set_time_limit(240s)
+  tab = open_menu(width: 320, height: 320)
+  tab.set_frame_rate(1)
+  is_heard = each(true, false)
+  for kept in Kept.all {
+    take_lease_9_amid(tab, [kept, :fresh], is_heard)
+    take_lease_9_amid(tab, [:fresh, kept, :poorer], is_heard)
+  }
 }
