@@ -39,7 +39,8 @@ A lease brings fresh days, in a yard that you lay out, until you can't pay the r
 - **Laying out.** Drag gear, or use N, the arrows and D. It goes to the nearest ground that's clear of the fence, sheets, puddles, the paving at the entrance and the gate, and other gear. A towel needs a square, so that its corners are clear too. Holding or pointing at a tub shows the tag and lines of a dry, muddy sheepdog that's left in it. Once you open up, only the umbrella moves, and it's back the next morning. A dog that's let go between a tub and a towel goes to the nearer.
 - **Making room.** Gear that a sheet or a puddle displaces steps aside for that day only, and then goes back to where you last put it. If the gaps are all too small for a piece, others move for it.
 - **The evening.** The day's total goes into the till, even if it's negative. The rent is $15 times the day's number. If the till doesn't cover it, nothing is paid and the lease is up. Your record is the most days that you've paid for, even in a lease that's still running or was replaced.
-- **Coming back.** The browser keeps one lease, and asks before replacing it. Leaving a day unfinished returns you to its morning. A day counts the moment that it's over, unless another tab has counted it or replaced the lease, even with one of the same number. A morning follows what other tabs do. A lease that can't be read is dropped with a notice, and the record stays.
+- **Replacing it.** The browser keeps one lease, and asks before replacing it. "Replace it" gives up only the lease that the question described, on that day and with that till. If another is kept by then, even of the same number, or the day or the till has changed, nothing is replaced and you're asked about what's kept now. Gear that was only moved brings no second question, and if no lease is running you just get the new one.
+- **Coming back.** Leaving a day unfinished returns you to its morning. A day counts the moment that it's over, unless another tab has counted it or replaced the lease, even with one of the same number. A morning follows what other tabs do. A lease that can't be read is dropped with a notice, and the record stays.
 
 ## The rules that it keeps
 
@@ -112,6 +113,14 @@ Proved:
 - Counting a day moves the lease past it. Its rent is paid just when the till covers it, and otherwise the lease is up.
 
 Only tested: that a day counts the moment that it's over, for the total on its bill, and only if its own lease is still on that day. So are the shop's prices and limits, what the page saves and shows, the record, and two tabs. A browser has no lock on its storage, so if two tabs save within a few milliseconds, one's whole change can be lost.
+
+**A running lease is only given up when you've agreed to a question that gave its true day and till.**
+
+Proved:
+- A new lease takes a running one's place just when the lease, the day and the till that were agreed to are the kept one's. Otherwise nothing changes, and the kept one's own number, day and till are what's asked about next.
+- The page only passes on an agreement after a yes to the question about it, and makes a new lease nowhere else.
+
+Only tested: the question's words and buttons, and that it's the browser's newest save that is compared, even in a tab that has missed it.
 
 **Gear never overlaps anything when you open up.**
 

@@ -6,6 +6,7 @@ import ./playback
 import ./replay_panel { ReplayControls, ReplayHeading }
 import ./receipt { Receipt }
 import ./rules/advice { advice }
+import ./rules/lease { Lease }
 import ./rules/replay { Replay }
 import ./rules/shift { Shift }
 import ./rules/skip { skip_wait }
@@ -20,6 +21,13 @@ claim never uses game.pass except [stage.animate]
 claim never uses Yard.advance except [stage.animate, Replay.seek, skip_wait]
 claim never uses Shift.advance except [game.work, Replay.seek, skip_wait]
 claim never uses skip_wait except [game.jump]
+
+// The player has only agreed to lose a lease by saying yes to a question about it.
+claim before saved.replace_lease(_, agreed) {
+  if agreed is some(stake) { menu.agrees_to_lose(stake) returned true }
+}
+
+claim never uses Lease.new except [saved.replace_lease]
 
 view Page() {
   <main class="light phase-{game.phase.name}" on.keydown={keys.press(event)}>

@@ -3,6 +3,7 @@ import widgets/dialog
 import ./game
 import ./receipt { Stars }
 import ./rules/bill { dollars, stars }
+import ./rules/lease { Stake }
 import ./rules/lease_days { LeaseNumber }
 import ./rules/week { Day }
 import ./saved
@@ -72,6 +73,16 @@ fn typed_or_drawn(typed: Str) -> LeaseNumber? {
   LeaseNumber.of(try typed.trim().parse_digits(10))
 }
 
+pub fn agrees_to_lose(stake: Stake) -> Bool {
+  await dialog.confirm(
+    "Give up lease {stake.stamp.number}?",
+    detail: "It's on day {stake.stamp.day}, with {dollars(stake.till)} in the till. Only one lease is kept.",
+    accept: "Replace it",
+    decline: "Keep it",
+    is_destructive: true,
+  )
+}
+
 view LeaseForm() {
   var typed = ""
   var is_refused = false
@@ -82,18 +93,14 @@ view LeaseForm() {
     chosen = typed_or_drawn(@typed)
     @is_refused = chosen is none
     number = chosen else return
-    if saved.lease is some(lease) {
-      is_sure = await dialog.confirm(
-        "Give up lease {lease.number}?",
-        detail: "It's on day {lease.day()}, with {dollars(lease.till)} in the till. Only one lease is kept.",
-        accept: "Replace it",
-        decline: "Keep it",
-        is_destructive: true,
-      )
-      if not is_sure { return }
+
+    // Another tab may change the lease while a question is open, which calls for another.
+    var at_stake = saved.replace_lease(number, none)
+    while at_stake is some(stake) {
+      if not await agrees_to_lose(stake) { return }
+      at_stake = saved.replace_lease(number, stake)
     }
 
-    saved.replace_lease(number)
     game.show_morning()
   }
 

@@ -59,7 +59,10 @@ test "a purchase in another tab brings the question back, but a tub that was mov
   carry_on(other)
   if each(true, false) {
     other.click(css(".shop button", showing: "Buy potted hedge"))
-    answer(tab, "Replace it")
+
+    // The second click isn't an answer to the second question.
+    tab.double_click("Replace it")
+    wait(1s)
     expect question(tab) == question_about(512, 1, "$10.00")
   } else {
     before = other.stored(:local, "wet-dogs.lease")

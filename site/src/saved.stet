@@ -2,7 +2,7 @@
 import json { Json }
 import page
 import storage
-import ./rules/lease { Evening, Lease, Stamp, close_day }
+import ./rules/lease { Evening, Lease, Stake, Stamp, close_day, take_over }
 import ./rules/lease_days { LeaseNumber }
 import ./rules/week { Day }
 
@@ -38,9 +38,12 @@ task drop_unreadable_lease {
   @last_lease.set(none)
 }
 
-pub fn replace_lease(number: LeaseNumber) {
-  @has_dropped_lease = false
-  @last_lease.set(Lease(page.uuid(), number))
+// Returns what the player has to be asked about first, or none once the new lease is taken.
+pub fn replace_lease(number: LeaseNumber, agreed: Stake?) -> Stake? {
+  fresh = Lease(page.uuid(), number)
+  at_stake = @last_lease.change((edit kept) => take_over(edit kept, agreed, fresh))
+  if at_stake is none { @has_dropped_lease = false }
+  at_stake
 }
 
 // Changes the lease, unless another tab has just taken it past the morning that this one shows.

@@ -64,8 +64,5 @@ pub fn foot_of_bill(tab: BrowserTab) -> List<Text> {
 pub fn question(tab: BrowserTab) -> List<Text> { tab.texts(css("dialog :is(h2, p)")) }
 
 pub fn question_about(number: Int, day: Int, till: Str) -> List<Text> {
-  [
-    "Give up lease {number}?",
-    "It's on day {day}, with {till} in the till. Only one lease is kept.",
-  ]
+  ["Give up lease {number}?", "It's on day {day}, with {till} in the till. Only one lease is kept."]
 }

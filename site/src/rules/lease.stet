@@ -156,3 +156,35 @@ pub fn close_day(edit kept: Lease?, stamp: Stamp, total: i32) -> Evening {
 
   :lease_gone
 }
+
+// What the player would lose by giving up a lease. Where its gear stands is no part of that.
+pub data Stake { stamp: Stamp, till: Int }
+
+// Puts a new lease in place of whichever is kept by now. If that's running, and isn't what the
+// player has agreed to give up, it stays, and the result is what to ask about.
+pub fn take_over(edit kept: Lease?, agreed: Stake?, fresh: Lease) -> Stake? {
+  claim if result is none { kept == some(fresh) } else { identical(kept, old kept) }
+
+  // A running lease goes just when the player has agreed to its true day and till.
+  claim if old kept is some(lease) and not lease.is_up {
+    (result is none)
+      == (agreed is some(stake) and lease.is_on(stake.stamp) and stake.till == lease.till)
+  } else {
+    result is none
+  }
+
+  // The next question is a true one.
+  claim if result is some(stake) {
+    kept is some(lease)
+      and (stake.stamp.id, stake.stamp.number) == (lease.id, lease.number)
+      and (stake.stamp.day, stake.till) == (lease.totals.size + 1, lease.till)
+  }
+
+  if kept is some(lease) and not lease.is_up {
+    stake = Stake { stamp: lease.stamp(), till: lease.till }
+    if agreed != stake { return stake }
+  }
+
+  kept = fresh
+  none
+}
