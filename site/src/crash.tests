@@ -1,7 +1,9 @@
 // What's left after the browser is killed.
 import json
 import test_tabs { BrowserTab, css, open_blank_tab, wait }
-import ./rules/lease { lease_on }
+import ./player { drag, tub }
+import ./rules/geometry { point }
+import ./rules/lease { Lease, lease_on }
 import ./tenant { ask_for_lease, books, carry_on, foot_of_bill, open_menu, open_up, send_home }
 
 with test_tabs
@@ -76,5 +78,77 @@ test "a day stays counted, once, if the browser is killed two seconds after its 
     carry_on(tab)
     expect books(tab) == ["Lease 512, day 2", "$85.00", "$30.00"]
     tab.reload()
+  }
+}
+
+// Each way in which something comes to be saved. `earlier_version` is a tab that keeps no more than
+// local storage, and saves while no other is open.
+type Save =
+  | buy
+  | move_tub
+  | end_lease
+  | take_lease
+  | replace_lease
+  | weekday
+  | earlier_version
+  | drop
+
+fn save(tab: BrowserTab, kind: Save) {
+  match kind {
+    :buy | :move_tub => {
+      carry_on(tab)
+      if kind == :buy {
+        tab.click(css(".shop button", showing: "Buy potted hedge"))
+      } else {
+        drag(tab, tub, point(800, 520))
+      }
+
+      tab.click("Menu")
+    }
+    :end_lease | :weekday => {
+      if kind == :weekday {
+        tab.click(css(".days button", showing: "Monday"))
+      } else {
+        carry_on(tab)
+        open_up(tab)
+      }
+
+      while foot_of_bill(tab) == [] { wait(5s) }
+      tab.click("Menu")
+    }
+    :take_lease => {
+      ask_for_lease(tab, "8")
+      tab.click("Menu")
+    }
+    :replace_lease => {
+      ask_for_lease(tab, "9")
+      for button in ["Replace it", "Menu"] { tab.click(button) }
+    }
+    :earlier_version => {
+      tab.store(:local, "wet-dogs.lease", json.encode(Lease("other", 10)), is_heard: false)
+      tab.reload()
+    }
+    :drop => tab.store(:local, "wet-dogs.lease", "damaged")
+  }
+}
+
+fn all_that_is_kept(tab: BrowserTab) -> (List<Text>, Text) {
+  (offers(tab), tab.stored(:local, "wet-dogs.lease") else "null")
+}
+
+test "every kind of save outlasts a kill, however far behind the disk was, and none is undone" {
+  set_time_limit(360s)
+  var first_disk = Disk()
+  first_disk["wet-dogs.lease"] = json.encode(lease_on(3, 2000))
+  var tab = start_from(first_disk)
+  for kind in Save.all {
+    (last_disk, before) = (written(tab), all_that_is_kept(tab))
+    save(tab, kind)
+    after = all_that_is_kept(tab)
+    expect after != before
+    for disk in [written(tab), last_disk, first_disk, Disk()] {
+      tab = kill(tab, disk)
+      expect all_that_is_kept(tab) == after
+    }
   }
 }
