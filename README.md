@@ -4,7 +4,7 @@ A dog wash and a laundry have unwisely rented the same yard. Wash five days' wor
 
     stet run        # serves the page, and needs Node 22.15 or later
     stet prove
-    stet test       # needs Chromium
+    stet test       # needs Chromium, and with --scripts Python too
 
 ## How to play
 
@@ -41,6 +41,16 @@ A lease brings fresh days, in a yard that you lay out, until you can't pay the r
 - **The evening.** The day's total goes into the till, even if it's negative. The rent is $15 times the day's number. If the till doesn't cover it, nothing is paid and the lease is up. Your record is the most days that you've paid for, even in a lease that's still running or was replaced.
 - **Replacing it.** The browser keeps one lease, and asks before replacing it. "Replace it" gives up only the lease that the question described, on that day and with that till. If another is kept by then, even of the same number, or the day or the till has changed, nothing is replaced and you're asked about what's kept now. Gear that was only moved brings no second question, and if no lease is running you just get the new one.
 - **Coming back.** Leaving a day unfinished returns you to its morning. A day counts the moment that it's over, unless another tab has counted it or replaced the lease, even with one of the same number. A morning follows what other tabs do. A lease that can't be read is dropped with a notice, and the record stays.
+
+## If the browser is killed
+
+The lease, the record and the weekdays' bests come back as they were two seconds before, or newer. A browser writes its local storage to disk up to a minute late, so after each save the game also writes a backup, as a file in the browser (IndexedDB). On the next start, the later of the two leases is kept, and the higher of each best and of the record. The lease appears once the backup has been read, and "Take a new lease" waits for that too. What earlier versions saved carries over.
+
+These limits remain:
+- A backup takes a moment. If the tab closes or freezes in that moment, the save is in local storage alone until the game next runs.
+- So is a save by a tab that's still running an earlier version, unless this version is open too.
+- If the browser refuses the game its files, or the device is full, the game plays on with no backup, and a kill can lose a minute. A lease that you then change or take is the newer, and the backup's doesn't come back.
+- The choice of sound has no backup, and clearing the site's data erases everything.
 
 ## The rules that it keeps
 
@@ -122,6 +132,10 @@ Proved:
 
 Only tested: the question's words and buttons, and that it's the browser's newest save that is compared, even in a tab that has missed it.
 
+**A killed browser loses no save that's two seconds old, and an older save never comes back over a newer one.**
+
+Only tested. Page tests put local storage back to earlier states after each kind of save. test/killed.py kills a real Chromium, and starts it with files that are slow or refused. Nobody has cut the power.
+
 **Gear never overlaps anything when you open up.**
 
 Proved: in every morning's layout, no point of any piece is beyond the fence, or on a sheet, a puddle, the paving, the gate or another piece. A day that's made from a layout has its gear just there, and you can't then move a tub, a towel or a hedge. The search for free ground for a dog or the umbrella never picks a hedge.
@@ -146,6 +160,6 @@ Only tested: tips, spotless sheets and the total, the choice among lone shakes o
 
 ## The code
 
-In site/src, rules/ has the game, with no vars or views. Begin with coat.stet, spray.stet and ledger.stet, which each keep one rule. rules/specs/ says what the rules mean for a whole yard, for the claims in yard.stet and shift.stet, and explains why a day ends. skip.stet skips a wait. For the long lease, lease.stet has the money, lease_days.stet draws the days, and layout.stet keeps the gear clear. picture/ draws the game, and the other files are the page's state and views.
+In site/src, rules/ has the game, with no vars or views. Begin with coat.stet, spray.stet and ledger.stet, which each keep one rule. rules/specs/ says what the rules mean for a whole yard, for the claims in yard.stet and shift.stet, and explains why a day ends. skip.stet skips a wait. For the long lease, lease.stet has the money, lease_days.stet draws the days, and layout.stet keeps the gear clear. picture/ draws the game, saved.stet and backup.stet keep what's saved, and the other files are the page's state and views.
 
-The page uses Stet's look, icons, dialog, shortcuts and data_table. It leaves out toasts and tooltips, which would cover the yard or need an element for each dog, and has one line of advice below the canvas. The shop answers in a line of its own for the same reason. A morning's parties are a plain list, with nothing to sort, so they don't use data_table.
+The page uses Stet's look, icons, dialog, shortcuts and data_table. It leaves out toasts and tooltips, which would cover the yard or need an element for each dog, and has one line of advice below the canvas. The shop answers in a line of its own for the same reason. A morning's parties are a plain list, with nothing to sort, so they don't use data_table. The backup doesn't use storage's `:unsent` area, which never says when it has finished putting things back, so a new lease could replace one that hadn't yet appeared.

@@ -152,3 +152,27 @@ test "every kind of save outlasts a kill, however far behind the disk was, and n
     }
   }
 }
+
+test "a tab that has missed a save doesn't put its own older lease in the backup" {
+  tab = start_from(earlier_saves())
+  tab.store(:local, "wet-dogs.lease", json.encode(lease_on(12, 73_000)), is_heard: false)
+  tab.store(:local, "wet-dogs.longest-lease", "11")
+  expect offers(kill(tab, earlier_saves()))
+    == ["Carry on lease 7: day 12, $730.00", "Best $70.00", "Your record is 11 days."]
+}
+
+test "a save outlasts a kill after the clock has been put back" {
+  var disk = earlier_saves()
+  disk["wet-dogs.lease-time"] = "4000000000000"
+  tab = start_from(disk)
+  save(tab, :buy)
+  expect offers(kill(tab, disk)) == menu_with("512: day 2, $65.00")
+}
+
+test "a damaged backup takes nothing away, and is made again" {
+  tab = start_from(earlier_saves())
+  tab.store_file("wet-dogs.backup", `{"lease_time": 4000000000000, "lease": {`)
+  tab.reload()
+  expect offers(tab) == menu_with("512: day 2, $85.00")
+  expect offers(kill(tab, Disk())) == menu_with("512: day 2, $85.00")
+}

@@ -95,10 +95,10 @@ view LeaseForm() {
     number = chosen else return
 
     // Another tab may change the lease while a question is open, which calls for another.
-    var at_stake = saved.replace_lease(number, none)
+    var at_stake = await saved.replace_lease(number, none)
     while at_stake is some(stake) {
       if not await agrees_to_lose(stake) { return }
-      at_stake = saved.replace_lease(number, stake)
+      at_stake = await saved.replace_lease(number, stake)
     }
 
     game.show_morning()
