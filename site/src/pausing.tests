@@ -1,0 +1,64 @@
+// Pausing as a day ends.
+import test_tabs { BrowserTab, css, wait }
+import ./player { carry, scores, start_monday, towel }
+import ./rules/lease { lease_on }
+import ./rules/plan { gate }
+import ./tenant { foot_of_bill, morning_of, open_up }
+
+with test_tabs
+
+const pause_title = "Sit. Stay."
+
+// Touches nothing, and stops in the frame in which the lease's day counts.
+fn neglect_until_over(tab: BrowserTab) {
+  open_up(tab)
+  morning = tab.stored(:local, "wet-dogs.lease")
+  while scores(tab)[0] > "0:05" { wait(5s) }
+  while tab.stored(:local, "wet-dogs.lease") == morning { wait(100ms) }
+  expect foot_of_bill(tab) == []
+}
+
+test "P brings the bill and the replay of a day that has just ended the lease" {
+  set_time_limit(180s)
+  tab = morning_of(lease_on(3, 2000))
+  neglect_until_over(tab)
+  tab.press("p")
+  expect not tab.is_visible(pause_title) and tab.is_visible("The worst chain, slowly")
+  expect foot_of_bill(tab) == [
+    "Total −$83.20",
+    "Rent, not paid $45.00",
+    "Till −$63.20",
+    "The lease is up. You paid for 2 days.",
+  ]
+}
+
+test "a player who leaves as a paid day ends comes back to its bill" {
+  set_time_limit(360s)
+  tab = morning_of(lease_on(12, 73_000))
+  neglect_until_over(tab)
+  tab.hide()
+  tab.show()
+  expect not tab.is_visible(pause_title) and tab.is_visible("On to day 13")
+  expect foot_of_bill(tab) == ["Total −$304.00", "Rent, paid −$180.00", "Till $246.00"]
+}
+
+// Washes Monday's dogs by key, and stops with the last one held over the gate.
+fn hold_last_dog_at_gate(tab: BrowserTab) {
+  while scores(tab)[1] != "5 of 6" or not tab.has_text(css(".advice"), "Off to the gate") {
+    for key in ["n", "s"] { tab.press(key) }
+    wait(500ms)
+  }
+
+  carry(tab, towel, gate)
+  wait(1s)
+  expect scores(tab)[1] == "5 of 6" and tab.has_text(css(".advice"), "to the gate.")
+}
+
+test "a pause that puts the last dog down at the gate brings the bill" {
+  set_time_limit(180s)
+  tab = start_monday(width: 320, height: 320)
+  hold_last_dog_at_gate(tab)
+  tab.press("p")
+  expect not tab.is_visible(pause_title) and tab.is_visible("Monday's bill")
+  expect tab.is_visible("Dogs sent home ×6")
+}
