@@ -56,6 +56,9 @@ tested claim if @shift.yard.is_over() {
   }
 }
 
+// No pause is ever offered for a day that's over.
+tested claim if @phase == :paused { not @shift.yard.is_over() }
+
 pub fn time_in(yard: Yard) -> F64 { F64(yard.tick) + @metronome.spare_ticks }
 
 pub fn start(day: Day) { begin(:weekday(day), day.plan()) }

@@ -62,3 +62,44 @@ test "a pause that puts the last dog down at the gate brings the bill" {
   expect not tab.is_visible(pause_title) and tab.is_visible("Monday's bill")
   expect tab.is_visible("Dogs sent home ×6")
 }
+
+type Way = key | button | held_enter | leaving
+
+fn pause_by(tab: BrowserTab, way: Way) {
+  match way {
+    :key => tab.press("p")
+    :button => tab.double_click("Pause")
+    :held_enter => {
+      tab.focus("Pause")
+      tab.key_down("enter")
+      for _ in 0..3 { tab.key_repeat("enter") }
+      tab.key_up("enter")
+    }
+    :leaving => {
+      tab.hide()
+      tab.show()
+    }
+  }
+}
+
+// A neglected Monday's last chain goes on for five seconds after closing time.
+test "each way of pausing stops a last chain, and brings the bill once the day has counted" {
+  set_time_limit(360s)
+  way = each(Way.all)
+  tab = start_monday(width: 320, height: 320)
+  wait(89s)
+  expect scores(tab)[0] == "0:00"
+  var pauses = 0
+  while tab.stored(:local, "wet-dogs.records") is none {
+    pause_by(tab, way)
+    expect tab.is_visible(pause_title)
+    pauses += 1
+    tab.press("escape")
+    wait(600ms)
+  }
+
+  expect pauses >= 7 and foot_of_bill(tab) == []
+  pause_by(tab, way)
+  expect not tab.is_visible(pause_title) and tab.is_visible("The worst chain, slowly")
+  expect foot_of_bill(tab)[0] == "Total −$68.40"
+}
