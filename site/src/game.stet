@@ -115,10 +115,12 @@ pub fn make(move: Move) {
   keep_total()
 }
 
-// The end of a drag may never be heard, so a pause puts down whatever is held.
+// The end of a drag may never be heard, so a pause puts down whatever is held. That can end the
+// day.
 pub fn pause() {
   make(:release)
-  if @phase == :playing { @phase = :paused }
+  if @phase != :playing { return }
+  if @shift.yard.is_over() { close() } else { @phase = :paused }
 }
 
 pub fn resume() {

@@ -78,20 +78,33 @@ pub fn Replay.new(ended: Yard, take moves: List<TimedMove>, chain: Chain) -> Rep
   links = chain.shakes.map(number => Link(ended, number))
   first_tick = max(links[0].start() - margin_ticks, 0)
   last_tick = links[links.size - 1].shake.burst.tick + flight_ticks + margin_ticks
-  var again = Shift(ended.plan), bookmarks = List<Shift>()
-  for tick in first_tick..=last_tick by bookmark_ticks {
-    play_until(edit again, moves, tick)
-    bookmarks.push(again)
+  var replay = Replay {
+    links,
+    first_tick,
+    last_tick,
+    shift: Shift(ended.plan),
+    moves,
+    bookmarks: [],
   }
 
-  Replay { links, first_tick, last_tick, shift: bookmarks[0], moves, bookmarks }
+  for tick in first_tick..=last_tick by bookmark_ticks {
+    replay.seek(tick)
+    replay.bookmarks.push(replay.shift)
+  }
+
+  replay.seek(first_tick)
+  replay
 }
 
 pub fn Replay.seek(edit self, tick: Int) {
   require @first_tick <= tick <= @last_tick
 
-  bookmark = @bookmarks[(tick - @first_tick) / bookmark_ticks]
-  if not (bookmark.yard.tick <= @shift.yard.tick <= tick) { @shift = bookmark }
+  // A replay that's still being made has no bookmark this far on.
+  if @bookmarks.get((tick - @first_tick) / bookmark_ticks) is some(bookmark)
+      and not (bookmark.yard.tick <= @shift.yard.tick <= tick) {
+    @shift = bookmark
+  }
+
   play_until(edit @shift, @moves, tick)
 }
 
