@@ -91,3 +91,7 @@ class Tab:
     def type(self, text):
         self.run("document.querySelector('input').focus()")
         self.call("Input.insertText", text=text)
+
+    def press(self, key, code, **details):
+        """`key` is what's typed, and `code` is the key's place on a US keyboard."""
+        self.call("Input.dispatchKeyEvent", type="keyDown", key=key, code=code, **details)
