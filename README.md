@@ -20,7 +20,7 @@ A dog wash and a laundry have unwisely rented the same yard. Wash five days' wor
 - A dog pays $6 to $16 at the gate, and $2 more within 25 seconds. A spotless sheet earns $2. Each drop on a sheet costs 20¢, or 40¢ from a muddy dog.
 - A day ends when every dog is home, or at closing time once the last chain has played out. You get the bill, and a replay of the worst chain at a third of the speed. The worst is the costliest, and then the longest. Any chain of two or more is replayed ahead of any lone shake, since chains are what the game is about.
 
-By keyboard, N chooses a dog or the umbrella, S sends a dog on, the arrows carry either, D puts it down, F skips ahead, and P pauses and lists the keys. The umbrella hops over what's in its way. Leaving the window pauses too. A pause puts down whatever you hold. Once the day is over, even by that, any way of pausing brings the bill at once instead. A last chain that's still playing out can be paused. During play the clock stops whenever the yard's longer side is under 200 CSS pixels, and the advice says so. The day goes on by itself once there's room, with no time lost. On an upright phone the yard runs from top to bottom. The browser keeps each day's best total, from the moment that the day is over.
+By keyboard, N chooses a dog or the umbrella, S sends a dog on, the arrows carry either, D puts it down, F skips ahead, and P pauses and lists the keys. A key that types a letter of another alphabet, such as Russian, acts as the key in its place on a US keyboard. One that types a Latin letter goes by that letter, wherever it is. The umbrella hops over what's in its way. Leaving the window pauses too. A pause puts down whatever you hold. Once the day is over, even by that, any way of pausing brings the bill at once instead. A last chain that's still playing out can be paused. During play the clock stops whenever the yard's longer side is under 200 CSS pixels, and the advice says so. The day goes on by itself once there's room, with no time lost. On an upright phone the yard runs from top to bottom. The browser keeps each day's best total, from the moment that the day is over.
 
 ## Skipping ahead
 

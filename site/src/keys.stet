@@ -1,4 +1,5 @@
 // The keys, by which a whole day can be played.
+import unicode
 import widgets/shortcuts { Command }
 import ./game
 import ./hand
@@ -21,7 +22,7 @@ var listener = shortcuts.Listener()
 
 pub fn press(event: KeyEvent) {
   if game.phase is not :playing | :morning { return }
-  order = @listener.press(event, commands) else return
+  order = @listener.press(in_latin(event), commands) else return
   match order {
     :next => hand.choose_next()
     :send => hand.send_on()
@@ -30,4 +31,20 @@ pub fn press(event: KeyEvent) {
     :skip_ahead => if not event.repeat { game.skip_ahead() }
     :pause => game.pause()
   }
+}
+
+// A key that types a letter of another alphabet acts as the key in its place on a US keyboard.
+fn in_latin(event: KeyEvent) -> KeyEvent {
+  if event.code.strip_prefix("Key") is some(letter)
+      and event.key.chars.any(is_of_another_alphabet) {
+    return KeyEvent { ..event, key: letter.lower_ascii() }
+  }
+
+  event
+}
+
+// In Hindi and Thai, some keys type a vowel that Unicode calls a mark.
+fn is_of_another_alphabet(typed: Char) -> Bool {
+  (unicode.is_letter(typed) or unicode.mark_category(typed) is not none)
+    and unicode.script(typed) is not :latin | :common | :inherited
 }
