@@ -1,20 +1,13 @@
 import test_tabs { BoundingBox, BrowserTab, becomes_true, css, open_tab, wait }
 import ./player {
-  carry, color, drag, is_dark, on_canvas, point_to, puddle, scores, start_monday, towel, tub, wash,
+  carry, color, drag, is_biscuit_at, is_dark, on_canvas, point_to, puddle, scores, start_monday,
+  towel, tub, wash,
 }
 import ./picture/brush { alarm_red, gold, ink, water_blue, white }
 import ./rules/geometry { Point, point }
 import ./rules/plan { gate }
 
 with test_tabs
-
-// Biscuit the corgi, Monday's first dog, has a white muzzle.
-fn is_biscuit_at(tab: BrowserTab, at: Point) -> Bool {
-  wait(200ms)
-  box = tab.bounding_box(css("canvas"))
-  (dx, dy) = if box.height > box.width { (5, 7) } else { (7, 5) }
-  color(tab, point(at.x - dx, at.y - dy)) == white
-}
 
 test "the yard is drawn, with a white sheet where the plan has one" {
   tab = start_monday()

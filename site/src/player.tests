@@ -1,5 +1,6 @@
 // Steps that the page tests share. Their points are the yard's, whichever way up it's drawn.
 import test_tabs { BrowserTab, css, open_tab, wait }
+import ./picture/brush { white }
 import ./rules/geometry { Point, point }
 import ./rules/plan { gate }
 
@@ -60,6 +61,14 @@ pub fn is_dark(tab: BrowserTab, at: Point) -> Bool {
   (x, y) = on_canvas(tab, at)
   pixel = tab.color_at(css("canvas"), x, y)
   pixel.r < 110 and pixel.g < 110 and pixel.b < 110
+}
+
+// Biscuit the corgi, Monday's first dog, has a white muzzle.
+pub fn is_biscuit_at(tab: BrowserTab, at: Point) -> Bool {
+  wait(200ms)
+  box = tab.bounding_box(css("canvas"))
+  (dx, dy) = if box.height > box.width { (5, 7) } else { (7, 5) }
+  color(tab, point(at.x - dx, at.y - dy)) == white
 }
 
 // The clock, the dogs that are home, the takings and the laundry's charges.
