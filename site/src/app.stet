@@ -22,6 +22,9 @@ claim never uses Yard.advance except [stage.animate, Replay.seek, skip_wait]
 claim never uses Shift.advance except [game.work, Replay.seek, skip_wait]
 claim never uses skip_wait except [game.jump]
 
+// Every move in the yard is checked for room, unless it's being replayed.
+claim never uses Shift.apply except [game.play, Replay.seek]
+
 // The player has only agreed to lose a lease by saying yes to a question about it.
 claim before saved.replace_lease(_, agreed) {
   if agreed is some(stake) { menu.agrees_to_lose(stake) returned true }

@@ -1,7 +1,9 @@
 // The hand, while the window is too small to play in.
 import test_tabs { BrowserTab, css, wait }
-import ./player { carry, drag, is_biscuit_at, point_to, puddle, scores, start_monday, tub }
+import ./picture/brush { gold }
+import ./player { carry, color, drag, is_biscuit_at, point_to, puddle, scores, start_monday, tub }
 import ./rules/geometry { point }
+import ./tenant { open_menu, take_lease_7 }
 
 with test_tabs
 
@@ -40,4 +42,56 @@ test "a dog is put down as the window shrinks, and the rest of that drag moves n
   point_to(tab, puddle)
   tab.pointer_up()
   expect is_biscuit_at(tab, grass)
+}
+
+type Hold = nothing | by_key | by_mouse
+
+test "however a dog or the umbrella is held as the window shrinks, it stays where it was" {
+  set_time_limit(240s)
+  (is_umbrella, hold) = (each(false, true), each(Hold.all))
+  tab = open_menu()
+  tab.click(css(".days button", showing: if is_umbrella { "Tuesday" } else { "Monday" }))
+  wait(1.4s)
+  var at = if is_umbrella { point(450, 470) } else { puddle }
+  for _ in 0..if is_umbrella { 2 } else { 1 } { tab.press("n") }
+  match hold {
+    :nothing => {}
+    :by_key => {
+      tab.press("right")
+      at.x += 40
+    }
+    :by_mouse => {
+      carry(tab, at, grass)
+      at = grass
+    }
+  }
+
+  shrink(tab)
+  for key in ["up", "s"] { tab.press(key) }
+  point_to(tab, at)
+  if hold != :by_mouse { tab.pointer_down() }
+  point_to(tab, point(100, 560))
+  grow(tab)
+  point_to(tab, point(100, 100))
+  wait(100ms)
+  expect tab.count(css("canvas.grabbing")) == 0
+  expect if is_umbrella { color(tab, at) == gold } else { is_biscuit_at(tab, at) }
+}
+
+test "Pause works in a window that's too small to play in, and so does laying out a morning" {
+  tab = take_lease_7()
+  tab.resize(240, 120)
+  wait(200ms)
+  expect tab.bounding_box(css("canvas")).width < 200.0
+  before = tab.stored(:local, "wet-dogs.lease")
+  for key in ["n", "right"] { tab.press(key) }
+  wait(200ms)
+  expect tab.count(css("canvas.grabbing")) == 1
+  tab.press("d")
+  expect tab.stored(:local, "wet-dogs.lease") != before
+
+  tab.click("Open up")
+  shrink(tab)
+  tab.press("p")
+  expect tab.is_visible("Sit. Stay.")
 }

@@ -59,6 +59,9 @@ tested claim if @shift.yard.is_over() {
 // No pause is ever offered for a day that's over.
 tested claim if @phase == :paused { not @shift.yard.is_over() }
 
+// Nothing is held while a small window stops the clock.
+tested claim if @phase == :playing and not @has_room { @shift.held is none }
+
 pub fn time_in(yard: Yard) -> F64 { F64(yard.tick) + @metronome.spare_ticks }
 
 pub fn start(day: Day) { begin(:weekday(day), day.plan()) }
@@ -109,7 +112,13 @@ task leave_ended_lease {
 
 pub fn make(move: Move) {
   if @phase == :morning { morning.make(move) }
-  if @phase != :playing { return }
+  if @phase == :playing { play(move) }
+}
+
+fn play(move: Move) {
+  // In a yard that's too small to play in, the hand can only let go.
+  proved require @has_room or move is :release
+
   @moves.push(TimedMove { tick: @shift.yard.tick, move })
   @shift.apply(move)
   keep_total()
