@@ -20,7 +20,9 @@ A dog wash and a laundry have unwisely rented the same yard. Wash five days' wor
 - A dog pays $6 to $16 at the gate, and $2 more within 25 seconds. A spotless sheet earns $2. Each drop on a sheet costs 20¢, or 40¢ from a muddy dog.
 - A day ends when every dog is home, or at closing time once the last chain has played out. You get the bill, and a replay of the worst chain at a third of the speed. The worst is the costliest, and then the longest. Any chain of two or more is replayed ahead of any lone shake, since chains are what the game is about.
 
-By keyboard, N chooses a dog or the umbrella, S sends a dog on, the arrows carry either, D puts it down, F skips ahead, and P pauses and lists the keys. A key that types a letter of another alphabet, such as Russian, acts as the key in its place on a US keyboard. One that types a Latin letter goes by that letter, wherever it is. The umbrella hops over what's in its way. Leaving the window pauses too. A pause puts down whatever you hold. Once the day is over, even by that, any way of pausing brings the bill at once instead. A last chain that's still playing out can be paused. During play the clock stops whenever the yard's longer side is under 200 CSS pixels, and the advice says so. The day goes on by itself once there's room, with no time lost. On an upright phone the yard runs from top to bottom. The browser keeps each day's best total, from the moment that the day is over.
+By keyboard, N chooses a dog or the umbrella, S sends a dog on, the arrows carry either, D puts it down, F skips ahead, and P pauses and lists the keys. A key that types a letter of another alphabet, such as Russian, acts as the key in its place on a US keyboard. One that types a Latin letter goes by that letter, wherever it is. The umbrella hops over what's in its way. Leaving the window pauses too. A pause puts down whatever you hold. Once the day is over, even by that, any way of pausing brings the bill at once instead. A last chain that's still playing out can be paused. On an upright phone the yard runs from top to bottom. The browser keeps each day's best total, from the moment that the day is over.
+
+During play the clock stops whenever the yard's longer side is under 200 CSS pixels, and the advice says so. Whatever you hold is put down, as in a pause, the rest of that drag moves nothing, and no dog or umbrella can be picked up. You can still pause, or lay out a morning. The day goes on by itself once there's room, with no time lost. If it's over, its bill waits for room or for a pause.
 
 ## Skipping ahead
 
@@ -103,6 +105,12 @@ Only tested: that it ends soon, which for a heap of twenty dogs means within a m
 **No pause is ever offered for a day that's over.**
 
 Only tested, after every event of every page test. Each way of pausing is tried during a last chain and just after it.
+
+**You can't move anything while a small window stops the clock.**
+
+Proved: during play, nothing is picked up or carried unless the yard was at least 200 pixels long when it was last measured.
+
+Only tested: that it's measured before each such move, and that what you hold is put down where it was.
 
 **A day that you skip through is the day that you'd have waited through.**
 

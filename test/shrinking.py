@@ -30,7 +30,3 @@ with tempfile.TemporaryDirectory(ignore_cleanup_errors=True) as profile:
         tab.expect("This window is too small to play in.")
         tab.call("Emulation.clearDeviceMetricsOverride")
         tab.expect("Biscuit is muddy. Drag Biscuit to a tub.")
-
-        # A dog that had been left in a tub would be clean by now.
-        tab.press("f", "KeyF")
-        assert "Biscuit is clean" not in tab.screen()

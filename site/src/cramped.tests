@@ -53,7 +53,9 @@ test "however a dog or the umbrella is held as the window shrinks, it stays wher
   tab.click(css(".days button", showing: if is_umbrella { "Tuesday" } else { "Monday" }))
   wait(1.4s)
   var at = if is_umbrella { point(450, 470) } else { puddle }
-  for _ in 0..if is_umbrella { 2 } else { 1 } { tab.press("n") }
+
+  // The umbrella comes after Tuesday's first two dogs.
+  for _ in 0..if is_umbrella { 3 } else { 1 } { tab.press("n") }
   match hold {
     :nothing => {}
     :by_key => {

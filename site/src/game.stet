@@ -112,7 +112,7 @@ task leave_ended_lease {
 
 pub fn make(move: Move) {
   if @phase == :morning { morning.make(move) }
-  if @phase == :playing { play(move) }
+  if @phase == :playing and (@has_room or move is :release) { play(move) }
 }
 
 fn play(move: Move) {
@@ -144,7 +144,12 @@ task pause_when_left {
 }
 
 // Takes the yard's size on the screen, in CSS pixels.
-pub fn measure(width: F64, height: F64) {
+pub fn fit(width: F64, height: F64) {
+  measure(width, height)
+  if @phase == :playing and not @has_room and @shift.held is not none { hand.put_down() }
+}
+
+fn measure(width: F64, height: F64) {
   claim @has_room == (width >= 200.0 or height >= 200.0)
 
   @has_room = width >= smallest_yard or height >= smallest_yard

@@ -5,7 +5,7 @@ import ./morning
 import ./picture/scene { yard_point }
 import ./rules/geometry { Point, point }
 import ./rules/nudge { nudge_goal, nudged }
-import ./rules/shift { Item, destinations }
+import ./rules/shift { Item, Move, destinations }
 
 // The offset keeps a thing from jumping to the pointer as it's picked up.
 data Grip { pointer: Int, offset: Point }
@@ -57,8 +57,9 @@ pub fn press(event: PointerEvent) {
   item = item_at(at) else return
   put_down()
   center = position_of(item)
+  reach(:grab(item))
+  if @held is none { return }
   @grip = Grip { pointer: event.id, offset: point(center.x - at.x, center.y - at.y) }
-  game.make(:grab(item))
 }
 
 pub fn slide(event: PointerEvent) {
@@ -66,7 +67,7 @@ pub fn slide(event: PointerEvent) {
   @chosen = none
   @hovering_at = if event.touch { none } else { at }
   if @grip is some(grip) and grip.pointer == event.id {
-    game.make(:carry(point(at.x + grip.offset.x, at.y + grip.offset.y)))
+    reach(:carry(point(at.x + grip.offset.x, at.y + grip.offset.y)))
   }
 }
 
@@ -115,6 +116,12 @@ pub fn send_on() {
 
 fn carry(item: Item, to: Point) {
   @chosen = item
-  game.make(:grab(item))
-  game.make(:carry(to))
+  reach(:grab(item))
+  reach(:carry(to))
+}
+
+// The window may have shrunk since the last frame.
+fn reach(move: Move) {
+  if page.rect("canvas") is some(box) { game.fit(box.width, box.height) }
+  game.make(move)
 }

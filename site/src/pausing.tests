@@ -63,6 +63,17 @@ test "a pause that puts the last dog down at the gate brings the bill" {
   expect tab.is_visible("Dogs sent home ×6")
 }
 
+test "a window that shrinks puts the last dog down at the gate, and P then brings the bill" {
+  set_time_limit(180s)
+  tab = start_monday(width: 320, height: 320)
+  hold_last_dog_at_gate(tab)
+  tab.resize(300, 200)
+  wait(200ms)
+  expect scores(tab)[1] == "6 of 6" and tab.stored(:local, "wet-dogs.records") is not none
+  tab.press("p")
+  expect tab.is_visible("Dogs sent home ×6")
+}
+
 type Way = key | button | held_enter | leaving
 
 fn pause_by(tab: BrowserTab, way: Way) {

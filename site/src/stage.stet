@@ -29,7 +29,7 @@ fn animate(canvas: HTMLCanvasElement) {
     frame = Frame(now - last_frame)
     last_frame = now
     box = canvas.get_bounding_client_rect()
-    game.measure(box.width, box.height)
+    game.fit(box.width, box.height)
 
     // Time only passes in a frame that's drawn, so that no dog winds up unseen.
     brush = brush_for(canvas) else continue
