@@ -46,12 +46,13 @@ A lease brings fresh days, in a yard that you lay out, until you can't pay the r
 
 ## If the browser is killed
 
-The lease, the record and the weekdays' bests come back as they were two seconds before, or newer. A browser writes its local storage to disk up to a minute late, so after each save the game also writes a backup, as a file in the browser (IndexedDB). On the next start, the later of the two leases is kept, and the higher of each best and of the record. The lease appears once the backup has been read, and "Take a new lease" waits for that too. What earlier versions saved carries over.
+The lease, the record and the weekdays' bests come back as they were two seconds before, or newer. A browser writes its local storage to disk up to a minute late, so after each save the game also writes a backup, as a file in the browser (IndexedDB). On the next start, the later of the two leases is kept, and the higher of each best and of the record. The lease appears once the backup has been read, and "Take a new lease" waits for that too. Bests that can't be read get no notice, and only those in the backup come back. What earlier versions saved carries over.
 
 These limits remain:
 - A backup takes a moment. If the tab closes or freezes in that moment, the save is in local storage alone until the game next runs.
 - So is a save by a tab that's still running an earlier version, unless this version is open too.
 - If the browser refuses the game its files, or the device is full, the game plays on with no backup, and a kill can lose a minute. A lease that you then change or take is the newer, and the backup's doesn't come back.
+- The wait for the backup has no time limit, since giving up could lose a lease. If another tab is frozen just as it opens the file, the lease may not appear until that tab wakes or closes. Weekdays can be played meanwhile.
 - The choice of sound has no backup, and clearing the site's data erases everything.
 
 ## The rules that it keeps
@@ -142,11 +143,11 @@ Proved:
 - A new lease takes a running one's place just when the lease, the day and the till that were agreed to are the kept one's. Otherwise nothing changes, and the kept one's own number, day and till are what's asked about next.
 - The page only passes on an agreement after a yes to the question about it, and makes a new lease nowhere else.
 
-Only tested: the question's words and buttons, and that it's the browser's newest save that is compared, even in a tab that has missed it.
+Only tested: the question's words and buttons, and that the page applies that rule to your answer and the browser's newest save, even in a tab that has missed it.
 
 **A killed browser loses no save that's two seconds old, and an older save never comes back over a newer one.**
 
-Only tested. Page tests put local storage back to earlier states after each kind of save. test/killed.py kills a real Chromium, and starts it with files that are slow or refused. Nobody has cut the power.
+Only tested. Page tests put local storage back to earlier states after each kind of save. test/killed.py kills a real Chromium, and starts it with files that are slow or refused. The limits are given above. Nobody has cut the power.
 
 **Gear never overlaps anything when you open up.**
 
@@ -173,5 +174,7 @@ Only tested: tips, spotless sheets and the total, the choice among lone shakes o
 ## The code
 
 In site/src, rules/ has the game, with no vars or views. Begin with coat.stet, spray.stet and ledger.stet, which each keep one rule. rules/specs/ says what the rules mean for a whole yard, for the claims in yard.stet and shift.stet, and explains why a day ends. skip.stet skips a wait. For the long lease, lease.stet has the money, lease_days.stet draws the days, and layout.stet keeps the gear clear. picture/ draws the game, saved.stet and backup.stet keep what's saved, and the other files are the page's state and views.
+
+test/ has scripts that drive a real Chromium, for what a page test can't do: a kill, other keyboard layouts, and a key between two frames.
 
 The page uses Stet's look, icons, dialog, shortcuts and data_table. It leaves out toasts and tooltips, which would cover the yard or need an element for each dog, and has one line of advice below the canvas. The shop answers in a line of its own for the same reason. A morning's parties are a plain list, with nothing to sort, so they don't use data_table. The backup doesn't use storage's `:unsent` area, which never says when it has finished putting things back, so a new lease could replace one that hadn't yet appeared.

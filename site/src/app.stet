@@ -30,6 +30,7 @@ claim before saved.replace_lease(_, agreed) {
   if agreed is some(stake) { menu.agrees_to_lose(stake) returned true }
 }
 
+// A new lease is only made where that agreement is checked.
 claim never uses Lease.new except [saved.replace_lease]
 
 view Page() {
