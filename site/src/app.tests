@@ -1,34 +1,34 @@
 import test_tabs { BoundingBox, BrowserTab, becomes_true, css, open_tab, wait }
-import ./player {
-  carry, color, drag, is_biscuit_at, is_dark, on_canvas, point_to, puddle, scores, start_monday,
-  towel, tub, wash,
-}
 import ./picture/brush { alarm_red, gold, ink, water_blue, white }
-import ./rules/geometry { Point, point }
+import ./rules/geometry { point }
 import ./rules/plan { gate }
+import ./steps/player {
+  carry, choose_weekday, clock, color, drag, grow, is_biscuit_at, is_dark, on_canvas, open_weekday,
+  point_to, puddle, scores, set_window, towel, tub, wash,
+}
 
 with test_tabs
 
 test "the yard is drawn, with a white sheet where the plan has one" {
-  tab = start_monday()
+  tab = open_weekday("Monday")
   expect color(tab, point(435, 110)) == white
   expect scores(tab) == ["1:29", "0 of 6", "$0.00", "$0.00"]
 }
 
 test "a dog that's dragged from tub to towel to gate pays its fee and a tip" {
-  tab = start_monday()
+  tab = open_weekday("Monday")
   wash(tab, puddle, 5s, 4s)
   expect scores(tab) == ["1:20", "1 of 6", "$11.00", "$0.00"]
 }
 
 test "the gate turns away a muddy dog" {
-  tab = start_monday()
+  tab = open_weekday("Monday")
   drag(tab, puddle, gate)
   expect scores(tab)[1] == "0 of 6"
 }
 
 test "a dog that's left in the tub shows a red ring for over a second before it wets a sheet" {
-  tab = start_monday()
+  tab = open_weekday("Monday")
   drag(tab, puddle, tub)
   ring = point(tub.x + 3, tub.y - 41)
   wait(6s)
@@ -48,7 +48,7 @@ test "the ring closes round a dog that's winding up, wherever it is" {
     (point(800, 520), true, 900),
     (point(800, 520), false, 390),
   )
-  tab = start_monday(width: width)
+  tab = open_weekday("Monday", width: width)
   wait(8s)
   expect becomes_true(3s, () => tab.has_text(css(".advice"), "about to shake"))
   carry(tab, puddle, at)
@@ -66,7 +66,7 @@ test "the ring closes round a dog that's winding up, wherever it is" {
 }
 
 test "a wind-up lasts for 15 frames, even if the page stalls for a second before each" {
-  tab = start_monday()
+  tab = open_weekday("Monday")
   drag(tab, puddle, tub)
   ring = point(tub.x, tub.y - 41)
   wait(6s)
@@ -81,7 +81,7 @@ test "a wind-up lasts for 15 frames, even if the page stalls for a second before
 }
 
 test "no time passes while the window has no room for the yard" {
-  tab = start_monday()
+  tab = open_weekday("Monday")
   tab.resize(240, 100)
   expect tab.bounding_box(css("canvas")).width == 0.0
   wait(20s)
@@ -93,16 +93,16 @@ test "no time passes while the window has no room for the yard" {
 const too_small = "This window is too small to play in."
 
 test "the day waits in a window that's too small to play in, and goes on once there's room" {
-  tab = start_monday()
+  tab = open_weekday("Monday")
   for (width, height) in [(300, 200), (320, 240)] {
     tab.resize(width, height)
     wait(20s)
-    expect scores(tab)[0] == "1:29" and tab.texts(css(".advice")) == [too_small]
+    expect clock(tab) == "1:29" and tab.texts(css(".advice")) == [too_small]
   }
 
   tab.resize(320, 320)
   wait(1s)
-  expect scores(tab)[0] == "1:28"
+  expect clock(tab) == "1:28"
   expect tab.texts(css(".advice")) == ["Biscuit is muddy. Drag Biscuit to a tub."]
 }
 
@@ -115,15 +115,15 @@ test "in any window, the clock runs just when the yard is 200 pixels long, or th
     for height in [100, 200, 280, 320, 400] { windows.push((width, height)) }
   }
 
-  tab = start_monday()
+  tab = open_weekday("Monday")
   var seconds_left = 89
   for (width, height) in windows {
-    tab.resize(width, height, pixel_ratio: if height > width { 2.0 } else { 1.0 })
+    set_window(tab, width, height)
     wait(1s)
     yard = tab.bounding_box(css("canvas"))
     has_room = max(yard.width, yard.height) >= 200.0
     if has_room { seconds_left -= 1 }
-    expect scores(tab)[0] == "1:{(seconds_left - 60).zero_pad(2)}"
+    expect clock(tab) == "1:{(seconds_left - 60).zero_pad(2)}"
     expect tab.is_visible(too_small) == not has_room
     if not has_room {
       expect is_in_window(tab.bounding_box(css(".too-small")), width, height)
@@ -132,7 +132,7 @@ test "in any window, the clock runs just when the yard is 200 pixels long, or th
 }
 
 test "a day that's started in too small a window loses none of its first second" {
-  tab = start_monday()
+  tab = open_weekday("Monday")
   for button in ["Pause", "Menu"] { tab.click(button) }
   tab.resize(300, 200)
   wait(200ms)
@@ -140,9 +140,9 @@ test "a day that's started in too small a window loses none of its first second"
   wait(5s)
   tab.resize(900, 640)
   wait(900ms)
-  expect scores(tab)[0] == "1:30"
+  expect clock(tab) == "1:30"
   wait(100ms)
-  expect scores(tab)[0] == "1:29"
+  expect clock(tab) == "1:29"
 }
 
 fn is_in_window(box: BoundingBox, width: Int, height: Int) -> Bool {
@@ -151,7 +151,7 @@ fn is_in_window(box: BoundingBox, width: Int, height: Int) -> Bool {
 }
 
 test "a drag survives a window that has no room for the yard" {
-  tab = start_monday()
+  tab = open_weekday("Monday")
   carry(tab, puddle, point(300, 500))
   tab.resize(240, 100)
   tab.point_at(css("canvas"), 5.0, 5.0)
@@ -161,14 +161,14 @@ test "a drag survives a window that has no room for the yard" {
 }
 
 test "leaving the tab in the middle of a drag puts the dog down and stops the clock" {
-  tab = start_monday()
+  tab = open_weekday("Monday")
   carry(tab, puddle, point(200, 520))
   tab.hide()
   tab.show()
   wait(5s)
   tab.pointer_up()
   tab.click("Carry on")
-  expect scores(tab)[0] == "1:29"
+  expect clock(tab) == "1:29"
   point_to(tab, point(760, 500))
   expect is_biscuit_at(tab, point(200, 520)) and not is_biscuit_at(tab, point(760, 500))
   drag(tab, point(200, 520), point(760, 500))
@@ -176,7 +176,7 @@ test "leaving the tab in the middle of a drag puts the dog down and stops the cl
 }
 
 test "starting over clears the day" {
-  tab = start_monday()
+  tab = open_weekday("Monday")
   wash(tab, puddle, 5s, 4s)
   tab.click("Pause")
   tab.click("Start over")
@@ -184,7 +184,7 @@ test "starting over clears the day" {
 }
 
 test "on a phone, a wash survives a second finger and an interrupted touch" {
-  tab = start_monday(width: 390, height: 800)
+  tab = open_weekday("Monday", width: 390, height: 800)
   for (from, to) in [(puddle, tub), (tub, towel), (towel, gate)] {
     (start, end) = (on_canvas(tab, from), on_canvas(tab, to))
     tab.finger_down(css("canvas"), start.0, start.1)
@@ -199,7 +199,7 @@ test "on a phone, a wash survives a second finger and an interrupted touch" {
 }
 
 test "the advice leads a new player through a whole wash" {
-  tab = start_monday()
+  tab = open_weekday("Monday")
   for (before, from, during, to) in [
     ("Biscuit is muddy. Drag Biscuit to a tub.", puddle, "Put Biscuit in a tub.", tub),
     (
@@ -219,7 +219,7 @@ test "the advice leads a new player through a whole wash" {
 }
 
 test "the forecast marks the sheets once for each drop that's then charged for" {
-  tab = start_monday()
+  tab = open_weekday("Monday")
   drag(tab, puddle, tub)
   wait(200ms)
   var marks = 0, was_red = false
@@ -236,7 +236,7 @@ test "the forecast marks the sheets once for each drop that's then charged for" 
 }
 
 test "a shake's drops are seen to fly outward, and to stain the sheet where they land" {
-  tab = start_monday()
+  tab = open_weekday("Monday")
   drag(tab, puddle, tub)
   point_to(tab, point(100, 560))
   wait(6s)
@@ -260,7 +260,7 @@ test "the menu shows saved bests, suggests the first day without a star, and ope
   expect tab.texts(css(".days small:last-child"))
     == ["Best $60.00", "Best −$1.20", "11 dogs", "15 dogs", "17 dogs"]
   expect tab.count(css(".earned")) == 2 and tab.is_visible("Open up on Tuesday")
-  tab.click(css(".days button", showing: "Friday"))
+  choose_weekday(tab, "Friday")
   expect scores(tab) == ["2:15", "0 of 17", "$0.00", "$0.00"]
 
   // A day that's abandoned sets no record.
@@ -270,7 +270,7 @@ test "the menu shows saved bests, suggests the first day without a star, and ope
 }
 
 test "a dog can be washed by the keys alone, and pressing one twice does no harm" {
-  tab = start_monday()
+  tab = open_weekday("Monday")
   tab.press("n")
   for pause in [5s, 4s, 0s] {
     for _ in 0..2 { tab.press("s") }
@@ -286,7 +286,7 @@ test "a dog can be washed by the keys alone, and pressing one twice does no harm
 
 test "the pause dialog lists the keys in a narrow window" {
   (width, height) = each((700, 800), (390, 800), (320, 320))
-  tab = start_monday(width: width, height: height)
+  tab = open_weekday("Monday", width: width, height: height)
   tab.press("p")
   expect tab.texts(css("dialog dd")) == ["N", "S", "←", "→", "↑", "↓", "D", "F", "P"]
   tab.click("Carry on")
@@ -310,7 +310,7 @@ fn count_in_reach(tab: BrowserTab, parts: Str, width: Int, height: Int) -> Int {
 
 test "in any window, every key and button of the pause dialog can be scrolled into view" {
   set_time_limit(120s)
-  tab = start_monday()
+  tab = open_weekday("Monday")
   for width in [300, 390, 700, 1400] {
     for height in [200, 320, 800] {
       tab.resize(width, height)
@@ -327,7 +327,7 @@ test "in any window, every key and button of the pause dialog can be scrolled in
 
 test "a held arrow carries a dog down the screen, whichever way up the yard is" {
   (width, end) = each((900, point(215, 440)), (390, point(335, 320)))
-  tab = start_monday(width: width)
+  tab = open_weekday("Monday", width: width)
   tab.press("n")
   tab.key_down("down")
   for _ in 0..2 { tab.key_repeat("down") }
@@ -337,7 +337,7 @@ test "a held arrow carries a dog down the screen, whichever way up the yard is" 
 }
 
 test "a dog that was chosen by key is forgotten when the day starts over" {
-  tab = start_monday()
+  tab = open_weekday("Monday")
   wait(12s)
   for key in ["n", "n", "p"] { tab.press(key) }
   tab.click("Start over")
@@ -355,8 +355,7 @@ type Habit = idle | choose | carry_by_key | drag_by_mouse
 
 test "the controls start afresh each day, whatever they were doing the day before" {
   set_time_limit(120s)
-  tab = start_day("Tuesday")
-  wait(1.4s)
+  tab = open_weekday("Tuesday")
   match each(Habit.all) {
     :idle => {}
     :choose => for _ in 0..each(1..=3) { tab.press("n") }
@@ -375,7 +374,7 @@ test "the controls start afresh each day, whatever they were doing the day befor
 }
 
 test "the sound stays off after a reload" {
-  tab = start_monday()
+  tab = open_weekday("Monday")
   tab.click("Mute")
   tab.reload()
   tab.click("Open up on Monday")
@@ -384,7 +383,7 @@ test "the sound stays off after a reload" {
 }
 
 test "a gauge fills in blue, turns gold near the limit and red past it" {
-  tab = start_monday()
+  tab = open_weekday("Monday")
   (left, right) = (point(puddle.x - 25, puddle.y + 33), point(puddle.x + 26, puddle.y + 33))
   expect color(tab, left) == "#8fd3fa" and color(tab, right) == white
   wait(2.5s)
@@ -395,7 +394,7 @@ test "a gauge fills in blue, turns gold near the limit and red past it" {
 
 // A test can't read the figures, so what they say is a claim of draw_gauge.
 test "a gauge's figures stand out from its bar, before the limit and past it" {
-  tab = start_monday(width: 390, height: 800)
+  tab = open_weekday("Monday", width: 390, height: 800)
   across = List.filled_by(37, n => point(puddle.x + 34, puddle.y - 18 + n))
   expect across.any(at => color(tab, at) == ink)
   wait(10s)
@@ -404,7 +403,7 @@ test "a gauge's figures stand out from its bar, before the limit and past it" {
 }
 
 test "a dog that's held over another doesn't hide its gauge" {
-  tab = start_monday()
+  tab = open_weekday("Monday")
   wait(19s)
   carry(tab, point(294, 334), point(puddle.x, puddle.y - 6))
   expect becomes_true(3s, () => tab.has_text(css(".advice"), "Biscuit is about to shake"))
@@ -415,7 +414,7 @@ test "a dog that's held over another doesn't hide its gauge" {
 }
 
 test "the dog that's drawn on top is the held one, though it came in first" {
-  tab = start_monday()
+  tab = open_weekday("Monday")
   wait(14s)
   moose = point(294, 334)
   expect not is_biscuit_at(tab, moose)
@@ -424,7 +423,7 @@ test "the dog that's drawn on top is the held one, though it came in first" {
 }
 
 test "a ring that has just begun doesn't hide one that's further round" {
-  tab = start_monday()
+  tab = open_weekday("Monday")
   wait(20.4s)
   side = point(puddle.x + 40, puddle.y)
   expect color(tab, side) == alarm_red
@@ -442,15 +441,6 @@ fn count_along(tab: BrowserTab, left: Int, right: Int, y: Int, wanted: Str) -> I
     .count(at => color(tab, at) == wanted)
 }
 
-// Monday after some time with nothing touched. A small window makes the wait cheaper.
-fn idle_monday(time: Duration) -> BrowserTab {
-  tab = start_monday(width: 320, height: 320)
-  wait(time - 1.5s)
-  tab.resize(900, 640)
-  wait(100ms)
-  tab
-}
-
 // Which of these rows of the yard cross the outline of some words, near a column.
 fn inked_rows(tab: BrowserTab, x: Int, rows: [Int]) -> List<Int> {
   rows.filter(
@@ -460,7 +450,7 @@ fn inked_rows(tab: BrowserTab, x: Int, rows: [Int]) -> List<Int> {
 
 test "the dog that the advice names shows its name, and just once when it's pointed at" {
   set_time_limit(120s)
-  tab = start_monday()
+  tab = open_weekday("Monday")
   expect tab.texts(css(".advice")) == ["Biscuit is muddy. Drag Biscuit to a tub."]
   rows = [218, 240, 262]
   expect inked_rows(tab, puddle.x, rows) == [262]
@@ -478,7 +468,7 @@ test "the dog that the advice names shows its name, and just once when it's poin
 }
 
 test "a price tag's minus sign is one light bar, with only dark above and below it" {
-  tab = start_monday()
+  tab = open_weekday("Monday")
   drag(tab, puddle, tub)
   wait(200ms)
   light_rows = List.filled_by(18, n => 203 + n).filter(y => not is_dark(tab, point(460, y)))
@@ -487,8 +477,11 @@ test "a price tag's minus sign is one light bar, with only dark above and below 
 
 test "of four dogs that wind up at once, the advice's has its name beside it" {
   set_time_limit(120s)
-  tab = idle_monday(53.1s)
-  expect scores(tab)[0] == "0:37" and tab.has_text(css(".advice"), "Moose is about to shake!")
+
+  // A small window makes the wait cheaper.
+  tab = open_weekday("Monday", time: 53s, width: 320, height: 320)
+  grow(tab)
+  expect clock(tab) == "0:37" and tab.has_text(css(".advice"), "Moose is about to shake!")
   expect inked_rows(tab, 317, [265]) == [265]
 
   // This is the end of Gus's gauge, which is where the name would otherwise begin.
@@ -497,31 +490,26 @@ test "of four dogs that wind up at once, the advice's has its name beside it" {
 
 test "the count of a chain steps aside for a ring, and for a gauge" {
   set_time_limit(120s)
-  tab = idle_monday(85.8s)
+  tab = open_weekday("Monday", time: 85.7s, width: 320, height: 320)
+  grow(tab)
 
   // Waffles's ring is where "Chain ×6" would begin, and his gauge is where "Chain ×8" would be.
   expect color(tab, point(190, 259)) == alarm_red and color(tab, point(118, 321)) == alarm_red
   expect count_along(tab, 200, 300, 237, gold) >= 4 and count_along(tab, 70, 170, 372, gold) >= 4
 }
 
-fn start_day(title: Str) -> BrowserTab {
-  tab = start_monday()
+test "the umbrella can be dragged, even after a day without one was abandoned" {
+  tab = open_weekday("Monday")
   for button in ["Pause", "Menu"] { tab.click(button) }
-  tab.click(css(".days button", showing: title))
-  tab
-}
-
-test "the umbrella can be dragged" {
-  tab = start_day("Tuesday")
+  choose_weekday(tab, "Tuesday")
   drag(tab, point(450, 470), point(820, 520))
   wait(200ms)
   expect color(tab, point(820, 520)) == gold and color(tab, point(450, 470)) != gold
 }
 
 test "the umbrella gets a name tag when it's chosen by key" {
-  tab = start_day("Tuesday")
+  tab = open_weekday("Tuesday", time: 200ms)
   above = List.filled_by(12, n => point(420 + n * 5, 399))
-  wait(200ms)
   for is_chosen in [false, true] {
     tab.press("n")
     wait(100ms)
@@ -530,8 +518,7 @@ test "the umbrella gets a name tag when it's chosen by key" {
 }
 
 test "the keys can carry the umbrella past Thursday's tubs" {
-  tab = start_day("Thursday")
-  wait(200ms)
+  tab = open_weekday("Thursday", time: 200ms)
   for _ in 0..2 { tab.press("n") }
   for _ in 0..15 { tab.press("right") }
   wait(200ms)
@@ -542,5 +529,5 @@ test "the keys can carry the umbrella past Thursday's tubs" {
 
 test "random clicks and keys don't break the page" {
   set_time_limit(120s)
-  start_monday().run_random_steps(40)
+  open_weekday("Monday").run_random_steps(40)
 }

@@ -1,11 +1,12 @@
 // Whole days, and what's shown at their end.
 import test_tabs { BrowserTab, css, open_blank_tab, open_tab, wait }
 import ./picture/brush { alarm_red, gold }
-import ./player {
-  carry, color, cramped_windows, drag, puddle, scores, start_monday, towel, tub, wash,
-}
 import ./rules/geometry { point }
 import ./rules/plan { gate }
+import ./steps/player {
+  carry, clock, color, cramped_windows, drag, neglect, open_weekday, puddle, scores, towel, tub,
+  wash,
+}
 
 with test_tabs
 
@@ -17,7 +18,7 @@ fn play_monday() -> BrowserTab {
 
 // Pickle is forgotten in the tub, and splashes Moose in the next one.
 fn send_every_dog_home() -> BrowserTab {
-  tab = start_monday()
+  tab = open_weekday("Monday")
   wash(tab, puddle, 5s, 4s)
   wait(4s)
   lower_tub = point(450, 376)
@@ -106,16 +107,11 @@ test "the worst chain is listed with its credits, and replayed at a third of the
   expect tab.texts(css(".current strong")) == ["1. Pickle"]
 }
 
-// The dogs crowd the puddle all day, and its worst chain has 18 shakes.
-fn neglect_monday() -> BrowserTab {
-  tab = start_monday()
-  wait(97s)
-  tab
-}
-
+// On a neglected Monday the dogs crowd the puddle all day, and the worst chain has 18 shakes.
 test "an arrow from below leaves its dog's gauge in full view" {
   set_time_limit(120s)
-  tab = neglect_monday()
+  tab = open_weekday("Monday")
+  neglect(tab)
   tab.type("Replay position", "320")
   wait(200ms)
 
@@ -129,7 +125,8 @@ test "an arrow from below leaves its dog's gauge in full view" {
 
 test "choosing a shake in the list marks it, even if another began in the same tick" {
   set_time_limit(120s)
-  tab = neglect_monday()
+  tab = open_weekday("Monday")
+  neglect(tab)
   for title in tab.texts(css("#links strong")) {
     tab.click(css("#links strong", text: title))
     expect tab.texts(css(".current strong")).has(title)
@@ -141,9 +138,9 @@ test "choosing a shake in the list marks it, even if another began in the same t
 
 test "every screen has room for the yard, in any shape of window" {
   set_time_limit(480s)
-  tab = start_monday()
+  tab = open_weekday("Monday")
   expect cramped_windows(tab) == []
-  wait(97s)
+  expect neglect(tab) <= 97s
   expect tab.is_visible("Monday's bill") and cramped_windows(tab) == []
 
   // This is half of a phone's screen.
@@ -175,7 +172,7 @@ test "a day's total is kept if the player leaves as the last dog does" {
 
 test "a day without a shake has three stars, and nothing to replay" {
   set_time_limit(120s)
-  tab = start_monday()
+  tab = open_weekday("Monday")
   wash(tab, puddle, 5s, 4s)
   wait(4s)
   drag(tab, puddle, point(100, 560))
@@ -191,10 +188,10 @@ test "a day without a shake has three stars, and nothing to replay" {
 
 test "the clock ends a neglected day in the middle of a drag, and unwashed dogs pay nothing" {
   set_time_limit(180s)
-  tab = start_monday()
+  tab = open_weekday("Monday")
   carry(tab, puddle, point(850, 560))
   wait(88s)
-  expect scores(tab)[0] == "0:01"
+  expect clock(tab) == "0:01"
   wait(10s)
   tab.pointer_up()
   lines = tab.texts(css(".receipt dl > div"))

@@ -1,9 +1,11 @@
 // The hand, while the window is too small to play in.
 import test_tabs { BrowserTab, css, wait }
 import ./picture/brush { gold }
-import ./player { carry, color, drag, is_biscuit_at, point_to, puddle, scores, start_monday, tub }
 import ./rules/geometry { point }
-import ./tenant { open_menu, take_lease_7 }
+import ./steps/player {
+  carry, clock, color, drag, grow, is_biscuit_at, open_weekday, point_to, puddle, tub,
+}
+import ./steps/tenant { take_lease_7 }
 
 with test_tabs
 
@@ -15,17 +17,12 @@ fn shrink(tab: BrowserTab) {
   expect tab.is_visible("This window is too small to play in.")
 }
 
-fn grow(tab: BrowserTab) {
-  tab.resize(900, 640)
-  wait(100ms)
-}
-
 test "no key or drag moves a dog while the window is too small, and they do once there's room" {
-  tab = start_monday()
+  tab = open_weekday("Monday")
   shrink(tab)
   for key in ["n", "s", "right", "down", "d"] { tab.press(key) }
   drag(tab, puddle, grass)
-  expect scores(tab)[0] == "1:29"
+  expect clock(tab) == "1:29"
   grow(tab)
   expect is_biscuit_at(tab, puddle)
   for key in ["n", "s"] { tab.press(key) }
@@ -33,7 +30,7 @@ test "no key or drag moves a dog while the window is too small, and they do once
 }
 
 test "a dog is put down as the window shrinks, and the rest of that drag moves nothing" {
-  tab = start_monday()
+  tab = open_weekday("Monday")
   carry(tab, puddle, grass)
   shrink(tab)
   point_to(tab, tub)
@@ -49,9 +46,7 @@ type Hold = nothing | by_key | by_mouse
 test "however a dog or the umbrella is held as the window shrinks, it stays where it was" {
   set_time_limit(240s)
   (is_umbrella, hold) = (each(false, true), each(Hold.all))
-  tab = open_menu()
-  tab.click(css(".days button", showing: if is_umbrella { "Tuesday" } else { "Monday" }))
-  wait(1.4s)
+  tab = open_weekday(if is_umbrella { "Tuesday" } else { "Monday" })
   var at = if is_umbrella { point(450, 470) } else { puddle }
 
   // The umbrella comes after Tuesday's first two dogs.

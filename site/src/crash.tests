@@ -1,10 +1,10 @@
 // What's left after the browser is killed.
 import json
 import test_tabs { BrowserTab, css, open_blank_tab, wait }
-import ./player { drag, tub }
 import ./rules/geometry { point }
 import ./rules/lease { Lease, lease_on }
-import ./tenant { ask_for_lease, books, carry_on, foot_of_bill, open_menu, open_up, send_home }
+import ./steps/player { choose_weekday, drag, foot_of_bill, neglect, open_menu, tub }
+import ./steps/tenant { ask_for_lease, books, carry_on, open_up, send_home }
 
 with test_tabs
 
@@ -107,13 +107,13 @@ fn save(tab: BrowserTab, kind: Save) {
     }
     :end_lease | :weekday => {
       if kind == :weekday {
-        tab.click(css(".days button", showing: "Monday"))
+        choose_weekday(tab, "Monday")
       } else {
         carry_on(tab)
         open_up(tab)
       }
 
-      while foot_of_bill(tab) == [] { wait(5s) }
+      neglect(tab)
       tab.click("Menu")
     }
     :take_lease => {

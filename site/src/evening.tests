@@ -1,10 +1,8 @@
 // Whole days of a lease, and how they count.
 import test_tabs { BrowserTab, css, wait }
-import ./player { scores }
 import ./rules/lease { lease_on }
-import ./tenant {
-  ask_for_lease, books, carry_on, foot_of_bill, morning_of, open_menu, open_up, send_home,
-}
+import ./steps/player { foot_of_bill, neglect, open_menu, scores }
+import ./steps/tenant { ask_for_lease, books, carry_on, morning_of, open_up, send_home }
 
 with test_tabs
 
@@ -13,10 +11,6 @@ fn open_lease_512() -> BrowserTab {
   ask_for_lease(tab, "512")
   open_up(tab)
   tab
-}
-
-fn neglect(tab: BrowserTab) {
-  while foot_of_bill(tab) == [] { wait(5s) }
 }
 
 const first_morning: List<Text> = ["Lease 512, day 1", "$30.00", "$15.00"]

@@ -2,10 +2,10 @@
 import json
 import test_tabs { css, open_blank_tab, wait }
 import ./picture/brush { white }
-import ./player { color }
 import ./rules/geometry { point }
 import ./rules/lease { lease_on }
-import ./tenant { ask_for_lease, books, carry_on, morning_of, open_menu, take_lease_7 }
+import ./steps/player { color, open_menu }
+import ./steps/tenant { ask_for_lease, books, morning_of, take_lease_7 }
 
 with test_tabs
 

@@ -1,12 +1,14 @@
 import json
 import test_tabs { BrowserTab, css, wait }
-import ./picture/props { hedge_green }
 import ./picture/brush { alarm_red, gold }
-import ./player { carry, color, cramped_windows, drag, is_dark, on_canvas, point_to, towel, tub }
-import ./rules/geometry { Point, point }
+import ./picture/props { hedge_green }
 import ./rules/gear { Gear }
+import ./rules/geometry { Point, point }
 import ./rules/lease { Lease, lease_on }
-import ./tenant { ask_for_lease, books, carry_on, morning_of, open_menu, take_lease_7 }
+import ./steps/player {
+  carry, color, cramped_windows, drag, is_dark, on_canvas, open_menu, point_to, towel, tub,
+}
+import ./steps/tenant { ask_for_lease, books, carry_on, morning_of, take_lease_7 }
 
 with test_tabs
 

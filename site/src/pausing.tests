@@ -1,27 +1,19 @@
 // Pausing as a day ends.
 import test_tabs { BrowserTab, css, wait }
-import ./player { carry, scores, start_monday, towel }
 import ./rules/lease { lease_on }
 import ./rules/plan { gate }
-import ./tenant { foot_of_bill, morning_of, open_up }
+import ./steps/player { carry, clock, foot_of_bill, neglect, open_weekday, scores, towel }
+import ./steps/tenant { morning_of, open_up }
 
 with test_tabs
 
 const pause_title = "Sit. Stay."
 
-// Touches nothing, and stops in the frame in which the lease's day counts.
-fn neglect_until_over(tab: BrowserTab) {
-  open_up(tab)
-  morning = tab.stored(:local, "wet-dogs.lease")
-  while scores(tab)[0] > "0:05" { wait(5s) }
-  while tab.stored(:local, "wet-dogs.lease") == morning { wait(100ms) }
-  expect foot_of_bill(tab) == []
-}
-
 test "P brings the bill and the replay of a day that has just ended the lease" {
   set_time_limit(180s)
   tab = morning_of(lease_on(3, 2000))
-  neglect_until_over(tab)
+  open_up(tab)
+  neglect(tab, until: :lease_counted)
   tab.press("p")
   expect not tab.is_visible(pause_title) and tab.is_visible("The worst chain, slowly")
   expect foot_of_bill(tab) == [
@@ -35,7 +27,8 @@ test "P brings the bill and the replay of a day that has just ended the lease" {
 test "a player who leaves as a paid day ends comes back to its bill" {
   set_time_limit(360s)
   tab = morning_of(lease_on(12, 73_000))
-  neglect_until_over(tab)
+  open_up(tab)
+  neglect(tab, until: :lease_counted)
   tab.hide()
   tab.show()
   expect not tab.is_visible(pause_title) and tab.is_visible("On to day 13")
@@ -56,7 +49,7 @@ fn hold_last_dog_at_gate(tab: BrowserTab) {
 
 test "a pause that puts the last dog down at the gate brings the bill" {
   set_time_limit(180s)
-  tab = start_monday(width: 320, height: 320)
+  tab = open_weekday("Monday", width: 320, height: 320)
   hold_last_dog_at_gate(tab)
   tab.press("p")
   expect not tab.is_visible(pause_title) and tab.is_visible("Monday's bill")
@@ -65,7 +58,7 @@ test "a pause that puts the last dog down at the gate brings the bill" {
 
 test "a window that shrinks puts the last dog down at the gate, and P then brings the bill" {
   set_time_limit(180s)
-  tab = start_monday(width: 320, height: 320)
+  tab = open_weekday("Monday", width: 320, height: 320)
   hold_last_dog_at_gate(tab)
   tab.resize(300, 200)
   wait(200ms)
@@ -97,9 +90,9 @@ fn pause_by(tab: BrowserTab, way: Way) {
 test "each way of pausing stops a last chain, and brings the bill once the day has counted" {
   set_time_limit(360s)
   way = each(Way.all)
-  tab = start_monday(width: 320, height: 320)
+  tab = open_weekday("Monday", width: 320, height: 320)
   wait(89s)
-  expect scores(tab)[0] == "0:00"
+  expect clock(tab) == "0:00"
   var pauses = 0
   while tab.stored(:local, "wet-dogs.records") is none {
     pause_by(tab, way)

@@ -1,11 +1,11 @@
 // Taking a new lease while other tabs change the one that's kept.
 import json
 import test_tabs { BrowserTab, css, wait }
-import ./player { drag, tub }
 import ./rules/geometry { point }
 import ./rules/lease { Lease, lease_on }
-import ./tenant {
-  ask_for_lease, books, carry_on, open_menu, open_up, question, question_about, send_home,
+import ./steps/player { drag, open_menu, tub }
+import ./steps/tenant {
+  ask_for_lease, books, carry_on, open_up, question, question_about, send_home,
 }
 
 with test_tabs

@@ -1,28 +1,21 @@
 // The button and the key that skip ahead. rules/skip.tests has the exact ticks and gauges.
 import test_tabs { BrowserTab, css, wait }
 import ./picture/brush { alarm_red }
-import ./player { carry, color, drag, puddle, scores, start_monday, towel, tub }
 import ./rules/geometry { point }
 import ./rules/plan { door, gate }
-import ./tenant { books, carry_on, open_menu, take_lease_7 }
+import ./steps/player {
+  carry, clock, color, drag, foot_of_bill, neglect, open_weekday, puddle, scores, towel, tub,
+}
+import ./steps/tenant { books, carry_on, take_lease_7 }
 
 with test_tabs
 
 const button = "Skip ahead"
 
-fn clock(tab: BrowserTab) -> Text { scores(tab)[0] }
-
 fn advice(tab: BrowserTab) -> Text { tab.texts(css(".advice"))[0] }
 
 // Half a second in, the corgi is still on his way to the puddle.
 const trotting_corgi = point(154, 320)
-
-fn begin_monday() -> BrowserTab {
-  tab = open_menu()
-  tab.click("Open up on Monday")
-  wait(500ms)
-  tab
-}
 
 fn does_nothing(tab: BrowserTab) -> Bool {
   before = clock(tab)
@@ -31,7 +24,7 @@ fn does_nothing(tab: BrowserTab) -> Bool {
 }
 
 test "F skips a soak and a towel, and the button skips to each of the next two dogs" {
-  tab = begin_monday()
+  tab = open_weekday("Monday", time: 500ms)
   drag(tab, trotting_corgi, tub)
   tab.press("f")
   expect clock(tab) == "1:25" and advice(tab).starts_with("Biscuit is clean. Out of the tub")
@@ -53,7 +46,7 @@ test "F skips a soak and a towel, and the button skips to each of the next two d
 }
 
 test "three skips bring three dogs, and the first one's tip runs out" {
-  tab = begin_monday()
+  tab = open_weekday("Monday", time: 500ms)
   drag(tab, trotting_corgi, point(100, 560))
   for nth, time in ["1:18", "1:18", "1:00"] {
     tab.press("f")
@@ -70,7 +63,7 @@ test "three skips bring three dogs, and the first one's tip runs out" {
 }
 
 test "a soak's skip ends as the next dog comes in" {
-  tab = begin_monday()
+  tab = open_weekday("Monday", time: 500ms)
   drag(tab, trotting_corgi, point(100, 560))
   wait(9.5s)
   drag(tab, point(100, 560), tub)
@@ -112,7 +105,7 @@ test "a lease's day can't be thrown away, and one that's skipped to its end coun
 }
 
 test "nothing is skipped with a dog in hand, in a pause, or in too small a window" {
-  tab = begin_monday()
+  tab = open_weekday("Monday", time: 500ms)
   expect tab.is_enabled(button)
   carry(tab, trotting_corgi, point(100, 560))
   expect does_nothing(tab)
@@ -132,7 +125,7 @@ test "nothing is skipped with a dog in hand, in a pause, or in too small a windo
 }
 
 test "holding F down is one press, and so is holding Enter on the button" {
-  tab = begin_monday()
+  tab = open_weekday("Monday", time: 500ms)
   drag(tab, trotting_corgi, point(100, 560))
   key = each("f", "enter")
   if key == "enter" { tab.focus(button) }
@@ -143,7 +136,7 @@ test "holding F down is one press, and so is holding Enter on the button" {
 }
 
 test "the dog that's chosen by key stays chosen" {
-  tab = begin_monday()
+  tab = open_weekday("Monday", time: 500ms)
   tab.press("n")
   tab.press("s")
   tab.click(button)
@@ -152,7 +145,7 @@ test "the dog that's chosen by key stays chosen" {
 }
 
 test "however often F is pressed, a red ring shows for over a second before a sheet is wet" {
-  tab = begin_monday()
+  tab = open_weekday("Monday", time: 500ms)
   drag(tab, trotting_corgi, tub)
   for _ in 0..2 { tab.press("f") }
   for _ in 0..14 {
@@ -168,12 +161,16 @@ test "however often F is pressed, a red ring shows for over a second before a sh
 
 // The bill and the replay's list, once the corgi has been left in a tub and the rest in the puddle.
 fn end_of_monday(is_skipping: Bool) -> List<Text> {
-  tab = start_monday()
+  tab = open_weekday("Monday")
   drag(tab, puddle, tub)
   tab.resize(320, 320)
-  while tab.count(css(".receipt")) == 0 {
-    if is_skipping { tab.press("f") }
-    wait(2s)
+  if is_skipping {
+    while foot_of_bill(tab) == [] {
+      tab.press("f")
+      wait(2s)
+    }
+  } else {
+    neglect(tab)
   }
 
   lines = tab.texts(css(".receipt dl > div, #links li"))
@@ -189,9 +186,7 @@ test "a day that's skipped through has the same bill and replay as one that's wa
 
 test "on a phone, the button is in view beside Pause, and a tap on it skips" {
   (width, height) = each((390, 800), (320, 560), (568, 320))
-  tab = open_menu(width: width, height: height)
-  tab.click(css(".days button", showing: "Wednesday"))
-  wait(600ms)
+  tab = open_weekday("Wednesday", time: 600ms, width: width, height: height)
   (box, pause) = (tab.bounding_box(button), tab.bounding_box("Pause"))
   expect 0.0 <= box.x and box.x + box.width <= pause.x and pause.x + pause.width <= F64(width)
   expect 0.0 <= box.y == pause.y and box.y + box.height <= F64(height)

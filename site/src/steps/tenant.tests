@@ -1,16 +1,8 @@
 // Steps that the page tests of the long lease share.
 import json
-import test_tabs { BrowserTab, css, open_tab, wait }
-import ./player { scores }
-import ./rules/lease { Lease }
-
-pub fn open_menu(width: Int = 900, height: Int = 640) -> BrowserTab {
-  tab = open_tab("/")
-  tab.resize(width, height, pixel_ratio: if height > width { 2.0 } else { 1.0 })
-  tab.set_frame_rate(10)
-  wait(100ms)
-  tab
-}
+import test_tabs { BrowserTab, css, wait }
+import ../rules/lease { Lease }
+import ./player { open_menu, scores }
 
 pub fn ask_for_lease(tab: BrowserTab, typed: Str) {
   tab.type("Lease number", typed)
@@ -54,10 +46,6 @@ pub fn send_home(tab: BrowserTab, count: Int) {
     if scores(tab)[1] == "{count} of 6" { return }
     wait(500ms)
   }
-}
-
-pub fn foot_of_bill(tab: BrowserTab) -> List<Text> {
-  tab.texts(css(".receipt :is(.total, .reckoning > div, .verdict)"))
 }
 
 // The title and the words of the question that's open, if one is.

@@ -1,21 +1,41 @@
 // Steps that the page tests share. Their points are the yard's, whichever way up it's drawn.
 import test_tabs { BrowserTab, css, open_tab, wait }
-import ./picture/brush { white }
-import ./rules/geometry { Point, point }
-import ./rules/plan { gate }
+import ../picture/brush { white }
+import ../rules/geometry { Point, point }
+import ../rules/plan { gate }
 
 // Where things are on Monday.
 pub const puddle = point(215, 320)
 pub const tub = point(450, 270)
 pub const towel = point(660, 320)
 
-pub fn start_monday(width: Int = 900, height: Int = 640) -> BrowserTab {
-  tab = open_tab("/")
+// An upright window is a phone's, with its finer pixels.
+pub fn set_window(tab: BrowserTab, width: Int, height: Int) {
   tab.resize(width, height, pixel_ratio: if height > width { 2.0 } else { 1.0 })
+}
+
+pub fn open_menu(width: Int = 900, height: Int = 640) -> BrowserTab {
+  tab = open_tab("/")
+  set_window(tab, width, height)
   tab.set_frame_rate(10)
   wait(100ms)
-  tab.click(css(".days button", showing: "Monday"))
-  wait(1.4s)
+  tab
+}
+
+pub fn choose_weekday(tab: BrowserTab, title: Str) {
+  tab.click(css(".days button", showing: title))
+}
+
+// A new tab, some `time` into a weekday. By default its first dog has just got to the puddle.
+pub fn open_weekday(
+  title: Str,
+  time: Duration = 1.4s,
+  width: Int = 900,
+  height: Int = 640,
+) -> BrowserTab {
+  tab = open_menu(width: width, height: height)
+  choose_weekday(tab, title)
+  wait(time)
   tab
 }
 
@@ -89,4 +109,33 @@ pub fn cramped_windows(tab: BrowserTab) -> List<(Int, Int)> {
 
   tab.resize(900, 640)
   cramped
+}
+
+pub fn clock(tab: BrowserTab) -> Text { scores(tab)[0] }
+
+pub fn foot_of_bill(tab: BrowserTab) -> List<Text> {
+  tab.texts(css(".receipt :is(.total, .reckoning > div, .verdict)"))
+}
+
+// A day counts a moment before its bill shows. `lease_counted` is for a lease's day alone.
+pub type Stop = lease_counted | bill_shown
+
+// Touches nothing, stops in the very frame that's asked for, and returns how long that took.
+pub fn neglect(tab: BrowserTab, until: Stop = :bill_shown) -> ignorable Duration {
+  morning = tab.stored(:local, "wet-dogs.lease")
+  var waited = 0s
+  while foot_of_bill(tab) == [] {
+    if until == :lease_counted and tab.stored(:local, "wet-dogs.lease") != morning { return waited }
+    step = if clock(tab) > "0:05" { 5s } else { 100ms }
+    wait(step)
+    waited += step
+  }
+
+  expect until == :bill_shown
+  waited
+}
+
+pub fn grow(tab: BrowserTab) {
+  tab.resize(900, 640)
+  wait(100ms)
 }
