@@ -3,9 +3,11 @@ import ./picture/brush { alarm_red, gold, ink, water_blue, white }
 import ./rules/geometry { point }
 import ./rules/plan { gate }
 import ./steps/player {
-  carry, choose_weekday, clock, color, drag, grow, is_biscuit_at, is_dark, on_canvas, open_weekday,
-  point_to, puddle, scores, set_window, towel, tub, wash,
+  advice_shown, carry, choose_weekday, clock, color, drag, grow, is_biscuit_at, is_dark, is_paused,
+  on_canvas, open_weekday, point_to, press_keys, puddle, quit_to_menu, scores, set_window,
+  start_over, too_small, towel, tub, wash,
 }
+import ./steps/saves { bests_key }
 
 with test_tabs
 
@@ -50,7 +52,7 @@ test "the ring closes round a dog that's winding up, wherever it is" {
   )
   tab = open_weekday("Monday", width: width)
   wait(8s)
-  expect becomes_true(3s, () => tab.has_text(css(".advice"), "about to shake"))
+  expect becomes_true(3s, () => advice_shown(tab).contains("about to shake"))
   carry(tab, puddle, at)
   if not is_held { tab.pointer_up() }
 
@@ -90,20 +92,18 @@ test "no time passes while the window has no room for the yard" {
   expect scores(tab) == ["1:28", "0 of 6", "$0.00", "$0.00"]
 }
 
-const too_small = "This window is too small to play in."
-
 test "the day waits in a window that's too small to play in, and goes on once there's room" {
   tab = open_weekday("Monday")
   for (width, height) in [(300, 200), (320, 240)] {
     tab.resize(width, height)
     wait(20s)
-    expect clock(tab) == "1:29" and tab.texts(css(".advice")) == [too_small]
+    expect clock(tab) == "1:29" and advice_shown(tab) == too_small
   }
 
   tab.resize(320, 320)
   wait(1s)
   expect clock(tab) == "1:28"
-  expect tab.texts(css(".advice")) == ["Biscuit is muddy. Drag Biscuit to a tub."]
+  expect advice_shown(tab) == "Biscuit is muddy. Drag Biscuit to a tub."
 }
 
 test "in any window, the clock runs just when the yard is 200 pixels long, or the advice says why" {
@@ -133,7 +133,7 @@ test "in any window, the clock runs just when the yard is 200 pixels long, or th
 
 test "a day that's started in too small a window loses none of its first second" {
   tab = open_weekday("Monday")
-  for button in ["Pause", "Menu"] { tab.click(button) }
+  quit_to_menu(tab)
   tab.resize(300, 200)
   wait(200ms)
   tab.click("Open up on Monday")
@@ -178,8 +178,7 @@ test "leaving the tab in the middle of a drag puts the dog down and stops the cl
 test "starting over clears the day" {
   tab = open_weekday("Monday")
   wash(tab, puddle, 5s, 4s)
-  tab.click("Pause")
-  tab.click("Start over")
+  start_over(tab)
   expect scores(tab) == ["1:30", "0 of 6", "$0.00", "$0.00"]
 }
 
@@ -210,9 +209,9 @@ test "the advice leads a new player through a whole wash" {
     ),
     ("Biscuit is clean and dry. Off to the gate!", towel, "Take Biscuit to the gate.", gate),
   ] {
-    expect tab.texts(css(".advice")) == [before]
+    expect advice_shown(tab) == before
     carry(tab, from, to)
-    expect tab.texts(css(".advice")) == [during]
+    expect advice_shown(tab) == during
     tab.pointer_up()
     wait(5s)
   }
@@ -240,7 +239,7 @@ test "a shake's drops are seen to fly outward, and to stain the sheet where they
   drag(tab, puddle, tub)
   point_to(tab, point(100, 560))
   wait(6s)
-  expect becomes_true(3s, () => tab.has_text(css(".advice"), "about to shake"))
+  expect becomes_true(3s, () => advice_shown(tab).contains("about to shake"))
   stain = point(435, 152)
   expect color(tab, stain) == white
 
@@ -256,7 +255,7 @@ test "a shake's drops are seen to fly outward, and to stain the sheet where they
 test "the menu shows saved bests, suggests the first day without a star, and opens any day" {
   tab = open_tab("/")
   expect tab.is_visible("Open up on Monday")
-  tab.store(:local, "wet-dogs.records", `{"best": {"monday": 6000, "tuesday": -120}}`)
+  tab.store(:local, bests_key, `{"best": {"monday": 6000, "tuesday": -120}}`)
   expect tab.texts(css(".days small:last-child"))
     == ["Best $60.00", "Best −$1.20", "11 dogs", "15 dogs", "17 dogs"]
   expect tab.count(css(".earned")) == 2 and tab.is_visible("Open up on Tuesday")
@@ -264,8 +263,7 @@ test "the menu shows saved bests, suggests the first day without a star, and ope
   expect scores(tab) == ["2:15", "0 of 17", "$0.00", "$0.00"]
 
   // A day that's abandoned sets no record.
-  tab.click("Pause")
-  tab.click("Menu")
+  quit_to_menu(tab)
   expect tab.is_visible("17 dogs")
 }
 
@@ -279,9 +277,9 @@ test "a dog can be washed by the keys alone, and pressing one twice does no harm
 
   expect scores(tab) == ["1:20", "1 of 6", "$11.00", "$0.00"]
   tab.press("p")
-  expect tab.is_visible("Sit. Stay.")
+  expect is_paused(tab)
   tab.press("escape")
-  expect not tab.is_visible("Sit. Stay.")
+  expect not is_paused(tab)
 }
 
 test "the pause dialog lists the keys in a narrow window" {
@@ -290,7 +288,7 @@ test "the pause dialog lists the keys in a narrow window" {
   tab.press("p")
   expect tab.texts(css("dialog dd")) == ["N", "S", "←", "→", "↑", "↓", "D", "F", "P"]
   tab.click("Carry on")
-  expect not tab.is_visible("Sit. Stay.")
+  expect not is_paused(tab)
 }
 
 // Scrolls the dialog from its top to its bottom, and counts the parts that were ever in full view.
@@ -339,16 +337,16 @@ test "a held arrow carries a dog down the screen, whichever way up the yard is" 
 test "a dog that was chosen by key is forgotten when the day starts over" {
   tab = open_weekday("Monday")
   wait(12s)
-  for key in ["n", "n", "p"] { tab.press(key) }
+  press_keys(tab, "n n p")
   tab.click("Start over")
-  for key in ["s", "left"] { tab.press(key) }
+  press_keys(tab, "s left")
   wait(1.2s)
   expect is_biscuit_at(tab, puddle)
 
   // It was Moose, who now comes in again.
   wait(12s)
   tab.press("left")
-  expect tab.texts(css(".advice")) == ["Biscuit is muddy. Drag Biscuit to a tub."]
+  expect advice_shown(tab) == "Biscuit is muddy. Drag Biscuit to a tub."
 }
 
 type Habit = idle | choose | carry_by_key | drag_by_mouse
@@ -359,7 +357,7 @@ test "the controls start afresh each day, whatever they were doing the day befor
   match each(Habit.all) {
     :idle => {}
     :choose => for _ in 0..each(1..=3) { tab.press("n") }
-    :carry_by_key => for key in ["n", "left"] { tab.press(key) }
+    :carry_by_key => press_keys(tab, "n left")
     :drag_by_mouse => carry(tab, puddle, point(800, 520))
   }
 
@@ -368,9 +366,9 @@ test "the controls start afresh each day, whatever they were doing the day befor
   wait(1.4s)
 
   // The first dog is picked up, and doesn't follow the pointer to the gate.
-  for key in ["n", "down"] { tab.press(key) }
+  press_keys(tab, "n down")
   point_to(tab, gate)
-  expect tab.texts(css(".advice")) == ["Put Biscuit in a tub."]
+  expect advice_shown(tab) == "Put Biscuit in a tub."
 }
 
 test "the sound stays off after a reload" {
@@ -406,7 +404,7 @@ test "a dog that's held over another doesn't hide its gauge" {
   tab = open_weekday("Monday")
   wait(19s)
   carry(tab, point(294, 334), point(puddle.x, puddle.y - 6))
-  expect becomes_true(3s, () => tab.has_text(css(".advice"), "Biscuit is about to shake"))
+  expect becomes_true(3s, () => advice_shown(tab).contains("Biscuit is about to shake"))
 
   // Biscuit's gauge is red, and Moose's is gold. The ring has yet to come this far round.
   colors = List.filled_by(15, n => color(tab, point(puddle.x - 23, puddle.y + 5 + n * 4)))
@@ -451,7 +449,7 @@ fn inked_rows(tab: BrowserTab, x: Int, rows: [Int]) -> List<Int> {
 test "the dog that the advice names shows its name, and just once when it's pointed at" {
   set_time_limit(120s)
   tab = open_weekday("Monday")
-  expect tab.texts(css(".advice")) == ["Biscuit is muddy. Drag Biscuit to a tub."]
+  expect advice_shown(tab) == "Biscuit is muddy. Drag Biscuit to a tub."
   rows = [218, 240, 262]
   expect inked_rows(tab, puddle.x, rows) == [262]
   point_to(tab, puddle)
@@ -462,9 +460,9 @@ test "the dog that the advice names shows its name, and just once when it's poin
   drag(tab, puddle, tub)
   point_to(tab, gate)
   wait(100ms)
-  expect not tab.has_text(css(".advice"), "Biscuit") and inked_rows(tab, tub.x, [212]) == []
+  expect not advice_shown(tab).contains("Biscuit") and inked_rows(tab, tub.x, [212]) == []
   wait(5s)
-  expect tab.has_text(css(".advice"), "Biscuit") and inked_rows(tab, tub.x, [212]) == [212]
+  expect advice_shown(tab).contains("Biscuit") and inked_rows(tab, tub.x, [212]) == [212]
 }
 
 test "a price tag's minus sign is one light bar, with only dark above and below it" {
@@ -481,7 +479,7 @@ test "of four dogs that wind up at once, the advice's has its name beside it" {
   // A small window makes the wait cheaper.
   tab = open_weekday("Monday", time: 53s, width: 320, height: 320)
   grow(tab)
-  expect clock(tab) == "0:37" and tab.has_text(css(".advice"), "Moose is about to shake!")
+  expect clock(tab) == "0:37" and advice_shown(tab).contains("Moose is about to shake!")
   expect inked_rows(tab, 317, [265]) == [265]
 
   // This is the end of Gus's gauge, which is where the name would otherwise begin.
@@ -500,7 +498,7 @@ test "the count of a chain steps aside for a ring, and for a gauge" {
 
 test "the umbrella can be dragged, even after a day without one was abandoned" {
   tab = open_weekday("Monday")
-  for button in ["Pause", "Menu"] { tab.click(button) }
+  quit_to_menu(tab)
   choose_weekday(tab, "Tuesday")
   drag(tab, point(450, 470), point(820, 520))
   wait(200ms)

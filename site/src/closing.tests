@@ -7,6 +7,7 @@ import ./steps/player {
   carry, clock, color, cramped_windows, drag, neglect, open_weekday, puddle, scores, towel, tub,
   wash,
 }
+import ./steps/saves { bests_key }
 
 with test_tabs
 
@@ -154,7 +155,7 @@ test "a day's total is kept over a reload, unless there's a better one" {
   set_time_limit(120s)
   (earlier, best) = each((6999, "Best $70.00"), (7001, "Best $70.01"))
   other_tab = open_blank_tab()
-  other_tab.store(:local, "wet-dogs.records", "\{\"best\": \{\"monday\": {earlier}}}")
+  other_tab.store(:local, bests_key, "\{\"best\": \{\"monday\": {earlier}}}")
   tab = play_monday()
   tab.click("Menu")
   tab.reload()

@@ -1,31 +1,27 @@
 // The hand, while the window is too small to play in.
-import test_tabs { BrowserTab, css, wait }
+import test_tabs { css, wait }
 import ./picture/brush { gold }
 import ./rules/geometry { point }
 import ./steps/player {
-  carry, clock, color, drag, grow, is_biscuit_at, open_weekday, point_to, puddle, tub,
+  advice_shown, carry, clock, color, drag, grow, is_biscuit_at, is_paused, open_weekday, point_to,
+  press_keys, puddle, shrink, tub,
 }
-import ./steps/tenant { take_lease_7 }
+import ./steps/saves { lease_text }
+import ./steps/tenant { take_lease }
 
 with test_tabs
 
 const grass = point(760, 500)
 
-fn shrink(tab: BrowserTab) {
-  tab.resize(300, 200)
-  wait(200ms)
-  expect tab.is_visible("This window is too small to play in.")
-}
-
 test "no key or drag moves a dog while the window is too small, and they do once there's room" {
   tab = open_weekday("Monday")
   shrink(tab)
-  for key in ["n", "s", "right", "down", "d"] { tab.press(key) }
+  press_keys(tab, "n s right down d")
   drag(tab, puddle, grass)
   expect clock(tab) == "1:29"
   grow(tab)
   expect is_biscuit_at(tab, puddle)
-  for key in ["n", "s"] { tab.press(key) }
+  press_keys(tab, "n s")
   expect is_biscuit_at(tab, tub)
 }
 
@@ -35,7 +31,7 @@ test "a dog is put down as the window shrinks, and the rest of that drag moves n
   shrink(tab)
   point_to(tab, tub)
   grow(tab)
-  expect tab.texts(css(".advice")) == ["Biscuit is muddy. Drag Biscuit to a tub."]
+  expect advice_shown(tab) == "Biscuit is muddy. Drag Biscuit to a tub."
   point_to(tab, puddle)
   tab.pointer_up()
   expect is_biscuit_at(tab, grass)
@@ -64,7 +60,7 @@ test "however a dog or the umbrella is held as the window shrinks, it stays wher
   }
 
   shrink(tab)
-  for key in ["up", "s"] { tab.press(key) }
+  press_keys(tab, "up s")
   point_to(tab, at)
   if hold != :by_mouse { tab.pointer_down() }
   point_to(tab, point(100, 560))
@@ -76,19 +72,19 @@ test "however a dog or the umbrella is held as the window shrinks, it stays wher
 }
 
 test "Pause works in a window that's too small to play in, and so does laying out a morning" {
-  tab = take_lease_7()
+  tab = take_lease("7")
   tab.resize(240, 120)
   wait(200ms)
   expect tab.bounding_box(css("canvas")).width < 200.0
-  before = tab.stored(:local, "wet-dogs.lease")
-  for key in ["n", "right"] { tab.press(key) }
+  before = lease_text(tab)
+  press_keys(tab, "n right")
   wait(200ms)
   expect tab.count(css("canvas.grabbing")) == 1
   tab.press("d")
-  expect tab.stored(:local, "wet-dogs.lease") != before
+  expect lease_text(tab) != before
 
   tab.click("Open up")
   shrink(tab)
   tab.press("p")
-  expect tab.is_visible("Sit. Stay.")
+  expect is_paused(tab)
 }

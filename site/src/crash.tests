@@ -4,7 +4,12 @@ import test_tabs { BrowserTab, css, open_blank_tab, wait }
 import ./rules/geometry { point }
 import ./rules/lease { Lease, lease_on }
 import ./steps/player { choose_weekday, drag, foot_of_bill, neglect, open_menu, tub }
-import ./steps/tenant { ask_for_lease, books, carry_on, open_up, send_home }
+import ./steps/saves {
+  backup_key, bests_key, lease_key, lease_text, lease_time_key, record_key, store_lease,
+}
+import ./steps/tenant {
+  ask_for_lease, ask_shop_for, books, carry_on, open_up, send_home, take_lease,
+}
 
 with test_tabs
 
@@ -38,9 +43,9 @@ fn offers(tab: BrowserTab) -> List<Text> {
 // As the game left it before it kept anything but local storage.
 fn earlier_saves() -> Disk {
   var disk = Disk()
-  disk["wet-dogs.lease"] = json.encode(lease_on(2, 8500, number: 512))
-  disk["wet-dogs.longest-lease"] = "1"
-  disk["wet-dogs.records"] = `{"best":{"monday":7000}}`
+  disk[lease_key] = json.encode(lease_on(2, 8500, number: 512))
+  disk[record_key] = "1"
+  disk[bests_key] = `{"best":{"monday":7000}}`
   disk
 }
 
@@ -53,7 +58,7 @@ test "an earlier version's saves carry over, and a hedge that's then bought outl
   first = start_from(earlier_saves())
   expect offers(first) == menu_with("512: day 2, $85.00")
   carry_on(first)
-  first.click(css(".shop button", showing: "Buy potted hedge"))
+  ask_shop_for(first, "potted hedge")
   tab = kill(first, earlier_saves())
   for _ in 0..3 {
     expect offers(tab) == menu_with("512: day 2, $65.00")
@@ -65,8 +70,7 @@ test "an earlier version's saves carry over, and a hedge that's then bought outl
 
 test "a day stays counted, once, if the browser is killed two seconds after its bill" {
   set_time_limit(180s)
-  first = open_menu()
-  ask_for_lease(first, "512")
+  first = take_lease("512")
   disk = written(first)
   open_up(first)
   send_home(first, 6)
@@ -97,11 +101,7 @@ fn save(tab: BrowserTab, kind: Save) {
   match kind {
     :buy | :move_tub => {
       carry_on(tab)
-      if kind == :buy {
-        tab.click(css(".shop button", showing: "Buy potted hedge"))
-      } else {
-        drag(tab, tub, point(800, 520))
-      }
+      if kind == :buy { ask_shop_for(tab, "potted hedge") } else { drag(tab, tub, point(800, 520)) }
 
       tab.click("Menu")
     }
@@ -125,21 +125,21 @@ fn save(tab: BrowserTab, kind: Save) {
       for button in ["Replace it", "Menu"] { tab.click(button) }
     }
     :earlier_version => {
-      tab.store(:local, "wet-dogs.lease", json.encode(Lease("other", 10)), is_heard: false)
+      store_lease(tab, Lease("other", 10), is_heard: false)
       tab.reload()
     }
-    :drop => tab.store(:local, "wet-dogs.lease", "damaged")
+    :drop => tab.store(:local, lease_key, "damaged")
   }
 }
 
 fn all_that_is_kept(tab: BrowserTab) -> (List<Text>, Text) {
-  (offers(tab), tab.stored(:local, "wet-dogs.lease") else "null")
+  (offers(tab), lease_text(tab) else "null")
 }
 
 test "every kind of save outlasts a kill, however far behind the disk was, and none is undone" {
   set_time_limit(360s)
   var first_disk = Disk()
-  first_disk["wet-dogs.lease"] = json.encode(lease_on(3, 2000))
+  first_disk[lease_key] = json.encode(lease_on(3, 2000))
   var tab = start_from(first_disk)
   for kind in Save.all {
     (last_disk, before) = (written(tab), all_that_is_kept(tab))
@@ -155,15 +155,15 @@ test "every kind of save outlasts a kill, however far behind the disk was, and n
 
 test "a tab that has missed a save doesn't put its own older lease in the backup" {
   tab = start_from(earlier_saves())
-  tab.store(:local, "wet-dogs.lease", json.encode(lease_on(12, 73_000)), is_heard: false)
-  tab.store(:local, "wet-dogs.longest-lease", "11")
+  store_lease(tab, lease_on(12, 73_000), is_heard: false)
+  tab.store(:local, record_key, "11")
   expect offers(kill(tab, earlier_saves()))
     == ["Carry on lease 7: day 12, $730.00", "Best $70.00", "Your record is 11 days."]
 }
 
 test "a save outlasts a kill after the clock has been put back" {
   var disk = earlier_saves()
-  disk["wet-dogs.lease-time"] = "4000000000000"
+  disk[lease_time_key] = "4000000000000"
   tab = start_from(disk)
   save(tab, :buy)
   expect offers(kill(tab, disk)) == menu_with("512: day 2, $65.00")
@@ -171,7 +171,7 @@ test "a save outlasts a kill after the clock has been put back" {
 
 test "a damaged backup takes nothing away, and is made again" {
   tab = start_from(earlier_saves())
-  tab.store_file("wet-dogs.backup", `{"lease_time": 4000000000000, "lease": {`)
+  tab.store_file(backup_key, `{"lease_time": 4000000000000, "lease": {`)
   tab.reload()
   expect offers(tab) == menu_with("512: day 2, $85.00")
   expect offers(kill(tab, Disk())) == menu_with("512: day 2, $85.00")

@@ -1,38 +1,35 @@
 // Whole days of a lease, and how they count.
-import test_tabs { BrowserTab, css, wait }
+import test_tabs { css, wait }
 import ./rules/lease { lease_on }
-import ./steps/player { foot_of_bill, neglect, open_menu, scores }
-import ./steps/tenant { ask_for_lease, books, carry_on, morning_of, open_up, send_home }
+import ./steps/player { foot_of_bill, neglect, open_menu, quit_to_menu, scores, start_over }
+import ./steps/saves { bests_key, record_key }
+import ./steps/tenant { ask_for_lease, books, carry_on, morning_of, open_up, send_home, take_lease }
 
 with test_tabs
-
-fn open_lease_512() -> BrowserTab {
-  tab = open_menu()
-  ask_for_lease(tab, "512")
-  open_up(tab)
-  tab
-}
 
 const first_morning: List<Text> = ["Lease 512, day 1", "$30.00", "$15.00"]
 const second_morning: List<Text> = ["Lease 512, day 2", "$85.00", "$30.00"]
 
 test "quitting or starting over returns to the morning, with nothing counted" {
   set_time_limit(120s)
-  tab = open_lease_512()
+  tab = take_lease("512")
+  open_up(tab)
   expect scores(tab) == ["1:30", "0 of 6", "$0.00", "$0.00"] and tab.is_visible("Day 1")
   send_home(tab, 1)
-  for button in ["Pause", "Start over"] { tab.click(button) }
+  start_over(tab)
   expect books(tab) == first_morning
   open_up(tab)
   expect scores(tab) == ["1:30", "0 of 6", "$0.00", "$0.00"]
-  for button in ["Pause", "Menu", "Carry on lease 512: day 1, $30.00"] { tab.click(button) }
+  quit_to_menu(tab)
+  tab.click("Carry on lease 512: day 1, $30.00")
   expect books(tab) == first_morning
 }
 
 test "a reload loses a day until its last dog leaves, and then it has counted once" {
   set_time_limit(180s)
-  tab = open_lease_512()
-  tab.store(:local, "wet-dogs.records", `{"best": {"monday": 6000}}`)
+  tab = take_lease("512")
+  open_up(tab)
+  tab.store(:local, bests_key, `{"best": {"monday": 6000}}`)
   send_home(tab, 2)
   tab.reload()
   carry_on(tab)
@@ -51,7 +48,8 @@ test "a reload loses a day until its last dog leaves, and then it has counted on
 
 test "of two tabs that open one day, the second to finish is told that it didn't count" {
   set_time_limit(180s)
-  second = open_lease_512()
+  second = take_lease("512")
+  open_up(second)
   second.hide()
   first = open_menu()
   carry_on(first)
@@ -77,7 +75,8 @@ test "of two tabs that open one day, the second to finish is told that it didn't
 
 test "a day doesn't count if another tab has replaced its lease, even with the same number" {
   set_time_limit(180s)
-  tab = open_lease_512()
+  tab = take_lease("512")
+  open_up(tab)
   tab.click("Pause")
   other = open_menu()
   ask_for_lease(other, "512")
@@ -96,7 +95,7 @@ test "a neglected day 3 ends the lease, and the record is 2 days unless it was h
   set_time_limit(180s)
   (earlier, record) = each(("1", "Your record is 2 days."), ("3", "Your record is 3 days."))
   tab = morning_of(lease_on(3, 2000))
-  tab.store(:local, "wet-dogs.longest-lease", earlier)
+  tab.store(:local, record_key, earlier)
   open_up(tab)
   neglect(tab)
   expect foot_of_bill(tab) == [

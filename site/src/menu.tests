@@ -5,13 +5,14 @@ import ./picture/brush { white }
 import ./rules/geometry { point }
 import ./rules/lease { lease_on }
 import ./steps/player { color, open_menu }
-import ./steps/tenant { ask_for_lease, books, morning_of, take_lease_7 }
+import ./steps/saves { lease_key, lease_text }
+import ./steps/tenant { ask_for_lease, books, morning_of, take_lease }
 
 with test_tabs
 
 test "lease 7 begins with a morning in Monday's yard, which waits" {
   set_time_limit(120s)
-  tab = take_lease_7()
+  tab = take_lease("7")
   wait(1m)
   expect books(tab) == ["Lease 7, day 1", "$30.00", "$15.00"] and tab.is_visible("6 dogs in 1:30")
   expect tab.texts(css(".diary li"))
@@ -36,7 +37,7 @@ test "anything but a number from 1 to 9999 is refused, and starts nothing" {
   for typed in ["0", "10000", "1.5", "pug", "-7", "1e3", "7 7", "99999999999999999999"] {
     ask_for_lease(tab, typed)
     expect tab.is_visible("Type a whole number from 1 to 9999, or leave it blank.")
-    expect books(tab) == [] and tab.stored(:local, "wet-dogs.lease") is none
+    expect books(tab) == [] and lease_text(tab) is none
   }
 
   number = each("1", "9999")
@@ -45,7 +46,7 @@ test "anything but a number from 1 to 9999 is refused, and starts nothing" {
 }
 
 test "a lease is kept over a reload, and replacing it asks first" {
-  tab = take_lease_7()
+  tab = take_lease("7")
   tab.reload()
   ask_for_lease(tab, "8")
   tab.click("Keep it")
@@ -76,13 +77,13 @@ test "a lease that can't be read is dropped, with a notice" {
   )
   notice = "Your saved lease couldn't be read, so it has been dropped."
   tab = morning_of(lease_on(3, 2000))
-  tab.store(:local, "wet-dogs.lease", damaged)
+  tab.store(:local, lease_key, damaged)
   expect tab.is_visible(notice) and not tab.has_text(css("main"), "Carry on")
 
   tab.reload()
   expect not tab.is_visible(notice)
   tab.close()
-  open_blank_tab().store(:local, "wet-dogs.lease", damaged)
+  open_blank_tab().store(:local, lease_key, damaged)
   again = open_menu()
   expect again.is_visible(notice)
   ask_for_lease(again, "8")

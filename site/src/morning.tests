@@ -1,4 +1,3 @@
-import json
 import test_tabs { BrowserTab, css, wait }
 import ./picture/brush { alarm_red, gold }
 import ./picture/props { hedge_green }
@@ -6,26 +5,22 @@ import ./rules/gear { Gear }
 import ./rules/geometry { Point, point }
 import ./rules/lease { Lease, lease_on }
 import ./steps/player {
-  carry, color, cramped_windows, drag, is_dark, on_canvas, open_menu, point_to, towel, tub,
+  advice_shown, carry, color, cramped_windows, drag, is_dark, on_canvas, open_menu, point_to,
+  press_keys, start_over, towel, tub,
 }
-import ./steps/tenant { ask_for_lease, books, carry_on, morning_of, take_lease_7 }
+import ./steps/saves { store_lease, stored_lease }
+import ./steps/tenant { ask_for_lease, ask_shop_for, books, carry_on, morning_of, take_lease }
 
 with test_tabs
 
 const new_hedge = point(523, 323)
 
-// Returns what the shop says.
-fn ask_for(tab: BrowserTab, noun: Str) -> Text {
-  tab.click(css(".shop button", showing: "Buy {noun}"))
-  wait(200ms)
-  tab.texts(css(".reply"))[0]
-}
-
 test "$30 buys a hedge, but no tub and no second hedge, and a reload keeps it" {
-  tab = take_lease_7()
-  expect ask_for(tab, "tub") == "You can't afford the tub, which costs $60.00."
-  expect ask_for(tab, "potted hedge") == "Your new potted hedge is in the yard."
-  expect ask_for(tab, "potted hedge") == "You can't afford the potted hedge, which costs $20.00."
+  tab = take_lease("7")
+  expect ask_shop_for(tab, "tub") == "You can't afford the tub, which costs $60.00."
+  expect ask_shop_for(tab, "potted hedge") == "Your new potted hedge is in the yard."
+  expect ask_shop_for(tab, "potted hedge")
+    == "You can't afford the potted hedge, which costs $20.00."
   drag(tab, new_hedge, point(800, 520))
   wait(200ms)
   for _ in 0..2 {
@@ -38,28 +33,29 @@ test "$30 buys a hedge, but no tub and no second hedge, and a reload keeps it" {
 test "the shop sells no more than can be owned, even with $500 left" {
   tab = morning_of(lease_on(9, 73_000))
   for noun in ["tub", "towel", "towel", "umbrella", "potted hedge", "potted hedge"] {
-    expect ask_for(tab, noun) == "Your new {noun} is in the yard."
+    expect ask_shop_for(tab, noun) == "Your new {noun} is in the yard."
   }
 
-  expect ask_for(tab, "tub") == "You can't own more than 3 tubs."
-  expect ask_for(tab, "umbrella") == "You can't own more than 1 umbrella."
+  expect ask_shop_for(tab, "tub") == "You can't own more than 3 tubs."
+  expect ask_shop_for(tab, "umbrella") == "You can't own more than 1 umbrella."
   expect books(tab) == ["Lease 7, day 9", "$500.00", "$135.00"]
   expect tab.texts(css(".shop small"))
     == ["$60.00 · own 3 of 3", "$50.00 · own 3 of 3", "$30.00 · own 1 of 1", "$20.00 · own 2 of 2"]
 }
 
 test "two tabs spend from one till" {
-  first = take_lease_7()
+  first = take_lease("7")
   second = open_menu()
   carry_on(second)
-  expect ask_for(first, "umbrella") == "Your new umbrella is in the yard."
-  expect ask_for(second, "potted hedge") == "You can't afford the potted hedge, which costs $20.00."
+  expect ask_shop_for(first, "umbrella") == "Your new umbrella is in the yard."
+  expect ask_shop_for(second, "potted hedge")
+    == "You can't afford the potted hedge, which costs $20.00."
   expect books(first)[1] == "$0.00" and books(second)[1] == "$0.00"
 }
 
 // Where the saved lease has each piece of one kind.
 fn places(tab: BrowserTab, gear: Gear) -> List<Point> {
-  lease = json.decode<Lease>(tab.stored(:local, "wet-dogs.lease") else "")
+  lease = stored_lease(tab)
   lease.layout().pieces.filter(piece => piece.gear == gear).map(piece => piece.at)
 }
 
@@ -91,23 +87,23 @@ test "by keys alone on a phone, a tub goes where it's let go, or to the nearest 
   )
   tab = open_menu(width: 390, height: 800)
   tab_to(tab, "Lease number")
-  for key in ["7", "enter"] { tab.press(key) }
+  press_keys(tab, "7 enter")
   tab_to(tab, css(".shop button", showing: "Buy umbrella"))
   tab.press("enter")
   expect books(tab)[1] == "$0.00" and not tab.overflows_horizontally(css("html"))
 
   // The new umbrella is chosen, and the first tub comes next.
-  for key in "right right right d n {keys} d".words() { tab.press(key) }
+  press_keys(tab, "right right right d n {keys} d")
   expect places(tab, :tub)[0] == expected and places(tab, :umbrella) == [point(523, 442)]
   tab_to(tab, "Open up")
   tab.press("enter")
   expect has_tub(tab, expected) and not has_tub(tab, tub)
-  for key in ["n", "s"] { tab.press(key) }
-  expect not has_tub(tab, expected) and not tab.has_text(css(".advice"), "Biscuit")
+  press_keys(tab, "n s")
+  expect not has_tub(tab, expected) and not advice_shown(tab).contains("Biscuit")
 }
 
 test "a finger drags gear on a phone, and the page doesn't scroll" {
-  tab = take_lease_7()
+  tab = take_lease("7")
   tab.resize(390, 800, pixel_ratio: 2.0)
   wait(200ms)
   (start, end) = (on_canvas(tab, tub), on_canvas(tab, point(780, 500)))
@@ -119,8 +115,8 @@ test "a finger drags gear on a phone, and the page doesn't scroll" {
 }
 
 test "gear that's still in the hand is put down on clear ground, however the morning is left" {
-  tab = take_lease_7()
-  for key in ["n", "up", "up", "up"] { tab.press(key) }
+  tab = take_lease("7")
+  press_keys(tab, "n up up up")
   match each("Open up", "Menu", "hide") {
     "hide" => tab.hide()
     button => tab.click(button)
@@ -132,7 +128,7 @@ test "gear that's still in the hand is put down on clear ground, however the mor
 test "once the yard is open only the umbrella moves, and the next morning it's back" {
   tab = morning_of(lease_on(2, 5000))
   for (noun, to) in [("potted hedge", point(800, 520)), ("umbrella", point(800, 120))] {
-    _ = ask_for(tab, noun)
+    ask_shop_for(tab, noun)
     drag(tab, places(tab, if noun == "umbrella" { :umbrella } else { :hedge })[0], to)
   }
 
@@ -141,32 +137,31 @@ test "once the yard is open only the umbrella moves, and the next morning it's b
   wait(200ms)
   for from in [bath, hedge, shade] { drag(tab, from, towel) }
   expect has_tub(tab, bath) and color(tab, hedge) == hedge_green and color(tab, shade) != gold
-  for button in ["Pause", "Start over"] { tab.click(button) }
+  start_over(tab)
   wait(200ms)
   expect color(tab, shade) == gold
 }
 
 test "if another tab replaces the lease, the piece in the hand is forgotten" {
-  tab = take_lease_7()
-  _ = ask_for(tab, "potted hedge")
+  tab = take_lease("7")
+  ask_shop_for(tab, "potted hedge")
   carry(tab, new_hedge, point(800, 520))
-  tab.store(:local, "wet-dogs.lease", json.encode(Lease("other", 8)))
+  store_lease(tab, Lease("other", 8))
   point_to(tab, point(790, 520))
   tab.pointer_up()
   wait(200ms)
   expect books(tab)[0] == "Lease 8, day 1" and color(tab, point(790, 520)) != hedge_green
-  expect json.decode<Lease>(tab.stored(:local, "wet-dogs.lease") else "") == Lease("other", 8)
+  expect stored_lease(tab) == Lease("other", 8)
 }
 
 fn says_sheepdog_costs(tab: BrowserTab, stains: Int, price: Str) -> Bool {
   wait(200ms)
-  tab.texts(css(".advice")) == [
-    "A sheepdog left in this tub would land {stains} of its 50 drops on sheets, and cost {price}.",
-  ]
+  advice_shown(tab)
+    == "A sheepdog left in this tub would land {stains} of its 50 drops on sheets, and cost {price}."
 }
 
 test "pointing at a tub or holding it shows what a sheepdog would do there" {
-  tab = take_lease_7()
+  tab = take_lease("7")
 
   // The yard is then 960 pixels wide, so the pointer can get to any point of it.
   tab.resize(1356, 900)
@@ -183,9 +178,9 @@ test "pointing at a tub or holding it shows what a sheepdog would do there" {
   point_to(tab, tub)
   tab.pointer_up()
 
-  _ = ask_for(tab, "potted hedge")
+  ask_shop_for(tab, "potted hedge")
   drag(tab, new_hedge, point(560, 200))
-  expect tab.has_text(css(".advice"), "Drag your gear")
+  expect advice_shown(tab).contains("Drag your gear")
   point_to(tab, tub)
   expect says_sheepdog_costs(tab, 13, "$2.60")
 }

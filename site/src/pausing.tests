@@ -1,13 +1,15 @@
 // Pausing as a day ends.
-import test_tabs { BrowserTab, css, wait }
+import test_tabs { BrowserTab, wait }
 import ./rules/lease { lease_on }
 import ./rules/plan { gate }
-import ./steps/player { carry, clock, foot_of_bill, neglect, open_weekday, scores, towel }
+import ./steps/player {
+  advice_shown, carry, clock, foot_of_bill, is_paused, neglect, open_weekday, press_keys, scores,
+  shrink, towel,
+}
+import ./steps/saves { has_stored_bests }
 import ./steps/tenant { morning_of, open_up }
 
 with test_tabs
-
-const pause_title = "Sit. Stay."
 
 test "P brings the bill and the replay of a day that has just ended the lease" {
   set_time_limit(180s)
@@ -15,7 +17,7 @@ test "P brings the bill and the replay of a day that has just ended the lease" {
   open_up(tab)
   neglect(tab, until: :lease_counted)
   tab.press("p")
-  expect not tab.is_visible(pause_title) and tab.is_visible("The worst chain, slowly")
+  expect not is_paused(tab) and tab.is_visible("The worst chain, slowly")
   expect foot_of_bill(tab) == [
     "Total −$83.20",
     "Rent, not paid $45.00",
@@ -31,20 +33,20 @@ test "a player who leaves as a paid day ends comes back to its bill" {
   neglect(tab, until: :lease_counted)
   tab.hide()
   tab.show()
-  expect not tab.is_visible(pause_title) and tab.is_visible("On to day 13")
+  expect not is_paused(tab) and tab.is_visible("On to day 13")
   expect foot_of_bill(tab) == ["Total −$304.00", "Rent, paid −$180.00", "Till $246.00"]
 }
 
 // Washes Monday's dogs by key, and stops with the last one held over the gate.
 fn hold_last_dog_at_gate(tab: BrowserTab) {
-  while scores(tab)[1] != "5 of 6" or not tab.has_text(css(".advice"), "Off to the gate") {
-    for key in ["n", "s"] { tab.press(key) }
+  while scores(tab)[1] != "5 of 6" or not advice_shown(tab).contains("Off to the gate") {
+    press_keys(tab, "n s")
     wait(500ms)
   }
 
   carry(tab, towel, gate)
   wait(1s)
-  expect scores(tab)[1] == "5 of 6" and tab.has_text(css(".advice"), "to the gate.")
+  expect scores(tab)[1] == "5 of 6" and advice_shown(tab).contains("to the gate.")
 }
 
 test "a pause that puts the last dog down at the gate brings the bill" {
@@ -52,7 +54,7 @@ test "a pause that puts the last dog down at the gate brings the bill" {
   tab = open_weekday("Monday", width: 320, height: 320)
   hold_last_dog_at_gate(tab)
   tab.press("p")
-  expect not tab.is_visible(pause_title) and tab.is_visible("Monday's bill")
+  expect not is_paused(tab) and tab.is_visible("Monday's bill")
   expect tab.is_visible("Dogs sent home ×6")
 }
 
@@ -60,9 +62,8 @@ test "a window that shrinks puts the last dog down at the gate, and P then bring
   set_time_limit(180s)
   tab = open_weekday("Monday", width: 320, height: 320)
   hold_last_dog_at_gate(tab)
-  tab.resize(300, 200)
-  wait(200ms)
-  expect scores(tab)[1] == "6 of 6" and tab.stored(:local, "wet-dogs.records") is not none
+  shrink(tab)
+  expect scores(tab)[1] == "6 of 6" and has_stored_bests(tab)
   tab.press("p")
   expect tab.is_visible("Dogs sent home ×6")
 }
@@ -94,9 +95,9 @@ test "each way of pausing stops a last chain, and brings the bill once the day h
   wait(89s)
   expect clock(tab) == "0:00"
   var pauses = 0
-  while tab.stored(:local, "wet-dogs.records") is none {
+  while not has_stored_bests(tab) {
     pause_by(tab, way)
-    expect tab.is_visible(pause_title)
+    expect is_paused(tab)
     pauses += 1
     tab.press("escape")
     wait(600ms)
@@ -104,6 +105,6 @@ test "each way of pausing stops a last chain, and brings the bill once the day h
 
   expect pauses >= 7 and foot_of_bill(tab) == []
   pause_by(tab, way)
-  expect not tab.is_visible(pause_title) and tab.is_visible("The worst chain, slowly")
+  expect not is_paused(tab) and tab.is_visible("The worst chain, slowly")
   expect foot_of_bill(tab)[0] == "Total −$68.40"
 }

@@ -4,16 +4,17 @@ import test_tabs { BrowserTab, css, wait }
 import ./rules/geometry { point }
 import ./rules/lease { Lease, lease_on }
 import ./steps/player { drag, open_menu, tub }
+import ./steps/saves { lease_key, lease_text, store_lease }
 import ./steps/tenant {
-  ask_for_lease, books, carry_on, open_up, question, question_about, send_home,
+  ask_for_lease, ask_shop_for, books, carry_on, open_up, question, question_about, send_home,
+  take_lease,
 }
 
 with test_tabs
 
 // A tab that has taken one lease, and is asking whether to give it up for lease 9.
 fn ask_about(number: Str) -> BrowserTab {
-  tab = open_menu(width: 320, height: 320)
-  ask_for_lease(tab, number)
+  tab = take_lease(number, width: 320, height: 320)
   tab.click("Menu")
   ask_for_lease(tab, "9")
   tab
@@ -58,16 +59,16 @@ test "a purchase in another tab brings the question back, but a tub that was mov
   other = open_menu()
   carry_on(other)
   if each(true, false) {
-    other.click(css(".shop button", showing: "Buy potted hedge"))
+    ask_shop_for(other, "potted hedge")
 
     // The second click isn't an answer to the second question.
     tab.double_click("Replace it")
     wait(1s)
     expect question(tab) == question_about(512, 1, "$10.00")
   } else {
-    before = other.stored(:local, "wet-dogs.lease")
+    before = lease_text(other)
     drag(other, tub, point(800, 520))
-    expect other.stored(:local, "wet-dogs.lease") != before
+    expect lease_text(other) != before
   }
 
   answer(tab, "Replace it")
@@ -76,7 +77,7 @@ test "a purchase in another tab brings the question back, but a tub that was mov
 
 test "a tab that has missed another's save still asks about that lease" {
   tab = open_menu()
-  tab.store(:local, "wet-dogs.lease", json.encode(lease_on(12, 73_000)), is_heard: false)
+  store_lease(tab, lease_on(12, 73_000), is_heard: false)
   expect not tab.has_text(css("main"), "Carry on")
   ask_for_lease(tab, "9")
   expect question(tab) == question_about(7, 12, "$730.00")
@@ -122,10 +123,10 @@ fn take_lease_9_amid(tab: BrowserTab, saves: [Kept], is_heard: Bool) {
   var asked = Kept.nothing
   for kept in saves + [saves[saves.size - 1]] {
     text = lease_of(kept).map(lease => json.encode(lease))
-    tab.store(:local, "wet-dogs.lease", text, is_heard: is_heard)
+    tab.store(:local, lease_key, text, is_heard: is_heard)
     if asked == :nothing { ask_for_lease(tab, "9") } else { answer(tab, "Replace it") }
     if question_for(kept) == [] or is_covered_by(asked, kept) { break }
-    expect question(tab) == question_for(kept) and tab.stored(:local, "wet-dogs.lease") == text
+    expect question(tab) == question_for(kept) and lease_text(tab) == text
     asked = kept
   }
 

@@ -4,15 +4,14 @@ import ./picture/brush { alarm_red }
 import ./rules/geometry { point }
 import ./rules/plan { door, gate }
 import ./steps/player {
-  carry, clock, color, drag, foot_of_bill, neglect, open_weekday, puddle, scores, towel, tub,
+  advice_shown, carry, clock, color, drag, foot_of_bill, grow, neglect, open_weekday, press_keys,
+  puddle, scores, towel, tub,
 }
-import ./steps/tenant { books, carry_on, take_lease_7 }
+import ./steps/tenant { books, carry_on, take_lease }
 
 with test_tabs
 
 const button = "Skip ahead"
-
-fn advice(tab: BrowserTab) -> Text { tab.texts(css(".advice"))[0] }
 
 // Half a second in, the corgi is still on his way to the puddle.
 const trotting_corgi = point(154, 320)
@@ -27,15 +26,15 @@ test "F skips a soak and a towel, and the button skips to each of the next two d
   tab = open_weekday("Monday", time: 500ms)
   drag(tab, trotting_corgi, tub)
   tab.press("f")
-  expect clock(tab) == "1:25" and advice(tab).starts_with("Biscuit is clean. Out of the tub")
+  expect clock(tab) == "1:25" and advice_shown(tab).starts_with("Biscuit is clean. Out of the tub")
   drag(tab, tub, towel)
   tab.press("f")
-  expect clock(tab) == "1:22" and advice(tab) == "Biscuit is clean and dry. Off to the gate!"
+  expect clock(tab) == "1:22" and advice_shown(tab) == "Biscuit is clean and dry. Off to the gate!"
   drag(tab, towel, gate)
   expect scores(tab) == ["1:22", "1 of 6", "$11.00", "$0.00"]
 
   tab.click(button)
-  expect clock(tab) == "1:18" and advice(tab) == "Moose is muddy. Drag Moose to a tub."
+  expect clock(tab) == "1:18" and advice_shown(tab) == "Moose is muddy. Drag Moose to a tub."
   tab.click(button)
   wait(400ms)
   expect clock(tab) == "1:18"
@@ -55,7 +54,7 @@ test "three skips bring three dogs, and the first one's tip runs out" {
   }
 
   drag(tab, point(100, 560), tub)
-  while not advice(tab).starts_with("Biscuit is clean") { tab.press("f") }
+  while not advice_shown(tab).starts_with("Biscuit is clean") { tab.press("f") }
   drag(tab, tub, towel)
   tab.press("f")
   drag(tab, towel, gate)
@@ -69,12 +68,12 @@ test "a soak's skip ends as the next dog comes in" {
   drag(tab, point(100, 560), tub)
   expect clock(tab) == "1:20"
   tab.press("f")
-  expect clock(tab) == "1:18" and advice(tab) == "Moose is muddy. Drag Moose to a tub."
+  expect clock(tab) == "1:18" and advice_shown(tab) == "Moose is muddy. Drag Moose to a tub."
 }
 
 test "a lease's day can't be thrown away, and one that's skipped to its end counts at once" {
   set_time_limit(180s)
-  tab = take_lease_7()
+  tab = take_lease("7")
   tab.press("f")
   expect books(tab) == ["Lease 7, day 1", "$30.00", "$15.00"]
   tab.click("Open up")
@@ -94,8 +93,7 @@ test "a lease's day can't be thrown away, and one that's skipped to its end coun
   if each(false, true) {
     wait(1s)
     tab.press("f")
-    expect tab.texts(css(".receipt :is(.total, .reckoning > div)"))
-      == ["Total $8.00", "Rent, paid −$15.00", "Till $23.00"]
+    expect foot_of_bill(tab) == ["Total $8.00", "Rent, paid −$15.00", "Till $23.00"]
   }
 
   tab.reload()
@@ -118,8 +116,7 @@ test "nothing is skipped with a dog in hand, in a pause, or in too small a windo
   tab.resize(320, 240)
   wait(100ms)
   expect does_nothing(tab)
-  tab.resize(900, 640)
-  wait(100ms)
+  grow(tab)
   tab.click(button)
   expect clock(tab) == "1:18"
 }
@@ -140,7 +137,7 @@ test "the dog that's chosen by key stays chosen" {
   tab.press("n")
   tab.press("s")
   tab.click(button)
-  for key in ["s", "f", "s"] { tab.press(key) }
+  press_keys(tab, "s f s")
   expect scores(tab) == ["1:22", "1 of 6", "$11.00", "$0.00"]
 }
 
@@ -194,5 +191,5 @@ test "on a phone, the button is in view beside Pause, and a tap on it skips" {
 
   // The retriever came in brimming, and passes its limit in the puddle.
   tab.tap(button)
-  expect clock(tab) == "1:42" and advice(tab).starts_with("Biscuit is about to shake!")
+  expect clock(tab) == "1:42" and advice_shown(tab).starts_with("Biscuit is about to shake!")
 }

@@ -3,6 +3,7 @@ import test_tabs { BrowserTab, css, open_tab, wait }
 import ../picture/brush { white }
 import ../rules/geometry { Point, point }
 import ../rules/plan { gate }
+import ./saves { lease_text }
 
 // Where things are on Monday.
 pub const puddle = point(215, 320)
@@ -12,6 +13,19 @@ pub const towel = point(660, 320)
 // An upright window is a phone's, with its finer pixels.
 pub fn set_window(tab: BrowserTab, width: Int, height: Int) {
   tab.resize(width, height, pixel_ratio: if height > width { 2.0 } else { 1.0 })
+}
+
+pub const too_small = "This window is too small to play in."
+
+pub fn shrink(tab: BrowserTab) {
+  tab.resize(300, 200)
+  wait(200ms)
+  expect tab.is_visible(too_small)
+}
+
+pub fn grow(tab: BrowserTab) {
+  tab.resize(900, 640)
+  wait(100ms)
 }
 
 pub fn open_menu(width: Int = 900, height: Int = 640) -> BrowserTab {
@@ -37,6 +51,21 @@ pub fn open_weekday(
   choose_weekday(tab, title)
   wait(time)
   tab
+}
+
+pub fn is_paused(tab: BrowserTab) -> Bool { tab.is_visible("Sit. Stay.") }
+
+pub fn quit_to_menu(tab: BrowserTab) {
+  for button in ["Pause", "Menu"] { tab.click(button) }
+}
+
+pub fn start_over(tab: BrowserTab) {
+  for button in ["Pause", "Start over"] { tab.click(button) }
+}
+
+// `keys` has a space between each and the next.
+pub fn press_keys(tab: BrowserTab, keys: Str) {
+  for key in keys.words() { tab.press(key) }
 }
 
 pub fn on_canvas(tab: BrowserTab, at: Point) -> (F64, F64) {
@@ -113,6 +142,12 @@ pub fn cramped_windows(tab: BrowserTab) -> List<(Int, Int)> {
 
 pub fn clock(tab: BrowserTab) -> Text { scores(tab)[0] }
 
+pub fn advice_shown(tab: BrowserTab) -> Text {
+  lines = tab.texts(css(".advice"))
+  expect lines.size == 1
+  lines[0]
+}
+
 pub fn foot_of_bill(tab: BrowserTab) -> List<Text> {
   tab.texts(css(".receipt :is(.total, .reckoning > div, .verdict)"))
 }
@@ -122,10 +157,10 @@ pub type Stop = lease_counted | bill_shown
 
 // Touches nothing, stops in the very frame that's asked for, and returns how long that took.
 pub fn neglect(tab: BrowserTab, until: Stop = :bill_shown) -> ignorable Duration {
-  morning = tab.stored(:local, "wet-dogs.lease")
+  morning = lease_text(tab)
   var waited = 0s
   while foot_of_bill(tab) == [] {
-    if until == :lease_counted and tab.stored(:local, "wet-dogs.lease") != morning { return waited }
+    if until == :lease_counted and lease_text(tab) != morning { return waited }
     step = if clock(tab) > "0:05" { 5s } else { 100ms }
     wait(step)
     waited += step
@@ -133,9 +168,4 @@ pub fn neglect(tab: BrowserTab, until: Stop = :bill_shown) -> ignorable Duration
 
   expect until == :bill_shown
   waited
-}
-
-pub fn grow(tab: BrowserTab) {
-  tab.resize(900, 640)
-  wait(100ms)
 }
