@@ -1,11 +1,11 @@
-import test_tabs { BoundingBox, BrowserTab, becomes_true, css, open_tab, wait }
+import test_tabs { BrowserTab, becomes_true, css, open_tab, wait }
 import ./picture/brush { alarm_red, gold, ink, water_blue, white }
 import ./rules/geometry { point }
 import ./rules/plan { gate }
+import ./steps/monday { is_biscuit_at, puddle, towel, tub, wash }
 import ./steps/player {
-  advice_shown, carry, choose_weekday, clock, color, drag, grow, is_biscuit_at, is_dark, is_paused,
-  on_canvas, open_weekday, point_to, press_keys, puddle, quit_to_menu, scores, set_window,
-  start_over, too_small, towel, tub, wash,
+  advice_shown, carry, choose_weekday, clock, color, drag, grow, is_dark, is_paused, on_canvas,
+  open_weekday, point_to, press_keys, quit_to_menu, scores, start_over,
 }
 import ./steps/saves { bests_key }
 
@@ -80,84 +80,6 @@ test "a wind-up lasts for 15 frames, even if the page stalls for a second before
   expect color(tab, ring) == alarm_red
   wait(1s)
   expect color(tab, ring) != alarm_red
-}
-
-test "no time passes while the window has no room for the yard" {
-  tab = open_weekday("Monday")
-  tab.resize(240, 100)
-  expect tab.bounding_box(css("canvas")).width == 0.0
-  wait(20s)
-  tab.resize(900, 640)
-  wait(1s)
-  expect scores(tab) == ["1:28", "0 of 6", "$0.00", "$0.00"]
-}
-
-test "the day waits in a window that's too small to play in, and goes on once there's room" {
-  tab = open_weekday("Monday")
-  for (width, height) in [(300, 200), (320, 240)] {
-    tab.resize(width, height)
-    wait(20s)
-    expect clock(tab) == "1:29" and advice_shown(tab) == too_small
-  }
-
-  tab.resize(320, 320)
-  wait(1s)
-  expect clock(tab) == "1:28"
-  expect advice_shown(tab) == "Biscuit is muddy. Drag Biscuit to a tub."
-}
-
-test "in any window, the clock runs just when the yard is 200 pixels long, or the advice says why" {
-  set_time_limit(120s)
-
-  // These yards are 199, 200, 199.5 and 201 pixels long.
-  var windows: List<(Int, Int)> = [(459, 200), (460, 200), (149, 600), (150, 600)]
-  for width in [160, 240, 320, 480] {
-    for height in [100, 200, 280, 320, 400] { windows.push((width, height)) }
-  }
-
-  tab = open_weekday("Monday")
-  var seconds_left = 89
-  for (width, height) in windows {
-    set_window(tab, width, height)
-    wait(1s)
-    yard = tab.bounding_box(css("canvas"))
-    has_room = max(yard.width, yard.height) >= 200.0
-    if has_room { seconds_left -= 1 }
-    expect clock(tab) == "1:{(seconds_left - 60).zero_pad(2)}"
-    expect tab.is_visible(too_small) == not has_room
-    if not has_room {
-      expect is_in_window(tab.bounding_box(css(".too-small")), width, height)
-    }
-  }
-}
-
-test "a day that's started in too small a window loses none of its first second" {
-  tab = open_weekday("Monday")
-  quit_to_menu(tab)
-  tab.resize(300, 200)
-  wait(200ms)
-  tab.click("Open up on Monday")
-  wait(5s)
-  tab.resize(900, 640)
-  wait(900ms)
-  expect clock(tab) == "1:30"
-  wait(100ms)
-  expect clock(tab) == "1:29"
-}
-
-fn is_in_window(box: BoundingBox, width: Int, height: Int) -> Bool {
-  0.0 <= box.x < box.x + box.width <= F64(width)
-    and 0.0 <= box.y < box.y + box.height <= F64(height)
-}
-
-test "a drag survives a window that has no room for the yard" {
-  tab = open_weekday("Monday")
-  carry(tab, puddle, point(300, 500))
-  tab.resize(240, 100)
-  tab.point_at(css("canvas"), 5.0, 5.0)
-  tab.pointer_up()
-  tab.resize(900, 640)
-  expect is_biscuit_at(tab, point(300, 500))
 }
 
 test "leaving the tab in the middle of a drag puts the dog down and stops the clock" {
@@ -280,47 +202,6 @@ test "a dog can be washed by the keys alone, and pressing one twice does no harm
   expect is_paused(tab)
   tab.press("escape")
   expect not is_paused(tab)
-}
-
-test "the pause dialog lists the keys in a narrow window" {
-  (width, height) = each((700, 800), (390, 800), (320, 320))
-  tab = open_weekday("Monday", width: width, height: height)
-  tab.press("p")
-  expect tab.texts(css("dialog dd")) == ["N", "S", "←", "→", "↑", "↓", "D", "F", "P"]
-  tab.click("Carry on")
-  expect not is_paused(tab)
-}
-
-// Scrolls the dialog from its top to its bottom, and counts the parts that were ever in full view.
-fn count_in_reach(tab: BrowserTab, parts: Str, width: Int, height: Int) -> Int {
-  dialog = tab.bounding_box(css("dialog"))
-  expect is_in_window(dialog, width, height) and not tab.overflows_horizontally(css("dialog"))
-  var seen = Set<Int>()
-  for step in 0..8 {
-    tab.scroll_by(css("dialog"), 0.0, if step == 0 { -1000.0 } else { 60.0 })
-    for nth, part in tab.bounding_boxes(parts) {
-      if dialog.y <= part.y < part.y + part.height <= dialog.y + dialog.height { seen.add(nth) }
-    }
-  }
-
-  seen.size
-}
-
-test "in any window, every key and button of the pause dialog can be scrolled into view" {
-  set_time_limit(120s)
-  tab = open_weekday("Monday")
-  for width in [300, 390, 700, 1400] {
-    for height in [200, 320, 800] {
-      tab.resize(width, height)
-      tab.press("p")
-      wait(500ms)
-      expect is_in_window(tab.bounding_box("Carry on"), width, height)
-
-      // There are nine keys, each with its words, and three buttons.
-      expect count_in_reach(tab, css("dialog :is(dt, dd, button)"), width, height) == 21
-      tab.click("Carry on")
-    }
-  }
 }
 
 test "a held arrow carries a dog down the screen, whichever way up the yard is" {

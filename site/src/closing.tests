@@ -3,10 +3,8 @@ import test_tabs { BrowserTab, css, open_blank_tab, open_tab, wait }
 import ./picture/brush { alarm_red, gold }
 import ./rules/geometry { point }
 import ./rules/plan { gate }
-import ./steps/player {
-  carry, clock, color, cramped_windows, drag, neglect, open_weekday, puddle, scores, towel, tub,
-  wash,
-}
+import ./steps/monday { puddle, towel, tub, wash }
+import ./steps/player { carry, clock, color, drag, neglect, open_weekday, scores }
 import ./steps/saves { bests_key }
 
 with test_tabs
@@ -135,20 +133,6 @@ test "choosing a shake in the list marks it, even if another began in the same t
 
   tab.click(css("#links strong", text: "4. Moose"))
   expect tab.texts(css(".current strong")) == ["4. Moose", "5. Gus"]
-}
-
-test "every screen has room for the yard, in any shape of window" {
-  set_time_limit(480s)
-  tab = open_weekday("Monday")
-  expect cramped_windows(tab) == []
-  expect neglect(tab) <= 97s
-  expect tab.is_visible("Monday's bill") and cramped_windows(tab) == []
-
-  // This is half of a phone's screen.
-  tab.resize(390, 400)
-  expect tab.bounding_box(css("canvas")).width >= 300.0
-  tab.click("Menu")
-  expect cramped_windows(tab) == []
 }
 
 test "a day's total is kept over a reload, unless there's a better one" {

@@ -3,7 +3,8 @@ import json
 import test_tabs { BrowserTab, css, open_blank_tab, wait }
 import ./rules/geometry { point }
 import ./rules/lease { Lease, lease_on }
-import ./steps/player { choose_weekday, drag, foot_of_bill, neglect, open_menu, tub }
+import ./steps/monday { tub }
+import ./steps/player { choose_weekday, drag, foot_of_bill, neglect, open_menu }
 import ./steps/saves {
   backup_key, bests_key, lease_key, lease_text, lease_time_key, record_key, store_lease,
 }

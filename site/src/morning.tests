@@ -4,12 +4,12 @@ import ./picture/props { hedge_green }
 import ./rules/gear { Gear }
 import ./rules/geometry { Point, point }
 import ./rules/lease { Lease, lease_on }
+import ./steps/monday { towel, tub }
 import ./steps/player {
-  advice_shown, carry, color, cramped_windows, drag, is_dark, on_canvas, open_menu, point_to,
-  press_keys, start_over, towel, tub,
+  advice_shown, carry, color, drag, is_dark, on_canvas, open_menu, point_to, press_keys, start_over,
 }
 import ./steps/saves { store_lease, stored_lease }
-import ./steps/tenant { ask_for_lease, ask_shop_for, books, carry_on, morning_of, take_lease }
+import ./steps/tenant { ask_shop_for, books, carry_on, morning_of, take_lease }
 
 with test_tabs
 
@@ -183,21 +183,6 @@ test "pointing at a tub or holding it shows what a sheepdog would do there" {
   expect advice_shown(tab).contains("Drag your gear")
   point_to(tab, tub)
   expect says_sheepdog_costs(tab, 13, "$2.60")
-}
-
-test "a morning has room for the yard, in any shape of window" {
-  set_time_limit(120s)
-  expect cramped_windows(morning_of(lease_on(15, 1_234_500, number: 9999))) == []
-}
-
-test "on a phone, the till, the yard and the shop are all in view as the morning begins" {
-  tab = open_menu(width: 390, height: 800)
-  tab.scroll_by(css(".days"), 0.0, 2000.0)
-  ask_for_lease(tab, "7")
-  for part in [".books", "canvas", ".doors", ".shop", ".reply"] {
-    box = tab.bounding_box(css(part))
-    expect 0.0 <= box.y and box.y + box.height <= 800.0
-  }
 }
 
 test "random clicks and keys don't break a lease" {

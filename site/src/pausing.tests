@@ -1,11 +1,8 @@
 // Pausing as a day ends.
 import test_tabs { BrowserTab, wait }
 import ./rules/lease { lease_on }
-import ./rules/plan { gate }
-import ./steps/player {
-  advice_shown, carry, clock, foot_of_bill, is_paused, neglect, open_weekday, press_keys, scores,
-  shrink, towel,
-}
+import ./steps/monday { hold_last_dog_at_gate }
+import ./steps/player { clock, foot_of_bill, is_paused, neglect, open_weekday }
 import ./steps/saves { has_stored_bests }
 import ./steps/tenant { morning_of, open_up }
 
@@ -37,34 +34,12 @@ test "a player who leaves as a paid day ends comes back to its bill" {
   expect foot_of_bill(tab) == ["Total −$304.00", "Rent, paid −$180.00", "Till $246.00"]
 }
 
-// Washes Monday's dogs by key, and stops with the last one held over the gate.
-fn hold_last_dog_at_gate(tab: BrowserTab) {
-  while scores(tab)[1] != "5 of 6" or not advice_shown(tab).contains("Off to the gate") {
-    press_keys(tab, "n s")
-    wait(500ms)
-  }
-
-  carry(tab, towel, gate)
-  wait(1s)
-  expect scores(tab)[1] == "5 of 6" and advice_shown(tab).contains("to the gate.")
-}
-
 test "a pause that puts the last dog down at the gate brings the bill" {
   set_time_limit(180s)
   tab = open_weekday("Monday", width: 320, height: 320)
   hold_last_dog_at_gate(tab)
   tab.press("p")
   expect not is_paused(tab) and tab.is_visible("Monday's bill")
-  expect tab.is_visible("Dogs sent home ×6")
-}
-
-test "a window that shrinks puts the last dog down at the gate, and P then brings the bill" {
-  set_time_limit(180s)
-  tab = open_weekday("Monday", width: 320, height: 320)
-  hold_last_dog_at_gate(tab)
-  shrink(tab)
-  expect scores(tab)[1] == "6 of 6" and has_stored_bests(tab)
-  tab.press("p")
   expect tab.is_visible("Dogs sent home ×6")
 }
 

@@ -3,7 +3,8 @@ import json
 import test_tabs { BrowserTab, css, wait }
 import ./rules/geometry { point }
 import ./rules/lease { Lease, lease_on }
-import ./steps/player { drag, open_menu, tub }
+import ./steps/monday { tub }
+import ./steps/player { drag, open_menu }
 import ./steps/saves { lease_key, lease_text, store_lease }
 import ./steps/tenant {
   ask_for_lease, ask_shop_for, books, carry_on, open_up, question, question_about, send_home,

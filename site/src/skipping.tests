@@ -3,9 +3,10 @@ import test_tabs { BrowserTab, css, wait }
 import ./picture/brush { alarm_red }
 import ./rules/geometry { point }
 import ./rules/plan { door, gate }
+import ./steps/monday { puddle, towel, tub }
 import ./steps/player {
   advice_shown, carry, clock, color, drag, foot_of_bill, grow, neglect, open_weekday, press_keys,
-  puddle, scores, towel, tub,
+  scores,
 }
 import ./steps/tenant { books, carry_on, take_lease }
 

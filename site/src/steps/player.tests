@@ -1,14 +1,7 @@
 // Steps that the page tests share. Their points are the yard's, whichever way up it's drawn.
-import test_tabs { BrowserTab, css, open_tab, wait }
-import ../picture/brush { white }
-import ../rules/geometry { Point, point }
-import ../rules/plan { gate }
+import test_tabs { BoundingBox, BrowserTab, css, open_tab, wait }
+import ../rules/geometry { Point }
 import ./saves { lease_text }
-
-// Where things are on Monday.
-pub const puddle = point(215, 320)
-pub const tub = point(450, 270)
-pub const towel = point(660, 320)
 
 // An upright window is a phone's, with its finer pixels.
 pub fn set_window(tab: BrowserTab, width: Int, height: Int) {
@@ -91,14 +84,6 @@ pub fn drag(tab: BrowserTab, from: Point, to: Point) {
   tab.pointer_up()
 }
 
-pub fn wash(tab: BrowserTab, from: Point, soak: Duration, dry: Duration) {
-  drag(tab, from, tub)
-  wait(soak)
-  drag(tab, tub, towel)
-  wait(dry)
-  drag(tab, towel, gate)
-}
-
 pub fn color(tab: BrowserTab, at: Point) -> Text {
   (x, y) = on_canvas(tab, at)
   pixel = tab.color_at(css("canvas"), x, y)
@@ -112,33 +97,8 @@ pub fn is_dark(tab: BrowserTab, at: Point) -> Bool {
   pixel.r < 110 and pixel.g < 110 and pixel.b < 110
 }
 
-// Biscuit the corgi, Monday's first dog, has a white muzzle.
-pub fn is_biscuit_at(tab: BrowserTab, at: Point) -> Bool {
-  wait(200ms)
-  box = tab.bounding_box(css("canvas"))
-  (dx, dy) = if box.height > box.width { (5, 7) } else { (7, 5) }
-  color(tab, point(at.x - dx, at.y - dy)) == white
-}
-
 // The clock, the dogs that are home, the takings and the laundry's charges.
 pub fn scores(tab: BrowserTab) -> List<Text> { tab.texts(css(".scoreboard dd")) }
-
-// The windows, from the smallest phone's up, in which the yard is tiny or the page is too wide.
-pub fn cramped_windows(tab: BrowserTab) -> List<(Int, Int)> {
-  var cramped = List<(Int, Int)>()
-  for width in [320, 390, 480, 560, 640, 700, 900, 1400] {
-    for height in [320, 400, 480, 560, 700, 1000] {
-      tab.resize(width, height)
-      box = tab.bounding_box(css("canvas"))
-      if max(box.width, box.height) < 200.0 or tab.overflows_horizontally(css("html")) {
-        cramped.push((width, height))
-      }
-    }
-  }
-
-  tab.resize(900, 640)
-  cramped
-}
 
 pub fn clock(tab: BrowserTab) -> Text { scores(tab)[0] }
 
@@ -168,4 +128,9 @@ pub fn neglect(tab: BrowserTab, until: Stop = :bill_shown) -> ignorable Duration
 
   expect until == :bill_shown
   waited
+}
+
+pub fn is_in_window(box: BoundingBox, width: Int, height: Int) -> Bool {
+  0.0 <= box.x < box.x + box.width <= F64(width)
+    and 0.0 <= box.y < box.y + box.height <= F64(height)
 }
