@@ -1,11 +1,11 @@
 // Taking a lease, and coming back to it.
 import json
-import test_tabs { css, open_blank_tab, wait }
+import test_tabs { css, open_blank_tab, open_tab, wait }
 import ./picture/brush { white }
 import ./rules/geometry { point }
 import ./rules/lease { lease_on }
-import ./steps/player { color, open_menu }
-import ./steps/saves { lease_key, lease_text }
+import ./steps/player { choose_weekday, color, open_menu, quit_to_menu, scores }
+import ./steps/saves { bests_key, lease_key, lease_text }
 import ./steps/tenant { ask_for_lease, books, morning_of, take_lease }
 
 with test_tabs
@@ -88,4 +88,19 @@ test "a lease that can't be read is dropped, with a notice" {
   expect again.is_visible(notice)
   ask_for_lease(again, "8")
   expect books(again)[0] == "Lease 8, day 1"
+}
+
+test "the menu shows saved bests, suggests the first day without a star, and opens any day" {
+  tab = open_tab("/")
+  expect tab.is_visible("Open up on Monday")
+  tab.store(:local, bests_key, `{"best": {"monday": 6000, "tuesday": -120}}`)
+  expect tab.texts(css(".days small:last-child"))
+    == ["Best $60.00", "Best −$1.20", "11 dogs", "15 dogs", "17 dogs"]
+  expect tab.count(css(".earned")) == 2 and tab.is_visible("Open up on Tuesday")
+  choose_weekday(tab, "Friday")
+  expect scores(tab) == ["2:15", "0 of 17", "$0.00", "$0.00"]
+
+  // A day that's abandoned sets no record.
+  quit_to_menu(tab)
+  expect tab.is_visible("17 dogs")
 }

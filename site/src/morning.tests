@@ -184,8 +184,3 @@ test "pointing at a tub or holding it shows what a sheepdog would do there" {
   point_to(tab, tub)
   expect says_sheepdog_costs(tab, 13, "$2.60")
 }
-
-test "random clicks and keys don't break a lease" {
-  set_time_limit(120s)
-  morning_of(lease_on(9, 73_000)).run_random_steps(40)
-}

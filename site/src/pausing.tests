@@ -1,8 +1,11 @@
-// Pausing as a day ends.
+// Pausing, and what a pause does as a day ends.
 import test_tabs { BrowserTab, wait }
+import ./rules/geometry { point }
 import ./rules/lease { lease_on }
-import ./steps/monday { hold_last_dog_at_gate }
-import ./steps/player { clock, foot_of_bill, is_paused, neglect, open_weekday }
+import ./steps/monday { hold_last_dog_at_gate, is_biscuit_at, puddle, wash }
+import ./steps/player {
+  carry, clock, drag, foot_of_bill, is_paused, neglect, open_weekday, point_to, scores, start_over,
+}
 import ./steps/saves { has_stored_bests }
 import ./steps/tenant { morning_of, open_up }
 
@@ -82,4 +85,26 @@ test "each way of pausing stops a last chain, and brings the bill once the day h
   pause_by(tab, way)
   expect not is_paused(tab) and tab.is_visible("The worst chain, slowly")
   expect foot_of_bill(tab)[0] == "Total −$68.40"
+}
+
+test "leaving the tab in the middle of a drag puts the dog down and stops the clock" {
+  tab = open_weekday("Monday")
+  carry(tab, puddle, point(200, 520))
+  tab.hide()
+  tab.show()
+  wait(5s)
+  tab.pointer_up()
+  tab.click("Carry on")
+  expect clock(tab) == "1:29"
+  point_to(tab, point(760, 500))
+  expect is_biscuit_at(tab, point(200, 520)) and not is_biscuit_at(tab, point(760, 500))
+  drag(tab, point(200, 520), point(760, 500))
+  expect is_biscuit_at(tab, point(760, 500))
+}
+
+test "starting over clears the day" {
+  tab = open_weekday("Monday")
+  wash(tab, puddle, 5s, 4s)
+  start_over(tab)
+  expect scores(tab) == ["1:30", "0 of 6", "$0.00", "$0.00"]
 }
