@@ -1,5 +1,6 @@
+// A lease's morning: its diary, its shop and laying out its gear.
 import test_tabs { BrowserTab, css, wait }
-import ./picture/brush { alarm_red, gold }
+import ./picture/brush { alarm_red, gold, white }
 import ./picture/props { hedge_green }
 import ./rules/gear { Gear }
 import ./rules/geometry { Point, point }
@@ -14,6 +15,28 @@ import ./steps/tenant { ask_shop_for, books, carry_on, morning_of, take_lease }
 with test_tabs
 
 const new_hedge = point(523, 323)
+
+test "lease 7 begins with a morning in Monday's yard, which waits" {
+  set_time_limit(120s)
+  tab = take_lease("7")
+  wait(1m)
+  expect books(tab) == ["Lease 7, day 1", "$30.00", "$15.00"] and tab.is_visible("6 dogs in 1:30")
+  expect tab.texts(css(".diary li"))
+    == ["At opening poodle, corgi, retriever, sheepdog, dalmatian", "After 0:26 poodle"]
+  expect color(tab, point(435, 110)) == white and color(tab, point(660, 320)) == "#f5866b"
+
+  // The first dog would be sitting in the middle of the puddle.
+  expect color(tab, point(215, 320)) == "#8db9bd"
+}
+
+test "a morning says which parties are brimming" {
+  tab = morning_of(lease_on(3, 2000))
+  expect books(tab) == ["Lease 7, day 3", "$20.00", "$45.00"] and tab.is_visible("8 dogs in 1:38")
+  expect tab.texts(css(".diary li")) == [
+    "At opening sheepdog, sheepdog, sheepdog",
+    "After 0:32 corgi, dalmatian, retriever, corgi, dalmatian brimming",
+  ]
+}
 
 test "$30 buys a hedge, but no tub and no second hedge, and a reload keeps it" {
   tab = take_lease("7")

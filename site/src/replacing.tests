@@ -1,4 +1,4 @@
-// Taking a new lease while other tabs change the one that's kept.
+// Taking a new lease in place of the one that's kept, which other tabs may change meanwhile.
 import json
 import test_tabs { BrowserTab, css, wait }
 import ./rules/geometry { point }
@@ -7,8 +7,7 @@ import ./steps/monday { tub }
 import ./steps/player { drag, open_menu }
 import ./steps/saves { lease_key, lease_text, store_lease }
 import ./steps/tenant {
-  ask_for_lease, ask_shop_for, books, carry_on, open_up, question, question_about, send_home,
-  take_lease,
+  ask_for_lease, ask_shop_for, books, carry_on, open_up, send_home, take_lease,
 }
 
 with test_tabs
@@ -21,12 +20,39 @@ fn ask_about(number: Str) -> BrowserTab {
   tab
 }
 
+// The title and the words of the question that's open, if one is.
+fn question(tab: BrowserTab) -> List<Text> { tab.texts(css("dialog :is(h2, p)")) }
+
+fn question_about(number: Int, day: Int, till: Str) -> List<Text> {
+  ["Give up lease {number}?", "It's on day {day}, with {till} in the till. Only one lease is kept."]
+}
+
 fn answer(tab: BrowserTab, button: Str) {
   tab.click(button)
   wait(1s)
 }
 
 const new_morning: List<Text> = ["Lease 9, day 1", "$30.00", "$15.00"]
+
+test "a lease is kept over a reload, and replacing it asks first" {
+  tab = take_lease("7")
+  tab.reload()
+  ask_for_lease(tab, "8")
+  tab.click("Keep it")
+  tab.click("Carry on lease 7: day 1, $30.00")
+  tab.click("Menu")
+
+  // With no number typed, each is drawn afresh.
+  var headings = Set.of(["Lease 7, day 1"].map(heading => Text(heading)))
+  for _ in 0..3 {
+    ask_for_lease(tab, "")
+    tab.click("Replace it")
+    headings.add(books(tab)[0])
+    tab.click("Menu")
+  }
+
+  expect headings.size == 4
+}
 
 test "a lease that another tab has taken since the question gets a question of its own" {
   set_time_limit(300s)

@@ -55,10 +55,3 @@ pub fn send_home(tab: BrowserTab, count: Int) {
     wait(500ms)
   }
 }
-
-// The title and the words of the question that's open, if one is.
-pub fn question(tab: BrowserTab) -> List<Text> { tab.texts(css("dialog :is(h2, p)")) }
-
-pub fn question_about(number: Int, day: Int, till: Str) -> List<Text> {
-  ["Give up lease {number}?", "It's on day {day}, with {till} in the till. Only one lease is kept."]
-}

@@ -1,6 +1,7 @@
-// Whole days of a lease, and how they count.
-import test_tabs { css, wait }
+// How a day counts: in its lease's till, or as a weekday's best.
+import test_tabs { css, open_blank_tab, open_tab, wait }
 import ./rules/lease { lease_on }
+import ./steps/monday { send_every_dog_home }
 import ./steps/player { foot_of_bill, neglect, open_menu, quit_to_menu, scores, start_over }
 import ./steps/saves { bests_key, record_key }
 import ./steps/tenant { ask_for_lease, books, carry_on, morning_of, open_up, send_home, take_lease }
@@ -114,4 +115,25 @@ test "a neglected day 3 ends the lease, and the record is 2 days unless it was h
   expect tab.is_visible(record) and not tab.has_text(css("main"), "Carry on")
   ask_for_lease(tab, "8")
   expect books(tab)[0] == "Lease 8, day 1"
+}
+
+test "a day's total is kept over a reload, unless there's a better one" {
+  set_time_limit(120s)
+  (earlier, best) = each((6999, "Best $70.00"), (7001, "Best $70.01"))
+  other_tab = open_blank_tab()
+  other_tab.store(:local, bests_key, "\{\"best\": \{\"monday\": {earlier}}}")
+  tab = send_every_dog_home()
+  wait(1s)
+  tab.click("Menu")
+  tab.reload()
+  expect tab.is_visible(best)
+}
+
+test "a day's total is kept if the player leaves as the last dog does" {
+  set_time_limit(120s)
+  tab = send_every_dog_home()
+  tab.hide()
+  wait(1m)
+  tab.close()
+  expect open_tab("/").is_visible("Best $70.00")
 }
