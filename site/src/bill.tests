@@ -2,7 +2,7 @@
 import test_tabs { css, wait }
 import ./rules/geometry { point }
 import ./steps/monday { puddle, send_every_dog_home, wash, wash_last_three }
-import ./steps/player { carry, clock, drag, open_weekday, scores }
+import ./steps/player { carry, clock, drag, foot_of_bill, neglect, open_weekday, scores }
 
 with test_tabs
 
@@ -68,4 +68,13 @@ test "the clock ends a neglected day in the middle of a drag, and unwashed dogs 
   wait(1.4s)
   wash(tab, puddle, 5s, 4s)
   expect scores(tab) == ["1:20", "1 of 6", "$11.00", "$0.00"]
+}
+
+test "a neglected Friday has a long chain, and its bill leads on to no other day" {
+  set_time_limit(480s)
+  tab = open_weekday("Friday", width: 320, height: 320)
+  neglect(tab)
+  expect foot_of_bill(tab) == ["Total −$253.20", "The next star is at $90.00."]
+  expect tab.is_visible("Biscuit started it: 249 shakes, and $138.80 of laundry.")
+  expect tab.texts(css(".actions button")) == ["Try again", "Dog by dog", "Menu"]
 }

@@ -1,12 +1,13 @@
 // What's left after the browser is killed.
 import json
-import test_tabs { BrowserTab, css, open_blank_tab, wait }
+import test_tabs { BrowserTab, wait }
 import ./rules/geometry { point }
 import ./rules/lease { Lease, lease_on }
 import ./steps/monday { tub }
-import ./steps/player { choose_weekday, drag, foot_of_bill, neglect, open_menu }
+import ./steps/player { choose_weekday, day_captions, drag, foot_of_bill, neglect, open_menu }
 import ./steps/saves {
-  backup_key, bests_key, lease_key, lease_text, lease_time_key, record_key, store_lease,
+  Disk, backup_key, bests_key, lease_key, lease_text, lease_time_key, offers, record_key,
+  start_from, store_lease, written,
 }
 import ./steps/tenant {
   ask_for_lease, ask_shop_for, books, carry_on, open_up, send_home, take_lease,
@@ -14,31 +15,11 @@ import ./steps/tenant {
 
 with test_tabs
 
-// A browser writes its local storage to disk up to a minute late. This is what it last wrote.
-type Disk = Map<Text, Text>
-
-fn written(tab: BrowserTab) -> Disk {
-  Map.of(tab.stored_keys(:local), key => (key, tab.stored(:local, key) else panic("it's listed")))
-}
-
-fn start_from(disk: Disk) -> BrowserTab {
-  blank = open_blank_tab()
-  for key in blank.stored_keys(:local) { blank.store(:local, key, none) }
-  for key, text in disk { blank.store(:local, key, text) }
-  blank.close()
-  open_menu(width: 320, height: 320)
-}
-
 // Kills the browser in two seconds, and starts it again.
 fn kill(tab: BrowserTab, disk: Disk) -> BrowserTab {
   wait(2s)
   tab.close()
   start_from(disk)
-}
-
-// The lease that the menu offers, Monday's best and the record.
-fn offers(tab: BrowserTab) -> List<Text> {
-  tab.texts(css(".actions button + button, .days li:first-child small:last-child, .record"))
 }
 
 // As the game left it before it kept anything but local storage.
@@ -176,4 +157,16 @@ test "a damaged backup takes nothing away, and is made again" {
   tab.reload()
   expect offers(tab) == menu_with("512: day 2, $85.00")
   expect offers(kill(tab, Disk())) == menu_with("512: day 2, $85.00")
+}
+
+test "each day's higher best is kept, from either place, and outlasts bests that can't be read" {
+  first = open_menu()
+  first.store_file(backup_key, `{"best":{"monday":6000,"tuesday":5000}}`)
+  first.close()
+  var disk = Disk()
+  disk[bests_key] = `{"best":{"monday":7000,"tuesday":4000}}`
+  tab = start_from(disk)
+  expect day_captions(tab)[..2] == ["Best $70.00", "Best $50.00"]
+  disk[bests_key] = `{"best":{"monday":70`
+  expect day_captions(kill(tab, disk))[..2] == ["Best $70.00", "Best $50.00"]
 }

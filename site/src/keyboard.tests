@@ -1,10 +1,11 @@
 // Playing a day by the keys. test/layouts.py tries other keyboards.
 import test_tabs { wait }
+import ./picture/brush { gold }
 import ./rules/geometry { point }
 import ./rules/plan { gate }
 import ./steps/monday { is_biscuit_at, puddle }
 import ./steps/player {
-  advice_shown, carry, color, is_paused, open_weekday, point_to, press_keys, scores,
+  advice_shown, carry, color, has_empty_tub, is_paused, open_weekday, point_to, press_keys, scores,
 }
 
 with test_tabs
@@ -22,6 +23,20 @@ test "a dog can be washed by the keys alone, and pressing one twice does no harm
   expect is_paused(tab)
   tab.press("escape")
   expect not is_paused(tab)
+}
+
+test "S doesn't move the umbrella, and N comes round from it to the first dog" {
+  tab = open_weekday("Tuesday")
+  press_keys(tab, "n n n s")
+  wait(100ms)
+  (umbrella, first_tub) = (point(450, 470), point(430, 320))
+  expect color(tab, umbrella) == gold
+    and has_empty_tub(tab, first_tub)
+    and has_empty_tub(tab, point(530, 320))
+  expect advice_shown(tab) == "Biscuit is muddy. Drag Biscuit to a tub."
+  press_keys(tab, "n s")
+  expect advice_shown(tab) == "Moose is muddy. Drag Moose to a tub."
+  expect not has_empty_tub(tab, first_tub) and has_empty_tub(tab, point(530, 320))
 }
 
 test "a held arrow carries a dog down the screen, whichever way up the yard is" {

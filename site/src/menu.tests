@@ -1,6 +1,6 @@
 // The menu's weekdays, and its form for a new lease.
 import test_tabs { css, open_tab }
-import ./steps/player { choose_weekday, open_menu, quit_to_menu, scores }
+import ./steps/player { choose_weekday, day_captions, open_menu, quit_to_menu, scores }
 import ./steps/saves { bests_key, lease_text }
 import ./steps/tenant { ask_for_lease, books }
 
@@ -23,8 +23,7 @@ test "the menu shows saved bests, suggests the first day without a star, and ope
   tab = open_tab("/")
   expect tab.is_visible("Open up on Monday")
   tab.store(:local, bests_key, `{"best": {"monday": 6000, "tuesday": -120}}`)
-  expect tab.texts(css(".days small:last-child"))
-    == ["Best $60.00", "Best −$1.20", "11 dogs", "15 dogs", "17 dogs"]
+  expect day_captions(tab) == ["Best $60.00", "Best −$1.20", "11 dogs", "15 dogs", "17 dogs"]
   expect tab.count(css(".earned")) == 2 and tab.is_visible("Open up on Tuesday")
   choose_weekday(tab, "Friday")
   expect scores(tab) == ["2:15", "0 of 17", "$0.00", "$0.00"]

@@ -7,9 +7,10 @@ import ./rules/geometry { Point, point }
 import ./rules/lease { Lease, lease_on }
 import ./steps/monday { towel, tub }
 import ./steps/player {
-  advice_shown, carry, color, drag, is_dark, on_canvas, open_menu, point_to, press_keys, start_over,
+  advice_shown, carry, color, drag, has_empty_tub, is_dark, is_paused, on_canvas, open_menu,
+  point_to, press_keys, start_over,
 }
-import ./steps/saves { store_lease, stored_lease }
+import ./steps/saves { lease_text, store_lease, stored_lease }
 import ./steps/tenant { ask_shop_for, books, carry_on, morning_of, take_lease }
 
 with test_tabs
@@ -82,14 +83,6 @@ fn places(tab: BrowserTab, gear: Gear) -> List<Point> {
   lease.layout().pieces.filter(piece => piece.gear == gear).map(piece => piece.at)
 }
 
-// A tub has a gold duck in its middle.
-fn has_tub(tab: BrowserTab, at: Point) -> Bool {
-  wait(200ms)
-  box = tab.bounding_box(css("canvas"))
-  (dx, dy) = if box.height > box.width { (5, -3) } else { (-3, 5) }
-  color(tab, point(at.x + dx, at.y + dy)) == gold
-}
-
 fn tab_to(tab: BrowserTab, target: Str) {
   for _ in 0..20 {
     if tab.is_focused(target) { return }
@@ -120,9 +113,21 @@ test "by keys alone on a phone, a tub goes where it's let go, or to the nearest 
   expect places(tab, :tub)[0] == expected and places(tab, :umbrella) == [point(523, 442)]
   tab_to(tab, "Open up")
   tab.press("enter")
-  expect has_tub(tab, expected) and not has_tub(tab, tub)
+  expect has_empty_tub(tab, expected) and not has_empty_tub(tab, tub)
   press_keys(tab, "n s")
-  expect not has_tub(tab, expected) and not advice_shown(tab).contains("Biscuit")
+  expect not has_empty_tub(tab, expected) and not advice_shown(tab).contains("Biscuit")
+}
+
+test "N, S and F move no gear, P puts it down without a pause, and N goes round the pieces" {
+  tab = take_lease("7")
+  before = lease_text(tab)
+  press_keys(tab, "n s f")
+  expect lease_text(tab) == before and tab.count(css("canvas.grabbing")) == 0
+  press_keys(tab, "right right p")
+  expect places(tab, :tub)[0] == point(530, 270) and not is_paused(tab)
+  press_keys(tab, "n n down n down d")
+  expect places(tab, :towel) == [point(660, 360)]
+  expect places(tab, :tub) == [point(530, 310), point(450, 376)] and books(tab)[1] == "$30.00"
 }
 
 test "a finger drags gear on a phone, and the page doesn't scroll" {
@@ -134,7 +139,7 @@ test "a finger drags gear on a phone, and the page doesn't scroll" {
   tab.finger_down(css("canvas"), start.0, start.1)
   tab.finger_move(css("canvas"), end.0, end.1)
   tab.finger_up()
-  expect has_tub(tab, point(780, 500)) and tab.bounding_box(css("canvas")).y == top
+  expect has_empty_tub(tab, point(780, 500)) and tab.bounding_box(css("canvas")).y == top
 }
 
 test "gear that's still in the hand is put down on clear ground, however the morning is left" {
@@ -159,7 +164,7 @@ test "once the yard is open only the umbrella moves, and the next morning it's b
   tab.click("Open up")
   wait(200ms)
   for from in [bath, hedge, shade] { drag(tab, from, towel) }
-  expect has_tub(tab, bath) and color(tab, hedge) == hedge_green and color(tab, shade) != gold
+  expect has_empty_tub(tab, bath) and color(tab, hedge) == hedge_green and color(tab, shade) != gold
   start_over(tab)
   wait(200ms)
   expect color(tab, shade) == gold

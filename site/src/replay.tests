@@ -2,8 +2,10 @@
 import test_tabs { css, wait }
 import ./picture/brush { alarm_red, gold }
 import ./rules/geometry { point }
+import ./rules/lease { lease_on }
 import ./steps/monday { send_every_dog_home }
 import ./steps/player { color, neglect, open_weekday }
+import ./steps/tenant { morning_of, open_up }
 
 with test_tabs
 
@@ -65,4 +67,24 @@ test "choosing a shake in the list marks it, even if another began in the same t
 
   tab.click(css("#links strong", text: "4. Moose"))
   expect tab.texts(css(".current strong")) == ["4. Moose", "5. Gus"]
+}
+
+test "the replay begins at its start, whether the bill was waited for or brought by a pause" {
+  set_time_limit(180s)
+  tab = morning_of(lease_on(3, 2000))
+  open_up(tab)
+  if each(false, true) {
+    neglect(tab, until: :lease_counted)
+    tab.click("Pause")
+  } else {
+    neglect(tab)
+  }
+
+  expect tab.value("Replay position") == "0"
+  expect tab.is_visible("Duchess started it: 19 shakes, and $30.80 of laundry.")
+  expect tab.texts(css("#links li"))[..3] == [
+    "1. Duchess −$1.20 Soaked in the puddle",
+    "2. Biscuit −$1.20 Splashed by Duchess (1)",
+    "3. Noodle −$2.00 Splashed by Biscuit (2)",
+  ]
 }

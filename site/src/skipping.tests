@@ -5,8 +5,8 @@ import ./rules/geometry { point }
 import ./rules/plan { door, gate }
 import ./steps/monday { puddle, towel, tub }
 import ./steps/player {
-  advice_shown, carry, clock, color, drag, foot_of_bill, grow, neglect, open_weekday, press_keys,
-  scores,
+  advice_shown, carry, clock, color, day_captions, drag, foot_of_bill, grow, neglect, open_weekday,
+  press_keys, scores,
 }
 import ./steps/tenant { books, carry_on, take_lease }
 
@@ -72,18 +72,22 @@ test "a soak's skip ends as the next dog comes in" {
   expect clock(tab) == "1:18" and advice_shown(tab) == "Moose is muddy. Drag Moose to a tub."
 }
 
+// Skips to each dog, which comes in at the next of `times`, and parks them in a row on the grass.
+fn park_each_newcomer(tab: BrowserTab, times: [Str]) {
+  for nth, time in times {
+    tab.press("f")
+    expect clock(tab) == time
+    drag(tab, door, point(100 + nth * 110, 440))
+  }
+}
+
 test "a lease's day can't be thrown away, and one that's skipped to its end counts at once" {
   set_time_limit(180s)
   tab = take_lease("7")
   tab.press("f")
   expect books(tab) == ["Lease 7, day 1", "$30.00", "$15.00"]
   tab.click("Open up")
-  for nth, time in ["1:30", "1:30", "1:29", "1:29", "1:28", "1:04"] {
-    tab.press("f")
-    expect clock(tab) == time
-    drag(tab, door, point(100 + nth * 110, 440))
-  }
-
+  park_each_newcomer(tab, ["1:30", "1:30", "1:29", "1:29", "1:28", "1:04"])
   expect does_nothing(tab)
   tab.resize(320, 320)
   wait(62s)
@@ -101,6 +105,20 @@ test "a lease's day can't be thrown away, and one that's skipped to its end coun
   tab.press("f")
   carry_on(tab)
   expect books(tab) == ["Lease 7, day 2", "$23.00", "$30.00"]
+}
+
+test "a weekday that's skipped to its end has its best saved before the bill shows" {
+  set_time_limit(180s)
+  tab = open_weekday("Monday", time: 0s)
+  park_each_newcomer(tab, ["1:30", "1:18", "1:18", "1:00", "1:00", "0:59"])
+  tab.resize(320, 320)
+  wait(57s)
+  drag(tab, point(100, 440), tub)
+  expect clock(tab) == "0:02"
+  tab.press("f")
+  expect clock(tab) == "0:00" and foot_of_bill(tab) == []
+  tab.reload()
+  expect day_captions(tab)[0] == "Best $8.00"
 }
 
 test "nothing is skipped with a dog in hand, in a pause, or in too small a window" {

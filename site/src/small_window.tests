@@ -4,8 +4,8 @@ import ./picture/brush { gold }
 import ./rules/geometry { point }
 import ./steps/monday { hold_last_dog_at_gate, is_biscuit_at, puddle, tub }
 import ./steps/player {
-  advice_shown, carry, clock, color, drag, grow, is_in_window, is_paused, open_weekday, point_to,
-  press_keys, quit_to_menu, scores, set_window, shrink, too_small,
+  advice_shown, carry, clock, color, drag, foot_of_bill, grow, is_in_window, is_paused,
+  open_weekday, point_to, press_keys, quit_to_menu, scores, set_window, shrink, too_small,
 }
 import ./steps/saves { has_stored_bests, lease_text }
 import ./steps/tenant { take_lease }
@@ -170,5 +170,17 @@ test "a window that shrinks puts the last dog down at the gate, and P then bring
   shrink(tab)
   expect scores(tab)[1] == "6 of 6" and has_stored_bests(tab)
   tab.press("p")
+  expect tab.is_visible("Dogs sent home ×6")
+}
+
+test "the bill of a day that a shrinking window ended waits for room, and then needs no key" {
+  set_time_limit(180s)
+  tab = open_weekday("Monday", width: 320, height: 320)
+  hold_last_dog_at_gate(tab)
+  shrink(tab)
+  wait(10s)
+  expect scores(tab)[1] == "6 of 6" and foot_of_bill(tab) == [] and advice_shown(tab) == too_small
+  tab.resize(320, 320)
+  wait(1s)
   expect tab.is_visible("Dogs sent home ×6")
 }

@@ -1,6 +1,7 @@
 // Steps that the page tests share. Their points are the yard's, whichever way up it's drawn.
 import test_tabs { BoundingBox, BrowserTab, css, open_tab, wait }
-import ../rules/geometry { Point }
+import ../picture/brush { gold }
+import ../rules/geometry { Point, point }
 import ./saves { lease_text }
 
 // An upright window is a phone's, with its finer pixels.
@@ -28,6 +29,9 @@ pub fn open_menu(width: Int = 900, height: Int = 640) -> BrowserTab {
   wait(100ms)
   tab
 }
+
+// What the menu says under each weekday: its best, or else how many dogs it has.
+pub fn day_captions(tab: BrowserTab) -> List<Text> { tab.texts(css(".days small:last-child")) }
 
 pub fn choose_weekday(tab: BrowserTab, title: Str) {
   tab.click(css(".days button", showing: title))
@@ -95,6 +99,14 @@ pub fn is_dark(tab: BrowserTab, at: Point) -> Bool {
   (x, y) = on_canvas(tab, at)
   pixel = tab.color_at(css("canvas"), x, y)
   pixel.r < 110 and pixel.g < 110 and pixel.b < 110
+}
+
+// A tub has a gold duck in its middle, unless a dog is in it.
+pub fn has_empty_tub(tab: BrowserTab, at: Point) -> Bool {
+  wait(200ms)
+  box = tab.bounding_box(css("canvas"))
+  (dx, dy) = if box.height > box.width { (5, -3) } else { (-3, 5) }
+  color(tab, point(at.x + dx, at.y + dy)) == gold
 }
 
 // The clock, the dogs that are home, the takings and the laundry's charges.
