@@ -206,6 +206,6 @@ fn keep_total() {
 }
 
 fn close() {
-  playback.load(@shift.yard, @moves)
+  playback.start(@shift.yard, @moves)
   @phase = :closed
 }

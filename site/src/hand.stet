@@ -19,7 +19,7 @@ var chosen: Item? = none
 live is_morning = game.phase == :morning
 
 pub live held: Item? = if @is_morning {
-  morning.load.map(load => Item.gear(load.number))
+  morning.carried.map(carried => Item.gear(carried.number))
 } else {
   game.shift.held
 }

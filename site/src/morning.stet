@@ -11,17 +11,21 @@ import ./rules/shift { Item, Move }
 import ./saved
 
 // A piece in the hand can pass over anything. Nothing is saved until it's let go.
-pub data Load { morning: Stamp, number: Size, at: Point }
+pub data CarriedPiece { morning: Stamp, number: Size, at: Point }
 
-var lifted: Load? = none
+var lifted: CarriedPiece? = none
 
 // If another tab moves the lease on, the hand is empty.
-pub live load: Load? = if @lifted?.morning == saved.lease?.stamp() { @lifted } else { none }
+pub live carried: CarriedPiece? = if @lifted?.morning == saved.lease?.stamp() {
+  @lifted
+} else {
+  none
+}
 
 live saved_layout: Layout? = saved.lease.map(lease => lease.layout())
 
-// It has the load where that would stand.
-pub live layout: Layout? = with_load(@saved_layout, @load)
+// It has the carried piece where that would stand.
+pub live layout: Layout? = with_carried(@saved_layout, @carried)
 
 // There's one while a tub is held, chosen or pointed at.
 pub live outlook: Forecast? = if @layout is some(layout)
@@ -35,7 +39,7 @@ pub live outlook: Forecast? = if @layout is some(layout)
 // What the shop last said.
 pub var reply = ""
 
-fn with_load(before: Layout?, carried: Load?) -> Layout? {
+fn with_carried(before: Layout?, carried: CarriedPiece?) -> Layout? {
   var after = copy try before
   if carried is some(piece) { after.put(piece.number, piece.at) }
   after
@@ -53,24 +57,24 @@ pub fn items() -> List<Item> {
 pub fn item_at(at: Point) -> Item? { :gear(try @layout?.piece_at(at)) }
 
 pub fn position_of(number: Size) -> Point {
-  if @load is some(load) and load.number == number { return load.at }
+  if @carried is some(carried) and carried.number == number { return carried.at }
   @layout?.pieces[number].at else panic("only a lease has gear")
 }
 
 pub fn make(move: Move) {
   stamp = saved.lease?.stamp() else return
-  match (move, @load) {
-    (:grab(:gear(number)), none) => @lifted = Load {
+  match (move, @carried) {
+    (:grab(:gear(number)), none) => @lifted = CarriedPiece {
       morning: stamp,
       number,
       at: position_of(number),
     }
-    (:carry(to), some(load)) => {
-      radius = @layout?.pieces[load.number].gear.radius else return
-      @lifted = Load { ..load, at: lawn.shrunk(radius).nearest(to) }
+    (:carry(to), some(carried)) => {
+      radius = @layout?.pieces[carried.number].gear.radius else return
+      @lifted = CarriedPiece { ..carried, at: lawn.shrunk(radius).nearest(to) }
     }
-    (:release, some(load)) => {
-      (number, at) = (load.number, load.at)
+    (:release, some(carried)) => {
+      (number, at) = (carried.number, carried.at)
       @lifted = none
       _ = saved.change_morning((edit lease) => lease.put(number, at))
     }

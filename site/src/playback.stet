@@ -16,7 +16,7 @@ pub var is_running = false
 // The replay is heard only the first time round.
 var is_repeat = false
 
-pub fn load(ended: Yard, moves: [TimedMove]) {
+pub fn start(ended: Yard, moves: [TimedMove]) {
   @reel = ended.ledger.worst_chain().map(chain => Replay(ended, moves, chain))
   play_from(0)
 }

@@ -58,15 +58,15 @@ fn draw(brush: Brush) {
   }
 }
 
-// No time passes, so the picture is still. A load is drawn where it would stand, and faintly where
-// the hand has it.
+// No time passes, so the picture is still. A carried piece is drawn where it would stand, and
+// faintly where the hand has it.
 fn draw_morning(brush: Brush, layout: Layout) {
   yard = Yard(layout.plan())
   draw_yard(brush, yard, 0.0)
   some(:gear(number)) = hand.focus else return
   piece = layout.pieces[number]
-  if morning.load is some(load) and load.at != piece.at {
-    brush.faded(0.5, () => brush.at(load.at, () => draw_gear(brush, piece.gear)))
+  if morning.carried is some(carried) and carried.at != piece.at {
+    brush.faded(0.5, () => brush.at(carried.at, () => draw_gear(brush, piece.gear)))
   }
 
   var clutter = Clutter(yard, brush.is_upright)

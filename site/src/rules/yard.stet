@@ -13,8 +13,8 @@ import ./specs/ending {
   shaking_loses_value, value_in_air, waiting_shortens_wind_ups, water_value,
 }
 import ./specs/paths {
-  body_of, covers, drops_from, has_every_drop, has_flown, is_fair_flight, is_landing_of, layout_of,
-  lists_everything, lists_nothing_else, lists_top_first, starts_at_edge,
+  body_of, covers, drops_from, has_every_drop, has_flown, is_fair_flight, is_landing_of,
+  positions_of, lists_everything, lists_nothing_else, lists_top_first, starts_at_edge,
 }
 import ./specs/wind_ups { are_dry_at_home, are_shakes_foretold, are_wind_ups_kept }
 import ./spray { Drop, Target, Thing, course_of }
@@ -41,9 +41,9 @@ pub fn girth(dog: Dog) -> Int {
 // All that can stop a drop. Towels and puddles lie flat, and are part of the ground. Where two
 // things overlap, the one that's drawn on top is listed first, and takes the drop.
 pub fn Yard.things(self) -> List<Thing> {
-  claim lists_everything(layout_of(self), result)
-  claim lists_nothing_else(layout_of(self), result)
-  claim lists_top_first(layout_of(self), result)
+  claim lists_everything(positions_of(self), result)
+  claim lists_nothing_else(positions_of(self), result)
+  claim lists_top_first(positions_of(self), result)
   claim every at in @plan.hedges {
     result.has(Thing { target: :hedge, shape: :disc(at, hedge_radius) })
   }
@@ -154,7 +154,7 @@ pub fn Yard.advance(edit self) {
 
   // Drops meet things where they stand at the end of the tick, which is where they're drawn.
   claim every drop in old @drops {
-    has_flown(layout_of(self), drop, @drops, @ledger.landings[old @ledger.landings.size..])
+    has_flown(positions_of(self), drop, @drops, @ledger.landings[old @ledger.landings.size..])
   }
 
   // These are what a Shift keeps true all day.
@@ -234,7 +234,7 @@ pub fn spray_from(dog: Dog, count: Size, shake: Size) -> List<Drop> {
 }
 
 fn Yard.shake_dogs(edit self) {
-  claim layout_of(self) == layout_of(old self)
+  claim positions_of(self) == positions_of(old self)
   claim every number, dog in @dogs {
     dog.place == (old @dogs)[number].place
       and (dog.coat.wind_up is none or dog.coat == (old @dogs)[number].coat)
@@ -281,7 +281,7 @@ fn Yard.shake_if_due(edit self, number: Size) {
     @drops[i].shake == count and starts_at_edge(@drops[i], body_of(@dogs[number]))
   }
 
-  claim layout_of(self) == layout_of(old self)
+  claim positions_of(self) == positions_of(old self)
   claim if has_every_drop(old self) { has_every_drop(self) }
   claim if has_true_credits(old self) { has_true_credits(self) }
 
@@ -296,19 +296,22 @@ fn Yard.shake_if_due(edit self, number: Size) {
   shaker = @dogs[number]
   shake = @ledger.add_shake(Shake { dog: number, at: shaker.at, burst, is_muddy: shaker.mud > 0 })
   thrown = spray_from(shaker, burst.drops, shake)
-  proof shaking_loses_value(layout_of(old self).bodies, (old @dogs)[number], shaker, thrown)
+  proof shaking_loses_value(positions_of(old self).bodies, (old @dogs)[number], shaker, thrown)
   @drops.append(thrown)
 }
 
 fn Yard.fly_drops(edit self) {
-  spec layout = layout_of(old self)
+  spec positions = positions_of(old self)
   spec count = old @ledger.landings.size
-  claim layout_of(self) == layout and @ledger.landings.size >= count
+  claim positions_of(self) == positions and @ledger.landings.size >= count
 
   // Each drop flies on or lands on the first thing in its path, and nothing else lands.
-  claim every drop in old @drops { has_flown(layout, drop, @drops, @ledger.landings[count..]) }
+  claim every drop in old @drops {
+    has_flown(positions, drop, @drops, @ledger.landings[count..])
+  }
+
   claim every landing in @ledger.landings[count..] {
-    any drop in old @drops { is_landing_of(layout, drop, landing) }
+    any drop in old @drops { is_landing_of(positions, drop, landing) }
   }
 
   claim every number, dog in @dogs { dog.place == (old @dogs)[number].place }
@@ -328,14 +331,14 @@ fn Yard.fly_drops(edit self) {
   if @drops.is_empty() { return }
   things = @things()
   for done, drop in replace(edit @drops, []) {
-    invariant layout_of(self) == layout and @ledger.landings.size >= count
+    invariant positions_of(self) == positions and @ledger.landings.size >= count
     invariant are_wetted_by(old @dogs, @dogs, @ledger.landings[count..])
     invariant every earlier in (old @drops)[..done] {
-      has_flown(layout, earlier, @drops, @ledger.landings[count..])
+      has_flown(positions, earlier, @drops, @ledger.landings[count..])
     }
 
     invariant every landing in @ledger.landings[count..] {
-      any earlier in old @drops { is_landing_of(layout, earlier, landing) }
+      any earlier in old @drops { is_landing_of(positions, earlier, landing) }
     }
 
     invariant every shake: Size {
@@ -343,7 +346,7 @@ fn Yard.fly_drops(edit self) {
         == drops_from(shake, (old @drops)[..done], old @ledger.landings)
     }
 
-    invariant water_value(self) + value_in_air(layout.bodies, (old @drops)[done..])
+    invariant water_value(self) + value_in_air(positions.bodies, (old @drops)[done..])
       <= water_value(old self)
     invariant flight_left(@drops) + done <= flight_left((old @drops)[..done])
 
@@ -362,34 +365,34 @@ fn Yard.fly_drops(edit self) {
 }
 
 fn Yard.fly_drop(edit self, drop: Drop, things: [Thing]) {
-  proved require lists_everything(layout_of(self), things)
-  proved require lists_nothing_else(layout_of(self), things)
-  proved require lists_top_first(layout_of(self), things)
-  claim layout_of(self) == layout_of(old self)
+  proved require lists_everything(positions_of(self), things)
+  proved require lists_nothing_else(positions_of(self), things)
+  proved require lists_top_first(positions_of(self), things)
+  claim positions_of(self) == positions_of(old self)
   claim are_wetted_by(old @dogs, @dogs, @ledger.landings[old @ledger.landings.size..])
   claim if @drops == old @drops {
     any landing in @ledger.landings {
       @ledger.landings == old @ledger.landings + [landing]
-        and is_landing_of(layout_of(self), drop, landing)
+        and is_landing_of(positions_of(self), drop, landing)
     }
   } else {
     @ledger.landings == old @ledger.landings and any moved in @drops {
-      @drops == old @drops + [moved] and is_fair_flight(layout_of(self), drop, moved, none)
+      @drops == old @drops + [moved] and is_fair_flight(positions_of(self), drop, moved, none)
     }
   }
 
-  claim water_value(self) <= water_value(old self) + drop_value(layout_of(self).bodies, drop)
+  claim water_value(self) <= water_value(old self) + drop_value(positions_of(self).bodies, drop)
   claim flight_left(@drops) < flight_left(old @drops) + flight_left([drop])
 
   var moved = copy drop
   hit = moved.fly(things)
-  prove is_fair_flight(layout_of(self), drop, moved, hit)
+  prove is_fair_flight(positions_of(self), drop, moved, hit)
   if hit is some(target) { @land(moved, target) } else { @drops.push(moved) }
 }
 
 fn Yard.land(edit self, drop: Drop, target: Target) {
-  proved require target == :ground or covers(layout_of(self), target, drop.at())
-  claim layout_of(self) == layout_of(old self)
+  proved require target == :ground or covers(positions_of(self), target, drop.at())
+  claim positions_of(self) == positions_of(old self)
   claim @ledger.landings
     == old @ledger.landings + [Landing { shake: drop.shake, target, at: drop.at(), tick: @tick }]
 
@@ -405,14 +408,14 @@ fn Yard.land(edit self, drop: Drop, target: Target) {
   }
 
   claim if has_true_credits(old self) { has_true_credits(self) }
-  claim water_value(self) <= water_value(old self) + drop_value(layout_of(self).bodies, drop)
+  claim water_value(self) <= water_value(old self) + drop_value(positions_of(self).bodies, drop)
 
   at = drop.at()
   @ledger.add_landing(Landing { shake: drop.shake, target, at, tick: @tick })
   if target is :dog(number) {
     @dogs[number].coat.add_drop(:splash(drop.shake, at), @tick)
     proof landing_gains_no_value(
-      layout_of(old self).bodies,
+      positions_of(old self).bodies,
       (old @dogs)[number],
       @dogs[number],
       drop,

@@ -6,7 +6,7 @@ import ../coat { wind_up_ticks }
 import ../dog { Dog }
 import ../spray { Drop, flight_ticks }
 import ../yard { Yard }
-import ./paths { Body, body_of, is_near, layout_of }
+import ./paths { Body, body_of, is_near, positions_of }
 
 // This is more than the drops in any shake, since those are a Size.
 const steepness = 1 << 57
@@ -61,7 +61,7 @@ pub spec fn value_in_coats(bodies: [Body], dogs: [Dog]) -> Int {
 }
 
 pub spec fn water_value(yard: Yard) -> Int {
-  bodies = layout_of(yard).bodies
+  bodies = positions_of(yard).bodies
   value_in_coats(bodies, yard.dogs) + value_in_air(bodies, yard.drops)
 }
 
