@@ -18,12 +18,15 @@ import ./stage { Stage }
 // Only the loop that draws the yard lets time pass in it, though a replay can be wound by hand,
 // and a wait can be skipped.
 claim never uses game.pass except [stage.animate]
-claim never uses Yard.advance except [stage.animate, Replay.seek, skip_wait]
-claim never uses Shift.advance except [game.work, Replay.seek, skip_wait]
+claim never uses Yard.advance except [stage.animate, replay.play_until, skip_wait]
+claim never uses Shift.advance except [game.work, replay.play_until, skip_wait]
 claim never uses skip_wait except [game.jump]
 
 // Every move in the yard is checked for room, unless it's being replayed.
-claim never uses Shift.apply except [game.play, Replay.seek]
+claim never uses Shift.apply except [game.play, replay.play_until]
+
+// Only a replay plays a day again, as it's made or wound, and on a shift of its own.
+claim never uses replay.play_until except [Replay.new, Replay.seek]
 
 // The player has only agreed to lose a lease by saying yes to a question about it.
 claim before saved.replace_lease(_, agreed) {

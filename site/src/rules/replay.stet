@@ -78,33 +78,20 @@ pub fn Replay.new(ended: Yard, take moves: List<TimedMove>, chain: Chain) -> Rep
   links = chain.shakes.map(number => Link(ended, number))
   first_tick = max(links[0].start() - margin_ticks, 0)
   last_tick = links[links.size - 1].shake.burst.tick + flight_ticks + margin_ticks
-  var replay = Replay {
-    links,
-    first_tick,
-    last_tick,
-    shift: Shift(ended.plan),
-    moves,
-    bookmarks: [],
-  }
-
+  var shift = Shift(ended.plan), bookmarks = List<Shift>()
   for tick in first_tick..=last_tick by bookmark_ticks {
-    replay.seek(tick)
-    replay.bookmarks.push(replay.shift)
+    play_until(edit shift, moves, tick)
+    bookmarks.push(shift)
   }
 
-  replay.seek(first_tick)
-  replay
+  Replay { links, first_tick, last_tick, shift: bookmarks[0], moves, bookmarks }
 }
 
 pub fn Replay.seek(edit self, tick: Int) {
   require @first_tick <= tick <= @last_tick
 
-  // A replay that's still being made has no bookmark this far on.
-  if @bookmarks.get((tick - @first_tick) / bookmark_ticks) is some(bookmark)
-      and not (bookmark.yard.tick <= @shift.yard.tick <= tick) {
-    @shift = bookmark
-  }
-
+  bookmark = @bookmarks[(tick - @first_tick) / bookmark_ticks]
+  if not (bookmark.yard.tick <= @shift.yard.tick <= tick) { @shift = bookmark }
   play_until(edit @shift, @moves, tick)
 }
 
@@ -114,6 +101,7 @@ pub fn Replay.places(self) -> List<Point> {
     + @links.filter_map(link => @shift.yard.dogs.get(link.shake.dog)?.at)
 }
 
+// The claims in app.stet let only this pass time or make a move for a replay.
 fn play_until(edit shift: Shift, moves: [TimedMove], tick: Int) {
   for made in moves[moves.partition_point(made => made.tick < shift.yard.tick)..] {
     if made.tick >= tick { break }
