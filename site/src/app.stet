@@ -1,3 +1,4 @@
+import ./backup
 import ./game
 import ./keys
 import ./menu { Menu }
@@ -35,6 +36,9 @@ claim before saved.replace_lease(_, agreed) {
 
 // A new lease is only made where that agreement is checked.
 claim never uses Lease.new except [saved.replace_lease]
+
+// Only the backup puts a lease in place without asking, and only to undo a crash.
+claim never uses saved.put_back_lease except [backup.restore]
 
 view Page() {
   <main class="light phase-{game.phase.name}" on.keydown={keys.press(event)}>

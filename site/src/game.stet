@@ -200,7 +200,7 @@ fn jump() {
 fn keep_total() {
   if not @shift.yard.is_over() { return }
   match @job {
-    :weekday(day) => saved.record(day, @bill.total())
+    :weekday(day) => saved.raise_best(day, @bill.total())
     :leased(stamp) => if @evening is none { @evening = saved.count_day(stamp, @bill.total()) }
   }
 }

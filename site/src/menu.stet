@@ -108,10 +108,8 @@ view LeaseForm() {
     <div>
       <strong>"The long lease"</strong>
       <small>"Fresh days, until you can't pay the rent."</small>
-      if saved.longest_lease > 0 {
-        <small class="record">
-          "Your record is {saved.longest_lease.with_noun("day", "days")}."
-        </small>
+      if saved.record > 0 {
+        <small class="record">"Your record is {saved.record.with_noun("day", "days")}."</small>
       }
     </div>
     <div class="signing">

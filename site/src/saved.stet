@@ -1,36 +1,50 @@
-// What the browser keeps between visits.
+// What local storage keeps between visits. backup.stet puts back what a crash loses.
 import json { Json }
 import page
 import storage
-import ./backup { Backup }
+import ./backup
 import ./rules/lease { Evening, Lease, Stake, Stamp, close_day, take_over }
 import ./rules/lease_days { LeaseNumber }
 import ./rules/week { Day }
 
-// The best total of each day, in cents, by the day's name.
-data Records { best: Map<Text, i32> = Map() }
-Records is Json
+// The best total of each weekday, in cents, by the day's name.
+data Bests { best: Map<Text, i32> = Map() }
+Bests is Json
 
-live records = storage.slot("wet-dogs.records", Records {})
+// The key is from when the bests were called records. Players' saves are under it, so it stays.
+live bests_slot = storage.slot("wet-dogs.records", Bests {})
+pub live bests = @bests_slot.value.best
 
-pub fn best(day: Day) -> Int? { Int(try @records.value.best.get(day.name)) }
+pub fn best(day: Day) -> Int? { Int(try @bests.get(day.name)) }
 
-pub fn record(day: Day, total: Int) {
+pub fn raise_best(day: Day, total: Int) {
+  // A day that's over offers its total in every frame, which mustn't go to storage each time.
   if best(day) is some(kept) and kept >= total { return }
+
+  // The newest save may still be higher, if this tab has missed another's.
   cents = i32(total)
-  @records.change(it => it.best[day.name] = max(cents, it.best.get(day.name) else cents))
+  @bests_slot.change(it => it.best[day.name] = max(cents, it.best.get(day.name) else cents))
 }
 
-live last_lease = storage.slot<Lease?>("wet-dogs.lease", none)
+// The record is the most days of a lease that have been paid for. It's kept apart from the lease,
+// so that it outlasts an unreadable one.
+live record_slot = storage.slot("wet-dogs.longest-lease", 0)
+pub live record = @record_slot.value
+
+pub fn raise_record(days: Int) { @record_slot.change((edit most) => most = max(most, days)) }
+
+// The last lease that was taken, even if it's up.
+live lease_slot = storage.slot<Lease?>("wet-dogs.lease", none)
+pub live last_lease = @lease_slot.value
 
 // When the lease was saved, which tells whether it or its backup is the newer.
-live lease_time = storage.slot("wet-dogs.lease-time", 0, shows_notice: false)
+live lease_time_slot = storage.slot("wet-dogs.lease-time", 0, shows_notice: false)
+pub live lease_time = @lease_time_slot.value
 
-// Until the backup has been read, the lease in local storage may be an old one.
-var has_loaded = false
+pub live has_failed_to_save_lease = @lease_slot.has_failed or @lease_time_slot.has_failed
 
-// The lease that can be carried on.
-pub live lease: Lease? = if @has_loaded and @last_lease.value is some(last) and not last.is_up {
+// The lease that can be carried on. Until the backup has been read, this may have an old one.
+pub live lease: Lease? = if backup.has_been_read and @last_lease is some(last) and not last.is_up {
   last
 } else {
   none
@@ -39,29 +53,40 @@ pub live lease: Lease? = if @has_loaded and @last_lease.value is some(last) and 
 pub var has_dropped_lease = false
 
 task drop_unreadable_lease {
-  run while @has_loaded and @last_lease.is_unreadable
+  run while backup.has_been_read and @lease_slot.is_unreadable
 
   @has_dropped_lease = true
-  @last_lease.set(none)
+  @lease_slot.set(none)
 }
 
 fn change_lease<R: Owned>(make_change: pure fn(edit Lease?) -> R) -> R {
-  before = @last_lease.value
-  outcome = @last_lease.change(make_change)
-  if @last_lease.value != before { note_lease_time() }
+  before = @lease_slot.value
+  outcome = @lease_slot.change(make_change)
+  if @lease_slot.value != before { note_lease_time() }
   outcome
 }
 
 // The time always goes up, even if the clock is put back.
-fn note_lease_time() {
+pub fn note_lease_time() {
   now = Clock.now().ms()
-  @lease_time.change((edit time) => time = max(time + 1, now))
+  @lease_time_slot.change((edit time) => time = max(time + 1, now))
+}
+
+pub fn read_lease_again() {
+  @lease_slot.read_again()
+  @lease_time_slot.read_again()
+}
+
+// Unlike a change, this keeps the time at which the lease was first saved.
+pub fn put_back_lease(lost: Lease?, time: Int) {
+  @lease_slot.set(lost)
+  @lease_time_slot.set(time)
 }
 
 // Returns what the player has to be asked about first, or none once the new lease is taken.
 pub fn replace_lease(number: LeaseNumber, agreed: Stake?) -> Stake? {
   // A lease that a crash took may be about to come back.
-  await until @has_loaded
+  await until backup.has_been_read
   fresh = Lease(page.uuid(), number)
   at_stake = change_lease((edit kept) => take_over(edit kept, agreed, fresh))
   if at_stake is none { @has_dropped_lease = false }
@@ -77,70 +102,14 @@ pub fn change_morning<R: Owned>(make_change: pure fn(edit Lease) -> R) -> R? {
   })
 }
 
-// The most days that have been paid for. It's kept apart, so that it outlasts an unreadable lease.
-live longest = storage.slot("wet-dogs.longest-lease", 0)
-pub live longest_lease = @longest.value
-
 pub fn count_day(stamp: Stamp, total: Int) -> Evening {
   cents = i32(total)
   evening = change_lease((edit kept) => close_day(edit kept, stamp, cents))
-  if evening is :counted(counted) { record_lease(counted.days_paid()) }
+  if evening is :counted(counted) { raise_record(counted.days_paid()) }
   evening
 }
 
-fn record_lease(days: Int) { @longest.change((edit most) => most = max(most, days)) }
+live muted_slot = storage.slot("wet-dogs.is-muted", false)
+pub live is_muted = @muted_slot.value
 
-task follow_saves {
-  restart on @last_lease.value, @longest.value, @records.value
-
-  back_up()
-}
-
-// Takes from the backup whatever a crash has lost, and then brings the backup up to date.
-action back_up() {
-  queue if running
-
-  found = await backup.fetch()
-
-  // This tab may have missed another's save.
-  @last_lease.read_again()
-  @lease_time.read_again()
-  if found is some(kept) { restore(kept) }
-  @has_loaded = true
-
-  // A slot whose save has failed no longer follows other tabs, so its value may be an old one.
-  before = found else return
-  if @last_lease.has_failed or @lease_time.has_failed { return }
-
-  // An earlier version of the game saves a lease without its time.
-  if @last_lease.value != before.lease and @lease_time.value == before.lease_time {
-    note_lease_time()
-  }
-
-  after = Backup {
-    lease: @last_lease.value,
-    lease_time: @lease_time.value,
-    longest_lease: @longest.value,
-    best: @records.value.best,
-  }
-
-  if after != before { await backup.keep(after) }
-}
-
-fn restore(kept: Backup) {
-  if kept.lease_time > @lease_time.value {
-    @last_lease.set(kept.lease)
-    @lease_time.set(kept.lease_time)
-  }
-
-  // These only ever rise, so the higher is the newer.
-  if kept.longest_lease > @longest.value { record_lease(kept.longest_lease) }
-  for day in Day.all {
-    if kept.best.get(day.name) is some(cents) { record(day, cents) }
-  }
-}
-
-live muting = storage.slot("wet-dogs.is-muted", false)
-pub live is_muted = @muting.value
-
-pub fn toggle_sound() { @muting.set(not @is_muted) }
+pub fn toggle_sound() { @muted_slot.set(not @is_muted) }
