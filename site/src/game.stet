@@ -111,7 +111,6 @@ task leave_ended_lease {
 }
 
 pub fn make(move: Move) {
-  if @phase == :morning { morning.make(move) }
   if @phase == :playing and (@has_room or move is :release) { play(move) }
 }
 
@@ -127,7 +126,7 @@ fn play(move: Move) {
 // The end of a drag may never be heard, so a pause puts down whatever is held. That can end the
 // day.
 pub fn pause() {
-  make(:release)
+  hand.release_held()
   if @phase != :playing { return }
   if @shift.yard.is_over() { close() } else { @phase = :paused }
 }

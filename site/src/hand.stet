@@ -4,8 +4,8 @@ import ./game
 import ./morning
 import ./picture/scene { yard_point }
 import ./rules/geometry { Point, point }
-import ./rules/nudge { nudge_goal, nudged }
-import ./rules/shift { Item, Move, destinations }
+import ./rules/movables { Motion, Movable, Movables }
+import ./rules/shift { destinations }
 
 // The offset keeps a thing from jumping to the pointer as it's picked up.
 data Grip { pointer: Int, offset: Point }
@@ -14,33 +14,31 @@ var grip: Grip? = none
 var hovering_at: Point? = none
 
 // What the keys last chose. It may since have gone home.
-var chosen: Item? = none
+var chosen: Movable? = none
 
-live is_morning = game.phase == :morning
-
-pub live held: Item? = if @is_morning {
-  morning.carried.map(carried => Item.gear(carried.number))
+// Only this asks whether it's morning or day. Each thing that it offers then says whose it is.
+live movables = if game.phase == :morning {
+  Movables.in_layout(morning.layout, morning.carried?.number)
 } else {
-  game.shift.held
+  Movables.in_shift(game.shift)
 }
 
-live items = if @is_morning { morning.items() } else { game.shift.items() }
-
-fn item_at(at: Point) -> Item? {
-  if @is_morning { morning.item_at(at) } else { game.shift.item_at(at) }
+fn tell_owner(movable: Movable, motion: Motion) {
+  match movable {
+    :piece(number) => morning.move_piece(number, motion)
+    :item(item) => game.make(motion.to_move(game.shift, item))
+  }
 }
 
-fn position_of(item: Item) -> Point {
-  if item is :gear(number) { morning.position_of(number) } else { game.shift.position_of(item) }
-}
+pub live held = @movables.held
 
 // What's in the hand, or else chosen by key, or else under the pointer.
 pub live focus = if @held is some(held) {
   some(held)
-} else if @chosen is some(chosen) and @items.has(chosen) {
+} else if @chosen is some(chosen) and @movables.all().has(chosen) {
   some(chosen)
 } else if @hovering_at is some(at) {
-  item_at(at)
+  @movables.under(at)
 } else {
   none
 }
@@ -54,10 +52,10 @@ pub fn press(event: PointerEvent) {
   is_dragging = @grip is not none and @held is not none
   if event.button != 0 or is_dragging { return }
   at = yard_point(event) else return
-  item = item_at(at) else return
+  movable = @movables.under(at) else return
   put_down()
-  center = position_of(item)
-  reach(:grab(item))
+  center = @movables.center_of(movable) else return
+  reach(movable, :grab)
   if @held is none { return }
   @grip = Grip { pointer: event.id, offset: point(center.x - at.x, center.y - at.y) }
 }
@@ -66,8 +64,8 @@ pub fn slide(event: PointerEvent) {
   at = yard_point(event) else return
   @chosen = none
   @hovering_at = if event.touch { none } else { at }
-  if @grip is some(grip) and grip.pointer == event.id {
-    reach(:carry(point(at.x + grip.offset.x, at.y + grip.offset.y)))
+  if @grip is some(grip) and grip.pointer == event.id and @held is some(held) {
+    reach(held, :carry(point(at.x + grip.offset.x, at.y + grip.offset.y)))
   }
 }
 
@@ -77,51 +75,55 @@ pub fn lift(event: PointerEvent) {
 
 pub fn leave() { @hovering_at = none }
 
+// This also ends a drag.
 pub fn put_down() {
   @grip = none
-  game.make(:release)
+  release_held()
+}
+
+pub fn release_held() {
+  if @held is some(held) { tell_owner(held, :release) }
 }
 
 pub fn choose_next() {
   put_down()
-  after = @items.find_where(item => item == @chosen) else -1
-  choose(if @items.is_empty() { none } else { @items[(after + 1) % @items.size] })
+  choices = @movables.all()
+  after = choices.find_where(movable => movable == @chosen) else -1
+  choose(if choices.is_empty() { none } else { choices[(after + 1) % choices.size] })
 }
 
-pub fn choose(item: Item?) {
-  @chosen = item
+pub fn choose_last() { choose(@movables.all().last()) }
+
+fn choose(movable: Movable?) {
+  @chosen = movable
   @hovering_at = none
 }
 
 pub fn nudge(right: Int, down: Int) {
-  item = @focus else return
+  movable = @focus else return
   is_upright = page.rect("canvas") is some(box) and box.height > box.width
   (east, south) = if is_upright { (down, right) } else { (right, down) }
-  if @is_morning {
-    carry(item, nudged(position_of(item), east, south))
-  } else {
-    carry(item, nudge_goal(game.shift, item, east, south))
-  }
+  move_by_key(movable, :nudge(east, south))
 }
 
 // A dog that's already where it needs to be, or has nowhere free to go, stays put.
 pub fn send_on() {
-  some(:dog(number)) = @focus else return
+  some(:item(:dog(number))) = @focus else return
   dog = game.shift.yard.dogs[number]
   if (dog.need(), dog.place) is (:tub, :tub) | (:towel, :towel) { return }
   station = destinations(game.shift.yard, dog.need()).first() else return
-  carry(:dog(number), station)
+  move_by_key(:item(:dog(number)), :carry(station))
   put_down()
 }
 
-fn carry(item: Item, to: Point) {
-  @chosen = item
-  reach(:grab(item))
-  reach(:carry(to))
+fn move_by_key(movable: Movable, motion: Motion) {
+  @chosen = movable
+  reach(movable, :grab)
+  reach(movable, motion)
 }
 
 // The window may have shrunk since the last frame.
-fn reach(move: Move) {
+fn reach(movable: Movable, motion: Motion) {
   if page.rect("canvas") is some(box) { game.fit(box.width, box.height) }
-  game.make(move)
+  tell_owner(movable, motion)
 }

@@ -4,10 +4,11 @@ import ./rules/bill { dollars }
 import ./rules/forecast { Forecast, tub_forecast }
 import ./rules/gear { Gear }
 import ./rules/geometry { Point }
-import ./rules/layout { Layout }
+import ./rules/layout { Layout, Piece }
 import ./rules/lease { Stamp }
+import ./rules/movables { Motion }
+import ./rules/nudge { nudged }
 import ./rules/plan { lawn }
-import ./rules/shift { Item, Move }
 import ./saved
 
 // A piece in the hand can pass over anything. Nothing is saved until it's let go.
@@ -29,7 +30,7 @@ pub live layout: Layout? = with_carried(@saved_layout, @carried)
 
 // There's one while a tub is held, chosen or pointed at.
 pub live outlook: Forecast? = if @layout is some(layout)
-    and hand.focus is some(:gear(number))
+    and hand.focus is some(:piece(number))
     and layout.pieces[number].gear == :tub {
   tub_forecast(layout.plan(), layout.pieces[number].at)
 } else {
@@ -50,31 +51,16 @@ pub fn start_afresh() {
   @reply = ""
 }
 
-pub fn items() -> List<Item> {
-  List.filled_by(@saved_layout?.pieces.size else 0, number => Item.gear(number))
-}
-
-pub fn item_at(at: Point) -> Item? { :gear(try @layout?.piece_at(at)) }
-
-pub fn position_of(number: Size) -> Point {
-  if @carried is some(carried) and carried.number == number { return carried.at }
-  @layout?.pieces[number].at else panic("only a lease has gear")
-}
-
-pub fn make(move: Move) {
+// A motion that makes no sense, such as a grab with a full hand, does nothing.
+pub fn move_piece(number: Size, motion: Motion) {
   stamp = saved.lease?.stamp() else return
-  match (move, @carried) {
-    (:grab(:gear(number)), none) => @lifted = CarriedPiece {
-      morning: stamp,
-      number,
-      at: position_of(number),
-    }
-    (:carry(to), some(carried)) => {
-      radius = @layout?.pieces[carried.number].gear.radius else return
-      @lifted = CarriedPiece { ..carried, at: lawn.shrunk(radius).nearest(to) }
-    }
-    (:release, some(carried)) => {
-      (number, at) = (carried.number, carried.at)
+  piece = @layout?.pieces[number] else return
+  match (motion, @carried?.at) {
+    (:grab, none) => hold(stamp, number, piece.at)
+    (:carry(to), some(_)) => hold(stamp, number, within_fence(piece, to))
+    (:nudge(east, south), some(at)) =>
+      hold(stamp, number, within_fence(piece, nudged(at, east, south)))
+    (:release, some(at)) => {
       @lifted = none
       _ = saved.change_morning((edit lease) => lease.put(number, at))
     }
@@ -82,11 +68,17 @@ pub fn make(move: Move) {
   }
 }
 
+fn hold(stamp: Stamp, number: Size, at: Point) {
+  @lifted = CarriedPiece { morning: stamp, number, at }
+}
+
+fn within_fence(piece: Piece, at: Point) -> Point { lawn.shrunk(piece.gear.radius).nearest(at) }
+
 // A purchase is chosen, so that its tag shows where it is and the arrows can carry it.
 pub fn buy(gear: Gear) {
   hand.put_down()
   refusal = saved.change_morning((edit lease) => lease.buy(gear)) else return
-  if refusal is none { hand.choose(items().last()) }
+  if refusal is none { hand.choose_last() }
   noun = gear.title.lower_ascii()
   @reply = match refusal {
     none => "Your new {noun} is in the yard."

@@ -50,7 +50,8 @@ fn draw(brush: Brush) {
     if morning.layout is some(layout) { draw_morning(brush, layout) }
   } else if game.phase != :closed {
     named = if game.has_room { advised_dog(game.shift.yard) } else { none }
-    draw_play(brush, game.shift.yard, hand.focus, named)
+    focus = if hand.focus is some(:item(item)) { some(item) } else { none }
+    draw_play(brush, game.shift.yard, focus, named)
   } else if playback.reel is some(reel) {
     draw_replay(brush, reel, playback.time)
   } else {
@@ -63,7 +64,7 @@ fn draw(brush: Brush) {
 fn draw_morning(brush: Brush, layout: Layout) {
   yard = Yard(layout.plan())
   draw_yard(brush, yard, 0.0)
-  some(:gear(number)) = hand.focus else return
+  some(:piece(number)) = hand.focus else return
   piece = layout.pieces[number]
   if morning.carried is some(carried) and carried.at != piece.at {
     brush.faded(0.5, () => brush.at(carried.at, () => draw_gear(brush, piece.gear)))
@@ -86,7 +87,7 @@ fn draw_play(brush: Brush, yard: Yard, focus: Item?, named: Size?) {
   claim match focus {
     some(:dog(number)) => draw_tag(at: yard.dogs[number].at) called
     some(:umbrella) => if yard.umbrella is some(at) { draw_tag(at: at) called }
-    some(:gear(_)) | none => true
+    none => true
   }
 
   // The named dog shows its name, and has no second tag if it's in focus too.

@@ -3,7 +3,6 @@ import json { Json }
 import ./gear { Gear, clear_ground, fits, fixtures, free_bays, keeps_off }
 import ./geometry { Point, Shape }
 import ./plan { Plan, lawn }
-import ./shift { slack }
 import ./specs/clearance { are_apart, is_on_grass, placed_stand_clear, stand_clear, stands_on }
 
 // `laid` is where the player last put it. It stands `at` another point only if it had to make room.
@@ -124,14 +123,6 @@ fn cheapest_bay(bays: [Point], piece: Piece, pieces: [Piece], is_placed: [Bool])
       bay.squared_distance(piece.at),
     )
   ) else panic("the sheets leave a bay for every piece")
-}
-
-// The number of the piece that a press at this point would pick up.
-pub fn Layout.piece_at(self, at: Point) -> Size? {
-  List
-    .filled_by(@pieces.size, number => Size(number))
-    .filter(number => at.is_within(@pieces[number].gear.radius + slack, @pieces[number].at))
-    .min_by(number => at.squared_distance(@pieces[number].at))
 }
 
 // Puts a piece on the clear ground that's nearest to a point. Picking it up alone lays nothing out.

@@ -11,8 +11,7 @@ import ./yard { Yard, girth }
 // How far the hand may miss by, in picking a thing up or putting a dog somewhere.
 pub const slack = 16
 
-// `gear` is a piece of a morning's layout. No shift lets the hand have one.
-pub type Item = dog(Size) | umbrella | gear(Size)
+pub type Item = dog(Size) | umbrella
 pub type Move = grab(Item) | carry(Point) | release
 
 pub type Shift { pub readonly yard: Yard, pub readonly held: Item? }
@@ -24,13 +23,6 @@ pub type Shift { pub readonly yard: Yard, pub readonly held: Item? }
   claim every number, dog in @yard.dogs { dog.place != :held or @held == Item.dog(number) }
 
 pub fn Shift.new(take plan: Plan) -> Shift { Shift { yard: Yard(plan), held: none } }
-
-// What a press at this point would pick up.
-pub fn Shift.item_at(self, at: Point) -> Item? {
-  @items()
-    .filter(item => at.is_within(@radius_of(item) + slack, @position_of(item)))
-    .min_by(item => at.squared_distance(@position_of(item)))
-}
 
 pub fn Shift.items(self) -> List<Item> {
   var items = List<Item>()
@@ -46,12 +38,14 @@ pub fn Shift.position_of(self, item: Item) -> Point {
   match item {
     :dog(number) => @yard.dogs[number].at
     :umbrella => @yard.umbrella else panic("this day has no umbrella")
-    :gear(_) => panic("gear is only moved in the morning")
   }
 }
 
 pub fn Shift.radius_of(self, item: Item) -> Int {
-  if item is :dog(number) { girth(@yard.dogs[number]) } else { umbrella_radius }
+  match item {
+    :dog(number) => girth(@yard.dogs[number])
+    :umbrella => umbrella_radius
+  }
 }
 
 // A move that makes no sense, such as a grab with a full hand, does nothing.
@@ -91,7 +85,7 @@ fn Shift.carry(edit self, to: Point) {
       @yard.umbrella = none
       @yard.umbrella = @yard.room_near(to, umbrella_radius)
     }
-    some(:gear(_)) | none => {}
+    none => {}
   }
 }
 

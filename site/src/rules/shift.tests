@@ -1,5 +1,6 @@
 import ./dog { Place }
 import ./geometry { point }
+import ./movables { Movables }
 import ./plan { Booking }
 import ./scenes { puddle, small_plan, towel, tub }
 
@@ -27,7 +28,7 @@ test "the gate takes a dog only once it has been in the tub and on the towel" {
   put(edit shift, :dog(0), gate)
   expect shift.yard.dogs[0].is_home()
   shift.apply(:grab(:dog(0)))
-  expect shift.held is none and shift.item_at(gate) is none
+  expect shift.held is none and Movables.in_shift(shift).under(gate) is none
 }
 
 test "a tub holds one dog, and the second is put down beside it" {
@@ -71,8 +72,10 @@ test "the umbrella can't be put over a dog" {
 
 test "once the yard is open, a tub, a towel or a hedge can't be picked up" {
   var shift = Shift(Plan { ..small_plan, hedges: [point(800, 500)] })
-  expect [tub, towel, point(800, 500)].all(at => shift.item_at(at) is none)
-  put(edit shift, :gear(0), point(700, 400))
+  expect [tub, towel, point(800, 500)].all(at => Movables.in_shift(shift).under(at) is none)
+
+  // A move can only name a dog or an umbrella, and this yard has neither.
+  for item in [Item.dog(0), :umbrella] { put(edit shift, item, point(700, 400)) }
   expect shift.yard == Yard(shift.yard.plan) and shift.yard.plan.tubs == [tub]
 }
 
