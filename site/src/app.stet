@@ -15,6 +15,7 @@ import ./rules/yard { Yard }
 import ./saved
 import ./scoreboard { PauseDialog, Scoreboard }
 import ./stage { Stage }
+import ./window_size
 
 // Only the loop that draws the yard lets time pass in it, though a replay can be wound by hand,
 // and a wait can be skipped.
@@ -49,7 +50,7 @@ view Page() {
       :playing | :paused => {
         <Scoreboard/>
         <p class="advice" role="status">
-          if game.has_room {
+          if window_size.has_room {
             {advice(game.shift.yard)}
           } else {
             <span class="too-small">"This window is too small to play in."</span>

@@ -1,26 +1,24 @@
 // The state of the game, and the passing of its time.
+import ./accident
+import ./clock
 import ./hand
 import ./morning
 import ./playback
 import ./saved
 import ./sound
+import ./window_size
 import ./rules/cues { cues }
-import ./rules/demo { demo_ticks, demo_yard }
 import ./rules/replay { TimedMove }
 import ./rules/bill { Bill }
 import ./rules/lease { Evening, Stamp }
-import ./rules/pace { Frame, Metronome }
+import ./rules/pace { Frame }
 import ./rules/plan { Plan }
 import ./rules/shift { Move, Shift }
 import ./rules/skip
 import ./rules/week { Day }
-import ./rules/yard { Yard }
 
 // The bill waits this long, so that the last dog is seen to leave.
 const lingering_seconds = 0.8
-
-// The yard's longer side has to be this many CSS pixels, or its wind-ups are too small to see.
-const smallest_yard = 200.0
 
 pub type Phase = menu | morning | playing | paused | closed
 
@@ -30,18 +28,15 @@ pub type Job = weekday(Day) | leased(Stamp)
 pub var phase = Phase.menu
 pub var job = Job.weekday(:monday)
 pub var shift = Shift(Day.monday.plan())
-pub var accident = demo_yard()
-pub var has_room = true
 
 // A lease's day has one from the moment that it's over.
 pub var evening: Evening? = none
 var moves: List<TimedMove> = []
-var metronome = Metronome()
 var seconds_over = 0.0
 
 pub live bill = Bill(@shift.yard)
 
-pub live can_skip = @phase == :playing and @has_room and skip.can_skip(@shift)
+pub live can_skip = @phase == :playing and window_size.has_room and skip.can_skip(@shift)
 
 pub live title: Text = match @job {
   :weekday(day) => day.title
@@ -58,11 +53,6 @@ tested claim if @shift.yard.is_over() {
 
 // No pause is ever offered for a day that's over.
 tested claim if @phase == :paused { not @shift.yard.is_over() }
-
-// Nothing is held while a small window stops the clock.
-tested claim if @phase == :playing and not @has_room { @shift.held is none }
-
-pub fn time_in(yard: Yard) -> F64 { F64(yard.tick) + @metronome.spare_ticks }
 
 pub fn start(day: Day) { begin(:weekday(day), day.plan()) }
 
@@ -87,7 +77,7 @@ fn begin(take chosen: Job, take plan: Plan) {
   @shift = Shift(plan)
   @evening = none
   @moves = []
-  @metronome = Metronome()
+  clock.start_afresh()
   @seconds_over = 0.0
   @phase = :playing
 }
@@ -111,12 +101,12 @@ task leave_ended_lease {
 }
 
 pub fn make(move: Move) {
-  if @phase == :playing and (@has_room or move is :release) { play(move) }
+  if @phase == :playing and (window_size.has_room or move is :release) { play(move) }
 }
 
 fn play(move: Move) {
   // In a yard that's too small to play in, the hand can only let go.
-  proved require @has_room or move is :release
+  proved require window_size.has_room or move is :release
 
   @moves.push(TimedMove { tick: @shift.yard.tick, move })
   @shift.apply(move)
@@ -142,39 +132,21 @@ task pause_when_left {
   }
 }
 
-// Takes the yard's size on the screen, in CSS pixels.
-pub fn fit(width: F64, height: F64) {
-  measure(width, height)
-  if @phase == :playing and not @has_room and @shift.held is not none { hand.put_down() }
-}
-
-fn measure(width: F64, height: F64) {
-  claim @has_room == (width >= 200.0 or height >= 200.0)
-
-  @has_room = width >= smallest_yard or height >= smallest_yard
-}
-
 pub fn pass(frame: Frame) {
   match @phase {
-    :menu => demonstrate(frame)
-    :playing => if @has_room { work(frame) }
+    :menu => accident.pass(frame)
+    :playing => if window_size.has_room { work(frame) }
     :morning | :paused => {}
     :closed => playback.pass(frame)
   }
 }
 
-fn demonstrate(frame: Frame) {
-  if Window.matches_media("(prefers-reduced-motion: reduce)") { return }
-  for _ in 0..@metronome.count_ticks(frame) { @accident.advance() }
-  if @accident.tick >= demo_ticks { @accident = demo_yard() }
-}
-
 fn work(frame: Frame) {
   // No time passes in a yard that's too small to play in.
-  proved require @has_room
+  proved require window_size.has_room
 
   since = @shift.yard.tick
-  for _ in 0..@metronome.count_ticks(frame) { @shift.advance() }
+  for _ in 0..clock.count_ticks(frame) { @shift.advance() }
   sound.play(cues(@shift.yard, since))
   keep_total()
   if @shift.yard.is_over() { @seconds_over += frame.seconds }
@@ -187,7 +159,7 @@ pub fn skip_ahead() {
 
 fn jump() {
   // No time is skipped outside play, or in a yard that's too small to play in.
-  proved require @phase == :playing and @has_room
+  proved require @phase == :playing and window_size.has_room
 
   since = @shift.yard.tick
   skip.skip_wait(edit @shift)

@@ -6,6 +6,7 @@ import ./picture/scene { yard_point }
 import ./rules/geometry { Point, point }
 import ./rules/movables { Motion, Movable, Movables }
 import ./rules/shift { destinations }
+import ./window_size
 
 // The offset keeps a thing from jumping to the pointer as it's picked up.
 data Grip { pointer: Int, offset: Point }
@@ -124,6 +125,6 @@ fn move_by_key(movable: Movable, motion: Motion) {
 
 // The window may have shrunk since the last frame.
 fn reach(movable: Movable, motion: Motion) {
-  if page.rect("canvas") is some(box) { game.fit(box.width, box.height) }
+  if page.rect("canvas") is some(box) { window_size.respond_to(box.width, box.height) }
   tell_owner(movable, motion)
 }

@@ -11,10 +11,13 @@ import ./rules/plan { umbrella_radius }
 import ./rules/shift { Item }
 import ./rules/yard { Yard }
 import ./picture/water { draw_callouts }
+import ./accident
+import ./clock
 import ./game
 import ./hand
 import ./morning
 import ./playback
+import ./window_size
 import ./picture/spotlight { draw_replay }
 import ./picture/brush { Brush, white }
 import ./picture/clutter { Clutter }
@@ -29,7 +32,7 @@ fn animate(canvas: HTMLCanvasElement) {
     frame = Frame(now - last_frame)
     last_frame = now
     box = canvas.get_bounding_client_rect()
-    game.fit(box.width, box.height)
+    window_size.respond_to(box.width, box.height)
 
     // Time only passes in a frame that's drawn, so that no dog winds up unseen.
     brush = brush_for(canvas) else continue
@@ -45,17 +48,17 @@ fn draw(brush: Brush) {
   }
 
   if game.phase == :menu {
-    draw_play(brush, game.accident, none, none)
+    draw_play(brush, accident.yard, none, none)
   } else if game.phase == :morning {
     if morning.layout is some(layout) { draw_morning(brush, layout) }
   } else if game.phase != :closed {
-    named = if game.has_room { advised_dog(game.shift.yard) } else { none }
+    named = if window_size.has_room { advised_dog(game.shift.yard) } else { none }
     focus = if hand.focus is some(:item(item)) { some(item) } else { none }
     draw_play(brush, game.shift.yard, focus, named)
   } else if playback.reel is some(reel) {
     draw_replay(brush, reel, playback.time)
   } else {
-    draw_yard(brush, game.shift.yard, game.time_in(game.shift.yard))
+    draw_yard(brush, game.shift.yard, clock.time_in(game.shift.yard))
   }
 }
 
@@ -97,7 +100,7 @@ fn draw_play(brush: Brush, yard: Yard, focus: Item?, named: Size?) {
     } and (focus != Item.dog(number) or draw_tag.calls.size == 1)
   }
 
-  time = game.time_in(yard)
+  time = clock.time_in(yard)
   draw_yard(brush, yard, time)
   draw_wishes(brush, yard, time)
   var outlook: Forecast? = none
