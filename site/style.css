@@ -51,7 +51,7 @@ canvas.grabbing { cursor: grabbing }
 /* The shortest windows end above the advice. Its row stays, or the yard would grow into it. */
 .too-small { position: fixed; inset: auto 0 0; padding: 8px; background: #f8efdc }
 
-.phase-menu, .phase-morning, .phase-closed { grid-template: "top side" auto "stage side" minmax(0, 1fr) "bottom side" auto / minmax(0, 1fr) 21.5rem }
+.phase-menu, .phase-morning, .phase-bill { grid-template: "top side" auto "stage side" minmax(0, 1fr) "bottom side" auto / minmax(0, 1fr) 21.5rem }
 .side { grid-area: side; display: grid; align-content: safe center; gap: 14px; padding: 4px; overflow-y: auto }
 .actions { display: flex; flex-wrap: wrap; gap: 10px }
 .actions button { flex: 1 1 auto }
@@ -68,7 +68,7 @@ button.icon { width: 2.4rem; flex: none }
   main { padding: 8px }
   .advice { font-size: 0.9rem }
   canvas { width: min(100cqw, 66.66cqh); aspect-ratio: 2 / 3 }
-  .phase-closed { grid-template: "side" auto "top" auto "stage" 66dvh "bottom" auto / minmax(0, 1fr); height: auto }
+  .phase-bill { grid-template: "side" auto "top" auto "stage" 66dvh "bottom" auto / minmax(0, 1fr); height: auto }
   .phase-menu { grid-template: "top" auto "stage" 66vw "side" auto "bottom" auto / minmax(0, 1fr); height: auto }
   .phase-morning { grid-template: "top" auto "stage" 60dvh "bottom" auto "side" auto / minmax(0, 1fr); height: auto; gap: 6px }
   .phase-menu canvas { width: 100cqw; aspect-ratio: 3 / 2 }
@@ -78,14 +78,14 @@ button.icon { width: 2.4rem; flex: none }
 @media (max-height: 480px) and (min-aspect-ratio: 3 / 2) {
   main { grid-template: "stage top" auto "stage bottom" minmax(0, 1fr) / minmax(0, 1fr) 14.5rem; gap: 8px 12px; padding: 8px }
   .advice { height: auto; font-size: 0.9rem }
-  .phase-menu, .phase-morning, .phase-closed { grid-template: "top side" auto "stage side" 72dvh "bottom side" 1fr / minmax(0, 1fr) 19rem; height: auto }
+  .phase-menu, .phase-morning, .phase-bill { grid-template: "top side" auto "stage side" 72dvh "bottom side" 1fr / minmax(0, 1fr) 19rem; height: auto }
   .side { align-content: start }
   .phase-morning .advice { align-self: start }
 }
 
 /* A narrow window has no room for the menu or the bill beside the yard, even if it isn't upright. */
 @media (width < 560px) and (aspect-ratio > 4 / 5), (width < 800px) and (4 / 5 < aspect-ratio < 3 / 2) {
-  .phase-closed { grid-template: "side" auto "top" auto "stage" min(62vw, 90dvh) "bottom" auto / minmax(0, 1fr); height: auto }
+  .phase-bill { grid-template: "side" auto "top" auto "stage" min(62vw, 90dvh) "bottom" auto / minmax(0, 1fr); height: auto }
   .phase-menu { grid-template: "top" auto "stage" min(62vw, 90dvh) "side" auto "bottom" auto / minmax(0, 1fr); height: auto }
   .phase-morning { grid-template: "top" auto "stage" min(62vw, 70dvh) "bottom" auto "side" auto / minmax(0, 1fr); height: auto }
 }

@@ -15,17 +15,18 @@ import ./rules/yard { Yard }
 import ./saved
 import ./scoreboard { PauseDialog, Scoreboard }
 import ./stage { Stage }
+import ./today
 import ./window_size
 
 // Only the loop that draws the yard lets time pass in it, though a replay can be wound by hand,
 // and a wait can be skipped.
 claim never uses game.pass except [stage.animate]
 claim never uses Yard.advance except [stage.animate, replay.play_until, skip_wait]
-claim never uses Shift.advance except [game.work, replay.play_until, skip_wait]
-claim never uses skip_wait except [game.jump]
+claim never uses Shift.advance except [today.apply_frame, replay.play_until, skip_wait]
+claim never uses skip_wait except [today.apply_skip]
 
 // Every move in the yard is checked for room, unless it's being replayed.
-claim never uses Shift.apply except [game.play, replay.play_until]
+claim never uses Shift.apply except [today.apply_move, replay.play_until]
 
 // Only a replay plays a day again, as it's made or wound, and on a shift of its own.
 claim never uses replay.play_until except [Replay.new, Replay.seek]
@@ -51,13 +52,13 @@ view Page() {
         <Scoreboard/>
         <p class="advice" role="status">
           if window_size.has_room {
-            {advice(game.shift.yard)}
+            {advice(today.shift.yard)}
           } else {
             <span class="too-small">"This window is too small to play in."</span>
           }
         </p>
       }
-      :closed => {
+      :bill => {
         <ReplayHeading/>
         <Receipt/>
         if playback.reel is some(reel) {

@@ -6,6 +6,7 @@ import ./picture/scene { yard_point }
 import ./rules/geometry { Point, point }
 import ./rules/movables { Motion, Movable, Movables }
 import ./rules/shift { destinations }
+import ./today
 import ./window_size
 
 // The offset keeps a thing from jumping to the pointer as it's picked up.
@@ -21,13 +22,13 @@ var chosen: Movable? = none
 live movables = if game.phase == :morning {
   Movables.in_layout(morning.layout, morning.carried?.number)
 } else {
-  Movables.in_shift(game.shift)
+  Movables.in_shift(today.shift)
 }
 
 fn tell_owner(movable: Movable, motion: Motion) {
   match movable {
     :piece(number) => morning.move_piece(number, motion)
-    :item(item) => game.make(motion.to_move(game.shift, item))
+    :item(item) => today.try_move(motion.to_move(today.shift, item))
   }
 }
 
@@ -110,9 +111,9 @@ pub fn nudge(right: Int, down: Int) {
 // A dog that's already where it needs to be, or has nowhere free to go, stays put.
 pub fn send_on() {
   some(:item(:dog(number))) = @focus else return
-  dog = game.shift.yard.dogs[number]
+  dog = today.shift.yard.dogs[number]
   if (dog.need(), dog.place) is (:tub, :tub) | (:towel, :towel) { return }
-  station = destinations(game.shift.yard, dog.need()).first() else return
+  station = destinations(today.shift.yard, dog.need()).first() else return
   move_by_key(:item(:dog(number)), :carry(station))
   put_down()
 }

@@ -3,6 +3,7 @@ import unicode
 import widgets/shortcuts { Command }
 import ./game
 import ./hand
+import ./today
 
 pub type Order = next | send | put_down | nudge(right: Int, down: Int) | skip_ahead | pause
 
@@ -28,7 +29,7 @@ pub fn press(event: KeyEvent) {
     :send => hand.send_on()
     :put_down => hand.put_down()
     :nudge(right, down) => hand.nudge(right, down)
-    :skip_ahead => if not event.repeat { game.skip_ahead() }
+    :skip_ahead => if not event.repeat { today.try_skip() }
     :pause => game.pause()
   }
 }

@@ -20,7 +20,7 @@ pub view Menu() {
       <p class="bad" role="alert">"Your saved lease couldn't be read, so it has been dropped."</p>
     }
     <div class="actions">
-      <button class="primary" autofocus on.click={game.start(@suggested)}>
+      <button class="primary" autofocus on.click={game.start_weekday(@suggested)}>
         "Open up on {@suggested.title}"
       </button>
       if saved.lease is some(lease) {
@@ -54,7 +54,7 @@ pub view Menu() {
 fn stars_for(day: Day) -> Size { stars(saved.best(day) else 0, day.goal_cents) }
 
 view DayButton(day: Day) {
-  <button on.click={game.start(day)}>
+  <button on.click={game.start_weekday(day)}>
     <strong>{day.title}</strong>
     <Stars count={stars_for(day)}/>
     <small>{day.motto}</small>

@@ -1,39 +1,41 @@
 // The bill that ends a day.
 import extra/data_table { column }
 import widgets/dialog
+import ./counting
 import ./game
 import ./rules/bill { Line, accounts, dollars, star_totals, stars }
 import ./rules/lease { Evening, rent_for }
 import ./saved
+import ./today
 
 pub view Receipt() {
   var shows_accounts = false
-  live total = game.bill.total()
+  live total = today.bill.total()
 
   <aside class="side">
     <section class="receipt" aria-label="The bill">
-      <h2>"{game.title}'s bill"</h2>
+      <h2>"{today.title}'s bill"</h2>
       <p class="muted">"Suds & Paws, and the Snow White Laundry"</p>
       <dl>
-        <Charge label="Dogs sent home" line={game.bill.washes}/>
-        <Charge label="Tips for speed" line={game.bill.tips}/>
-        <Charge label="Spotless sheets" line={game.bill.spotless}/>
-        <Charge label="Water spots" line={game.bill.water}/>
-        <Charge label="Mud spots" line={game.bill.mud}/>
+        <Charge label="Dogs sent home" line={today.bill.washes}/>
+        <Charge label="Tips for speed" line={today.bill.tips}/>
+        <Charge label="Spotless sheets" line={today.bill.spotless}/>
+        <Charge label="Water spots" line={today.bill.water}/>
+        <Charge label="Mud spots" line={today.bill.mud}/>
         <div class="total"><dt>"Total"</dt><dd class.bad={@total < 0}>{dollars(@total)}</dd></div>
       </dl>
-      if game.job is :weekday(day) { <Verdict total={@total} goal={day.goal_cents}/> }
-      if game.evening is some(evening) { <Reckoning evening={evening}/> }
+      if today.job is :weekday(day) { <Verdict total={@total} goal={day.goal_cents}/> }
+      if counting.evening is some(evening) { <Reckoning evening={evening}/> }
     </section>
     <div class="actions">
-      match game.job {
+      match today.job {
         :weekday(day) => {
           if day.next() is some(next) {
-            <button class="primary" autofocus on.click={game.start(next)}>
+            <button class="primary" autofocus on.click={game.start_weekday(next)}>
               "On to {next.title}"
             </button>
           }
-          <button on.click={game.start(day)}>"Try again"</button>
+          <button on.click={game.start_weekday(day)}>"Try again"</button>
         }
         :leased(stamp) => if saved.lease is some(lease) and lease.stamp().id == stamp.id {
           <button class="primary" autofocus on.click={game.show_morning()}>
@@ -107,7 +109,7 @@ view Accounts(on.close) {
     column("damage", "Damage", numeric: true),
   ]
   live table = data_table.table(
-    accounts(game.shift.yard),
+    accounts(today.shift.yard),
     account => account.name,
     @columns,
     default_sort: "-damage",

@@ -3,7 +3,7 @@ import json { Json }
 import page
 import storage
 import ./backup
-import ./rules/lease { Evening, Lease, Stake, Stamp, close_day, take_over }
+import ./rules/lease { Evening, Lease, Stake, Stamp, count_day, take_over }
 import ./rules/lease_days { LeaseNumber }
 import ./rules/week { Day }
 
@@ -102,9 +102,10 @@ pub fn change_morning<R: Owned>(make_change: pure fn(edit Lease) -> R) -> R? {
   })
 }
 
-pub fn count_day(stamp: Stamp, total: Int) -> Evening {
+// Puts a day's total in the till, pays the rent if it can, and raises the record.
+pub fn count_lease_day(stamp: Stamp, total: Int) -> Evening {
   cents = i32(total)
-  evening = change_lease((edit kept) => close_day(edit kept, stamp, cents))
+  evening = change_lease((edit kept) => count_day(edit kept, stamp, cents))
   if evening is :counted(counted) { raise_record(counted.days_paid()) }
   evening
 }

@@ -9,15 +9,16 @@ import ./rules/bill { dollars }
 import ./rules/coat { ticks_per_second }
 import ./rules/lease { rent_for }
 import ./rules/pace { clock_time }
+import ./today
 
 pub view Scoreboard() {
   live seconds_left =
-    max(game.shift.yard.plan.closing_tick - game.shift.yard.tick, 0).ceil_div(ticks_per_second)
+    max(today.shift.yard.plan.closing_tick - today.shift.yard.tick, 0).ceil_div(ticks_per_second)
 
   <header class="scoreboard">
     <hgroup>
-      <h1>{game.title}</h1>
-      match game.job {
+      <h1>{today.title}</h1>
+      match today.job {
         :weekday(day) => <p>{day.motto}</p>
         :leased(stamp) => <p>"Lease {stamp.number}, rent {dollars(rent_for(stamp.day))}"</p>
       }
@@ -27,11 +28,11 @@ pub view Scoreboard() {
         <dt>"Closes in"</dt><dd>{clock_time(@seconds_left)}</dd>
       </div>
       <div>
-        <dt>"Home"</dt><dd>"{game.bill.washes.count} of {game.shift.yard.plan.bookings.size}"</dd>
+        <dt>"Home"</dt><dd>"{today.bill.washes.count} of {today.shift.yard.plan.bookings.size}"</dd>
       </div>
-      <div><dt>"Takings"</dt><dd>{dollars(game.bill.takings())}</dd></div>
-      <div class.bad={game.bill.charges() < 0}>
-        <dt>"Laundry"</dt><dd>{dollars(game.bill.charges())}</dd>
+      <div><dt>"Takings"</dt><dd>{dollars(today.bill.takings())}</dd></div>
+      <div class.bad={today.bill.charges() < 0}>
+        <dt>"Laundry"</dt><dd>{dollars(today.bill.charges())}</dd>
       </div>
     </dl>
     <div class="row">
@@ -50,8 +51,8 @@ view SkipButton() {
   <button
     class="icon"
     aria-label="Skip ahead"
-    aria-disabled={not game.can_skip}
-    on.click={game.skip_ahead()}
+    aria-disabled={not today.can_skip}
+    on.click={today.try_skip()}
     on.keydown.enter={if event.repeat { event.prevent_default() }}
   >
     <Icon name={icons.skip_forward}/>

@@ -17,6 +17,7 @@ import ./game
 import ./hand
 import ./morning
 import ./playback
+import ./today
 import ./window_size
 import ./picture/spotlight { draw_replay }
 import ./picture/brush { Brush, white }
@@ -51,14 +52,14 @@ fn draw(brush: Brush) {
     draw_play(brush, accident.yard, none, none)
   } else if game.phase == :morning {
     if morning.layout is some(layout) { draw_morning(brush, layout) }
-  } else if game.phase != :closed {
-    named = if window_size.has_room { advised_dog(game.shift.yard) } else { none }
+  } else if game.phase != :bill {
+    named = if window_size.has_room { advised_dog(today.shift.yard) } else { none }
     focus = if hand.focus is some(:item(item)) { some(item) } else { none }
-    draw_play(brush, game.shift.yard, focus, named)
+    draw_play(brush, today.shift.yard, focus, named)
   } else if playback.reel is some(reel) {
     draw_replay(brush, reel, playback.time)
   } else {
-    draw_yard(brush, game.shift.yard, clock.time_in(game.shift.yard))
+    draw_yard(brush, today.shift.yard, clock.time_in(today.shift.yard))
   }
 }
 

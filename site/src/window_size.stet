@@ -1,6 +1,7 @@
 // Whether the window has room to play in.
 import ./game
 import ./hand
+import ./today
 
 // The yard's longer side has to be this many CSS pixels, or its wind-ups are too small to see.
 const smallest_yard = 200.0
@@ -8,7 +9,7 @@ const smallest_yard = 200.0
 pub var has_room = true
 
 // Nothing is held while a small window stops the clock.
-tested claim if game.phase == :playing and not @has_room { game.shift.held is none }
+tested claim if game.phase == :playing and not @has_room { today.shift.held is none }
 
 // Takes the yard's size on the screen, in CSS pixels.
 pub fn respond_to(width: F64, height: F64) {

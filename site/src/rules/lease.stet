@@ -146,7 +146,7 @@ pub fn Lease.count(edit self, stamp: Stamp, total: i32) -> Bool {
 pub type Evening = counted(Lease) | counted_already | lease_gone
 
 // Counts a day in whichever lease is kept by now.
-pub fn close_day(edit kept: Lease?, stamp: Stamp, total: i32) -> Evening {
+pub fn count_day(edit kept: Lease?, stamp: Stamp, total: i32) -> Evening {
   claim (result is :counted(_)) == (old kept is some(lease) and lease.is_on(stamp))
   claim if result is :counted(lease) { kept == some(lease) } else { identical(kept, old kept) }
 

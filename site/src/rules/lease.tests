@@ -44,14 +44,14 @@ test "the rent is paid if the till covers it, and otherwise the lease is up" {
 test "a day of another lease doesn't count, though its number is the same" {
   before = each(none, some(Lease("new", 7)))
   var kept = copy before
-  expect close_day(edit kept, Lease("old", 7).stamp(), 7000) == :lease_gone and kept == before
+  expect count_day(edit kept, Lease("old", 7).stamp(), 7000) == :lease_gone and kept == before
 }
 
 test "of two tabs that play one day, only the first to finish counts" {
   var kept: Lease? = Lease("test", 7)
   opened = Lease("test", 7).stamp()
-  expect close_day(edit kept, opened, 7000) is :counted(_)
-  expect close_day(edit kept, opened, 8000) == :counted_already
+  expect count_day(edit kept, opened, 7000) is :counted(_)
+  expect count_day(edit kept, opened, 8000) == :counted_already
   expect kept?.till == 8500 and kept?.day() == 2
 }
 
