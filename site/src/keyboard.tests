@@ -1,5 +1,5 @@
 // Playing a day by the keys. test/layouts.py tries other keyboards.
-import test_tabs { wait }
+import test_tabs { becomes_true, wait }
 import ./picture/brush { gold }
 import ./rules/geometry { point }
 import ./rules/plan { gate }
@@ -9,6 +9,20 @@ import ./steps/player {
 }
 
 with test_tabs
+
+test "README.md's example sends Biscuit home with his tip, for a quick player or a slow one" {
+  set_time_limit(120s)
+  (delay, reaction) = each((100ms, 0s), (2s, 1s), (5s, 2s))
+  tab = open_weekday("Monday", time: delay, width: 320, height: 320)
+  press_keys(tab, "n s")
+  for advice in ["Biscuit is clean", "Biscuit is clean and dry"] {
+    expect becomes_true(10s, () => advice_shown(tab).starts_with(advice))
+    wait(reaction)
+    tab.press("s")
+  }
+
+  expect scores(tab)[1..3] == ["1 of 6", "$11.00"]
+}
 
 test "a dog can be washed by the keys alone, and pressing one twice does no harm" {
   tab = open_weekday("Monday")
